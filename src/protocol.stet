@@ -1,19 +1,26 @@
-// Reads requests. A datagram holds one line of words, and begins with a number that its reply
-// repeats.
+// Reads requests. A datagram holds one line of words, which begins with a number for its reply to
+// repeat, and the caller's token.
 
 pub const max_request_size = 1_024
 
-pub data Envelope { number: Int, words: List<Str> }
+// A token this long can't be guessed. It also makes a request longer than the refusal that a
+// stranger gets, so a forged address can't be used to flood anyone, and a reply is never taken for
+// a request.
+const min_token_size = 16
+
+pub data Envelope { number: Int, token: Str, words: List<Str> }
 
 pub type Request = poll(blind: Text)
 
-pub type Refusal = bad_request | no_such_blind
+pub type Refusal = bad_token | bad_request | no_such_blind
 
 // Returns none if the datagram isn't of this protocol, and so gets no reply.
 pub fn open_envelope(datagram: [u8]) -> Envelope? {
   words = (try datagram.utf8()).words().list()
   number = try (try words.first()).parse_digits(10)
-  Envelope { number: try Int.of(number), words: copy words[1..] }
+  token = try words.get(1)
+  if token.size < min_token_size { return none }
+  Envelope { number: try Int.of(number), token, words: copy words[2..] }
 }
 
 pub fn parse(words: [Str]) -> Request fails Refusal {

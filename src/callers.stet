@@ -1,0 +1,36 @@
+// Who may call, and at what priority. The operator lists them in a file.
+import server/auth
+import server/config
+import server/credentials
+import ./priority { Priority }
+
+const onlooker_role = 0
+
+// A caller with no priority can only look. Only a token can make a Caller.
+pub type Caller { pub readonly name: Text, pub readonly priority: Priority? }
+
+pub type Callers { tokens: config.Tokens }
+
+pub fn load(file: Path) -> Callers {
+  tokens = config.tokens_from_file(file)
+
+  // Orders are kept by name, so with two roles a cleaner's other orders would replace their locks.
+  var role_counts = Map<Text, Int>()
+  for role in onlooker_role..=Priority.cleaner.rank {
+    for name in Set.of(tokens.names_with(role)) { role_counts.increment(name) }
+  }
+
+  for name in tokens.names() {
+    if role_counts.get(name) != 1 {
+      fail config.exit_error(2, "the caller {name} has to have just one role, from 0 to 4")
+    }
+  }
+
+  Callers { tokens }
+}
+
+// Guesses aren't slowed down, since the protocol only takes tokens that are too long to guess.
+pub fn Callers.identify(self, token: Str) -> Caller? {
+  :known(known) = auth.by_token(credentials.any_from_text(token), @tokens) else return none
+  Caller { name: known.caller_id, priority: Priority.all.first_where(it => it.rank == known.role) }
+}
