@@ -1,0 +1,93 @@
+// The orders that stand on one blind, and which of them controls it.
+import ./position { Position }
+import ./priority { Priority }
+
+// `turn` counts up with each order that's placed on the blind.
+pub data Order { priority: Priority, position: Position, turn: Int }
+
+pub fn Order.outranks(self, other: Order) -> Bool {
+  claim if @priority is :cleaner and other.priority is not :cleaner { result }
+  claim if @priority is :wind and other.priority is :staff | :schedule { result }
+  claim if @priority is :staff and other.priority is :schedule { result }
+  claim if @priority == other.priority { result == (@turn > other.turn) }
+
+  if @priority == other.priority { return @turn > other.turn }
+  @priority.rank > other.priority.rank
+}
+
+// Each caller has at most one order, which is kept under their name.
+pub type Blind { pub readonly orders: Map<Text, Order> = Map(), last_turn: Int = 0 }
+  // No two orders tie.
+  claim every _, order in @orders { order.turn <= @last_turn }
+  claim every caller, order in @orders {
+    every rival, other in @orders { caller == rival or order.turn != other.turn }
+  }
+
+pub fn Blind.new() -> Blind { Blind {} }
+
+// Whether this caller has an order, and it outranks every other that's standing.
+pub spec fn Blind.is_led_by(self, caller: Text) -> Bool {
+  @orders.get(caller) is some(order)
+    and every rival, other in @orders { rival == caller or order.outranks(other) }
+}
+
+// Returns the caller who controls the blind, with their order, or none under automatic control.
+pub fn Blind.controller(self) -> (Text, Order)? {
+  claim (result is none) == @orders.is_empty()
+  claim if result is some((caller, order)) { @orders.get(caller) == order and @is_led_by(caller) }
+
+  var highest: (Text, Order)? = none
+  for caller, order in @orders {
+    if highest is some((_, best)) and best.outranks(order) { continue }
+    highest = (caller, order)
+  }
+
+  highest
+}
+
+// `automatic` is where automatic control would have the blind now.
+pub fn Blind.position(self, automatic: Position) -> Position {
+  claim if @orders.is_empty() { result == automatic }
+  claim every caller, order in @orders {
+    if @is_led_by(caller) { result == order.position }
+  }
+
+  (_, order) = @controller() else return automatic
+  order.position
+}
+
+// Adds the caller's order, in place of any that they had.
+pub fn Blind.place(edit self, caller: Str, priority: Priority, wanted: Position) {
+  claim @orders.get(caller) is some(order)
+    and order.priority == priority
+    and order.position == wanted
+  claim every _, earlier in old @orders {
+    @orders.get(caller) is some(order) and order.turn > earlier.turn
+  }
+
+  claim every other: Text {
+    other == caller or @orders.get(other) == (old @orders).get(other)
+  }
+
+  @last_turn += 1
+  @orders[caller] = Order { priority, position: wanted, turn: @last_turn }
+}
+
+// Removes the caller's order, if they have one.
+pub fn Blind.withdraw(edit self, caller: Str) {
+  claim not @orders.has(caller)
+  claim every other: Text {
+    other == caller or @orders.get(other) == (old @orders).get(other)
+  }
+
+  // Control goes to the order that only the withdrawn one could have outranked.
+  claim every next, order in old @orders {
+    spec is_next = next != caller and every rival, other in old @orders {
+      rival == caller or rival == next or order.outranks(other)
+    }
+
+    is_next == (@controller() is some((controller, _)) and controller == next)
+  }
+
+  _ = @orders.swap_remove(caller)
+}
