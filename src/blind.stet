@@ -1,6 +1,10 @@
 // The orders that stand on one blind, and which of them controls it.
+import server/store
 import ./position { Position }
 import ./priority { Priority }
+
+// Each priority has its own room, so that staff can't crowd out a cleaner or the wind alarm.
+const max_orders_per_priority = 100
 
 // `turn` counts up with each order that's placed on the blind.
 pub data Order { priority: Priority, position: Position, turn: Int }
@@ -19,9 +23,12 @@ pub fn Order.outranks(self, other: Order) -> Bool {
 pub type Blind { pub readonly orders: Map<Text, Order> = Map(), last_turn: Int = 0 }
   // No two orders tie.
   claim every _, order in @orders { order.turn <= @last_turn }
+  // allow(slow-guard): max_orders_per_priority keeps a blind small.
   claim every caller, order in @orders {
     every rival, other in @orders { caller == rival or order.turn != other.turn }
   }
+
+pub Blind is store.Row
 
 pub fn Blind.new() -> Blind { Blind {} }
 
@@ -54,6 +61,11 @@ pub fn Blind.position(self, automatic: Position) -> Position {
 
   (_, order) = @controller() else return automatic
   order.position
+}
+
+pub fn Blind.has_room_for(self, caller: Str, priority: Priority) -> Bool {
+  @orders.count((name, order) => name != caller and order.priority == priority)
+    < max_orders_per_priority
 }
 
 // Adds the caller's order, in place of any that they had.

@@ -35,3 +35,15 @@ test "an order that's withdrawn while it's outranked doesn't come back" {
   blind.withdraw("mast")
   expect blind.controlling_caller() == "auto"
 }
+
+test "a full priority has room for a change of mind, and doesn't crowd out the others" {
+  var blind = Blind()
+  for i in 0..100 {
+    expect blind.has_room_for("worker-{i}", :staff)
+    blind.place("worker-{i}", :staff, at(20))
+  }
+
+  expect not blind.has_room_for("ann", :staff)
+  expect blind.has_room_for("worker-7", :staff)
+  expect blind.has_room_for("mast", each(Priority.schedule, Priority.wind, Priority.cleaner))
+}

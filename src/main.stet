@@ -1,19 +1,23 @@
-// blinds --listen HOST:PORT --site FILE --callers FILE
+// blinds --listen HOST:PORT --site FILE --callers FILE [--data DIR]
 //
 // A UDP server that plays a facade of motorized blinds. README.md has the protocol.
 import cli
 import net
 import serving
+import system
 import tasks
+import server/saved_state
 import ./callers
 import ./protocol
 import ./site
+import ./state { database }
 import ./talk { Setup }
 
 data Options is cli.Cli {
   listen: net.Address,  // where callers send their datagrams
   site: cli.File,       // the JSON file that describes the facade
   callers: cli.File,    // the file that has each caller's name, role and token
+  data: cli.File?,      // the folder that holds the standing orders (data by default)
 }
 
 data Datagram { sender: net.Peer, bytes: List<u8> }
@@ -52,13 +56,18 @@ fn serve_until_stopped(address: net.Address, setup: Setup) -> u8 {
   1
 }
 
-// The exit code is 2 for a bad option or file, and 1 for any other failure.
+// The exit code is 2 for a bad option or file, 3 if the data is in use, 4 if it's damaged, and 1
+// for any other failure.
 fn main() -> u8 {
+  system.private_file_modes()
   options = cli.read<Options>("blinds")
   setup = Setup {
     facade: site.load(options.site.path()),
     callers: callers.load(options.callers.path()),
   }
 
-  serve_until_stopped(options.listen, setup)
+  data: Path = options.data?.path() else "data"
+  with saved_state.Store = database.open_in(data) {
+    database.upkeep().run(() => serve_until_stopped(options.listen, setup))
+  }
 }

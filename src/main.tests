@@ -1,5 +1,8 @@
 // These tests run the real main on a simulated network, disk and clock.
-import server/scenarios { checkpoint, send_sigterm, udp_connect_to, write_bytes }
+import tasks
+import server/scenarios {
+  checkpoint, power_loss, set_disk_fault, start, send_sigterm, udp_connect_to, write_bytes,
+}
 
 with scenarios
 
@@ -78,5 +81,64 @@ test "the server stops cleanly when it's told to" {
     since = checkpoint()
     send_sigterm()
     expect since.exit_codes() == [0]
+  })
+}
+
+test "a withdrawal hands control to the next order, and at last to automatic control" {
+  with_server(() => {
+    expect send("ann", 1, "move east 20 30") == "ok height=20 slats=30 control=staff by=ann"
+    expect send("timer", 1, "move east 0 90") == "ok height=20 slats=30 control=staff by=ann"
+    expect send("bob", 1, "move east 70 0") == "ok height=70 slats=0 control=staff by=bob"
+    expect send("lobby", 1, "poll west") == "ok height=100 slats=0 control=auto"
+
+    expect send("bob", 2, "withdraw east") == "ok height=20 slats=30 control=staff by=ann"
+    expect send("bob", 3, "withdraw east") == "ok height=20 slats=30 control=staff by=ann"
+    expect send("ann", 2, "withdraw east") == "ok height=0 slats=90 control=schedule by=timer"
+    expect send("timer", 2, "withdraw east") == "ok height=100 slats=0 control=auto"
+  })
+}
+
+test "an order that's malformed or not allowed changes nothing" {
+  with_server(() => {
+    for position in ["101 0", "0 91", "-1 0", "half 0", "50", "50 0 0", "99999999999999999999 0"] {
+      expect send("ann", 1, "move east {position}") == "err bad_request"
+    }
+
+    expect send("ann", 1, "move north 0 0") == "err no_such_blind"
+    expect send("lobby", 1, "move east 0 0") == "err not_allowed"
+    expect send("eve", 1, "move east 0 0") == "err bad_token"
+    expect send("lobby", 1, "poll east") == "ok height=100 slats=0 control=auto"
+  })
+}
+
+test "orders keep their places through a power cut" {
+  with_server(() => {
+    _ = send("bob", 1, "move east 70 0")
+    _ = send("ann", 1, "move east 20 30")
+    power_loss()
+    start([])
+    expect send("lobby", 1, "poll east") == "ok height=20 slats=30 control=staff by=ann"
+    expect send("ann", 2, "withdraw east") == "ok height=70 slats=0 control=staff by=bob"
+  })
+}
+
+test "an order that can't be saved isn't confirmed, and polls go on" {
+  with_server(() => {
+    set_disk_fault(:full)
+    expect send("ann", 1, "move east 20 30") == "err try_again"
+    expect send("lobby", 1, "poll east") == "ok height=100 slats=0 control=auto"
+    set_disk_fault(:ok)
+    expect send("ann", 1, "move east 20 30") == "ok height=20 slats=30 control=staff by=ann"
+  })
+}
+
+test "orders that arrive together all stand" {
+  with_server(() => {
+    _ = simulate(
+      only: [],
+      () => tasks.map(["ann", "bob", "timer"], caller => send(caller, 1, "move east 5 5")),
+    )
+    expect send("ann", 2, "withdraw east") == "ok height=5 slats=5 control=staff by=bob"
+    expect send("bob", 2, "withdraw east") == "ok height=5 slats=5 control=schedule by=timer"
   })
 }

@@ -1,5 +1,6 @@
 // Reads requests. A datagram holds one line of words, which begins with a number for its reply to
 // repeat, and the caller's token.
+import ./position { Height, Position, SlatAngle }
 
 pub const max_request_size = 1_024
 
@@ -10,9 +11,10 @@ const min_token_size = 16
 
 pub data Envelope { number: Int, token: Str, words: List<Str> }
 
-pub type Request = poll(blind: Text)
+pub type Action = move(Position) | withdraw
+pub type Request = poll(blind: Text) | write(blind: Text, action: Action)
 
-pub type Refusal = bad_token | bad_request | no_such_blind
+pub type Refusal = bad_token | bad_request | no_such_blind | not_allowed | full
 
 // Returns none if the datagram isn't of this protocol, and so gets no reply.
 pub fn open_envelope(datagram: [u8]) -> Envelope? {
@@ -26,6 +28,17 @@ pub fn open_envelope(datagram: [u8]) -> Envelope? {
 pub fn parse(words: [Str]) -> Request fails Refusal {
   match words {
     ["poll", blind] => :poll(blind)
+    ["move", blind, height, slats] => {
+      :write(blind, :move(parse_position(height, slats) else fail :bad_request))
+    }
+    ["withdraw", blind] => :write(blind, :withdraw)
     else => fail :bad_request
+  }
+}
+
+fn parse_position(height: Str, slats: Str) -> Position? {
+  Position {
+    height: try Height.of(try height.parse_digits(10)),
+    slats: try SlatAngle.of(try slats.parse_digits(10)),
   }
 }

@@ -1,7 +1,12 @@
-// Answers one datagram.
+// Answers one datagram. An order is confirmed only once it's on disk, and a poll sees only what's
+// on disk.
+import error
+import server/rules
 import ./callers { Callers }
+import ./position
 import ./protocol { Envelope, Refusal }
-import ./site { Site }
+import ./site { Site, Window }
+import ./state { database }
 
 // What the operator gave the server, which doesn't change while it runs.
 pub data Setup { facade: Site, callers: Callers }
@@ -9,19 +14,42 @@ pub data Setup { facade: Site, callers: Callers }
 // Returns the reply, or none if the datagram is to be ignored.
 pub fn answer(setup: Setup, datagram: [u8]) -> Text? {
   envelope = try protocol.open_envelope(datagram)
-  details = carry_out(setup, envelope) catch refusal {
-    return "{envelope.number} err {refusal.name}\n"
+  details = carry_out(setup, envelope) catch e {
+    match e {
+      Refusal(refusal) => return "{envelope.number} err {refusal.name}\n"
+      error.Error(failure) => {
+        Log.line("can't save an order: {failure}")
+        return "{envelope.number} err try_again\n"
+      }
+    }
   }
 
   "{envelope.number} ok {details}\n"
 }
 
-fn carry_out(setup: Setup, envelope: Envelope) -> Text fails Refusal {
-  _ = setup.callers.identify(envelope.token) else fail :bad_token
+fn carry_out(setup: Setup, envelope: Envelope) -> Text {
+  caller = setup.callers.identify(envelope.token) else fail Refusal.bad_token
   match protocol.parse(envelope.words) {
-    :poll(name) => {
-      if setup.facade.window(name) is none { fail :no_such_blind }
-      "height=100 slats=0 control=auto"
+    :poll(name) => status(find_window(setup.facade, name))
+    :write(name, action) => {
+      window = find_window(setup.facade, name)
+      database.change(rules.no_caller(), (state, _) => state.apply(caller, name, action))
+      status(window)
     }
   }
+}
+
+fn find_window(facade: Site, name: Str) -> read Window fails Refusal {
+  facade.window(name) else fail :no_such_blind
+}
+
+fn status(window: Window) -> Text {
+  blind = database.state().blind(window.name)
+  current = blind.position(position.open)
+  control = match blind.controller() {
+    some((caller, order)) => "{order.priority.name} by={caller}"
+    none => "auto"
+  }
+
+  "height={current.height} slats={current.slats} control={control}"
 }
