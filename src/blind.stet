@@ -28,6 +28,16 @@ pub type Blind { pub readonly orders: Map<Text, Order> = Map(), last_turn: Int =
     every rival, other in @orders { caller == rival or order.turn != other.turn }
   }
 
+  // Locks agree, so the blind stays where it is when one of two cleaners leaves.
+  // allow(slow-guard): max_orders_per_priority keeps a blind small.
+  claim every _, order in @orders {
+    every _, other in @orders {
+      if order.priority is :cleaner and other.priority is :cleaner {
+        order.position == other.position
+      }
+    }
+  }
+
 pub Blind is store.Row
 
 pub fn Blind.new() -> Blind { Blind {} }
@@ -59,9 +69,16 @@ pub fn Blind.position(self, automatic: Position) -> Position {
     if @is_led_by(caller) { result == order.position }
   }
 
+  // A lock holds the blind, whatever else is standing and wherever the sun is.
+  claim every _, order in @orders {
+    if order.priority is :cleaner { result == order.position }
+  }
+
   (_, order) = @controller() else return automatic
   order.position
 }
+
+pub fn Blind.is_locked(self) -> Bool { @orders.any((_, order) => order.priority is :cleaner) }
 
 pub fn Blind.has_room_for(self, caller: Str, priority: Priority) -> Bool {
   @orders.count((name, order) => name != caller and order.priority == priority)
@@ -70,6 +87,10 @@ pub fn Blind.has_room_for(self, caller: Str, priority: Priority) -> Bool {
 
 // Adds the caller's order, in place of any that they had.
 pub fn Blind.place(edit self, caller: Str, priority: Priority, wanted: Position) {
+  proved require every _, order in @orders {
+    if priority is :cleaner and order.priority is :cleaner { order.position == wanted }
+  }
+
   claim @orders.get(caller) is some(order)
     and order.priority == priority
     and order.position == wanted
@@ -83,6 +104,13 @@ pub fn Blind.place(edit self, caller: Str, priority: Priority, wanted: Position)
 
   @last_turn += 1
   @orders[caller] = Order { priority, position: wanted, turn: @last_turn }
+}
+
+// Holds the blind where it is now, until every cleaner who has locked it has withdrawn.
+pub fn Blind.lock(edit self, cleaner: Str, automatic: Position) {
+  claim every later: Position { @position(later) == (old self).position(automatic) }
+
+  @place(cleaner, :cleaner, @position(automatic))
 }
 
 // Removes the caller's order, if they have one.

@@ -47,3 +47,12 @@ test "a full priority has room for a change of mind, and doesn't crowd out the o
   expect blind.has_room_for("worker-7", :staff)
   expect blind.has_room_for("mast", each(Priority.schedule, Priority.wind, Priority.cleaner))
 }
+
+test "a lock keeps the position that automatic control had, when the sun moves on" {
+  var blind = Blind()
+  blind.lock("cleo", automatic)
+  blind.lock("carl", position.open)
+  blind.lock("cleo", at(0))
+  blind.withdraw(each("cleo", "carl"))
+  expect blind.position(at(10)) == automatic
+}

@@ -142,3 +142,57 @@ test "orders that arrive together all stand" {
     expect send("bob", 2, "withdraw east") == "ok height=5 slats=5 control=schedule by=timer"
   })
 }
+
+test "the wind alarm raises a blind over the staff's orders, which come back after it" {
+  with_server(() => {
+    _ = send("ann", 1, "move east 20 30")
+    expect send("mast", 1, "alarm east") == "ok height=100 slats=0 control=wind by=mast"
+    expect send("bob", 1, "move east 0 90") == "ok height=100 slats=0 control=wind by=mast"
+    expect send("mast", 2, "withdraw east") == "ok height=0 slats=90 control=staff by=bob"
+  })
+}
+
+test "a locked blind doesn't move for anyone, until the last cleaner withdraws" {
+  with_server(() => {
+    locked = "ok height=20 slats=30 control=cleaner by=cleo"
+    _ = send("ann", 1, "move east 20 30")
+    expect send("cleo", 1, "lock east") == locked
+    expect send("ann", 2, "withdraw east") == locked
+    expect send("bob", 1, "move east 0 90") == locked
+    expect send("mast", 1, "alarm east") == locked
+    expect send("carl", 1, "withdraw east") == locked
+
+    power_loss()
+    start([])
+    expect send("carl", 2, "lock east") == "ok height=20 slats=30 control=cleaner by=carl"
+    expect send("carl", 3, "withdraw east") == locked
+    expect send("cleo", 2, "withdraw east") == "ok height=100 slats=0 control=wind by=mast"
+  })
+}
+
+test "each kind of order is only for its own callers" {
+  with_server(() => {
+    for (request, outsiders) in [
+      ("move east 0 0", "lobby mast cleo"),
+      ("alarm east", "lobby timer ann cleo"),
+      ("lock east", "lobby timer ann mast"),
+    ] {
+      for caller in outsiders.words() { expect send(caller, 1, request) == "err not_allowed" }
+    }
+  })
+}
+
+test "a lock that races other orders holds the position that the cleaner was told" {
+  with_server(() => {
+    _ = send("timer", 1, "move east 50 50")
+    (told, _, _) = simulate(
+      only: [],
+      () => tasks.all(
+        () => send("cleo", 1, "lock east"),
+        () => send("ann", 1, "move east 20 30"),
+        () => send("mast", 1, "alarm east"),
+      ),
+    )
+    expect told.ends_with("control=cleaner by=cleo") and send("lobby", 1, "poll east") == told
+  })
+}

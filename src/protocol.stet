@@ -11,7 +11,7 @@ const min_token_size = 16
 
 pub data Envelope { number: Int, token: Str, words: List<Str> }
 
-pub type Action = move(Position) | withdraw
+pub type Action = move(Position) | alarm | lock | withdraw
 pub type Request = poll(blind: Text) | write(blind: Text, action: Action)
 
 pub type Refusal = bad_token | bad_request | no_such_blind | not_allowed | full
@@ -31,6 +31,8 @@ pub fn parse(words: [Str]) -> Request fails Refusal {
     ["move", blind, height, slats] => {
       :write(blind, :move(parse_position(height, slats) else fail :bad_request))
     }
+    ["alarm", blind] => :write(blind, :alarm)
+    ["lock", blind] => :write(blind, :lock)
     ["withdraw", blind] => :write(blind, :withdraw)
     else => fail :bad_request
   }

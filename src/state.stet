@@ -3,6 +3,7 @@ import server/saved_state
 import server/store
 import ./blind { Blind }
 import ./callers { Caller }
+import ./position { Position }
 import ./protocol { Action, Refusal }
 
 pub type State { blinds: store.Table<Text, Blind> = store.Table() }
@@ -12,7 +13,24 @@ pub State is store.Tables
 pub const database = saved_state.Database<State>.new()
 
 pub State is saved_state.Stored {
-  fn rules(_before: State, _after: State, edit _tx: saved_state.Tx) {}
+  // This runs after every change, and nothing is saved if the rule is broken.
+  fn rules(before: State, after: State, edit tx: saved_state.Tx) {
+    locks_hold = after.blinds.all_changes(before.blinds, (_, was, now) => {
+      match (was, now) {
+        (some(earlier), some(later)) => not moved_while_locked(earlier, later)
+        (_, none) => false
+        (none, _) => true
+      }
+    })
+
+    tx.guard_rule("a locked blind doesn't move", locks_hold)
+  }
+}
+
+fn moved_while_locked(earlier: Blind, later: Blind) -> Bool {
+  earlier.is_locked()
+    and later.is_locked()
+    and earlier.position(position.open) != later.position(position.open)
 }
 
 // A blind has no row until its first order.
@@ -20,11 +38,12 @@ pub fn State.blind(self, name: Str) -> Blind { @blinds.get(name) else Blind() }
 
 pub fn State.apply(edit self, caller: Caller, name: Str, action: Action) fails Refusal {
   var blind = @blind(name)
-  act(edit blind, caller, action)
+  act(edit blind, caller, action, position.open)
   @blinds.put(name, blind)
 }
 
-fn act(edit blind: Blind, caller: Caller, action: Action) fails Refusal {
+// `automatic` is where automatic control would have the blind now.
+fn act(edit blind: Blind, caller: Caller, action: Action, automatic: Position) fails Refusal {
   // A caller changes only their own order, and it has their own priority.
   claim every other: Text {
     other == caller.name or blind.orders.get(other) == (old blind).orders.get(other)
@@ -34,6 +53,13 @@ fn act(edit blind: Blind, caller: Caller, action: Action) fails Refusal {
     caller.priority == order.priority
   }
 
+  // While anyone else has it locked, nothing that a caller asks moves the blind, now or later.
+  claim every cleaner, order in (old blind).orders {
+    if cleaner != caller.name and order.priority is :cleaner {
+      every later: Position { blind.position(later) == (old blind).position(automatic) }
+    }
+  }
+
   // This needs no priority, so a caller who has lost theirs can still take their orders back.
   if action is :withdraw { return blind.withdraw(caller.name) }
 
@@ -41,6 +67,8 @@ fn act(edit blind: Blind, caller: Caller, action: Action) fails Refusal {
   if not blind.has_room_for(caller.name, priority) { fail :full }
   match (action, priority) {
     (:move(wanted), :schedule | :staff) => blind.place(caller.name, priority, wanted)
+    (:alarm, :wind) => blind.place(caller.name, priority, position.open)
+    (:lock, :cleaner) => blind.lock(caller.name, automatic)
     else => fail :not_allowed
   }
 }
