@@ -196,3 +196,54 @@ test "a lock that races other orders holds the position that the cleaner was tol
     expect told.ends_with("control=cleaner by=cleo") and send("lobby", 1, "poll east") == told
   })
 }
+
+test "a late copy of a withdrawal doesn't end a newer lock, even after a restart" {
+  with_server(() => {
+    _ = send("cleo", 1, "lock east")
+    _ = send("cleo", 2, "withdraw east")
+    locked = send("cleo", 3, "lock east")
+    if each(false, true) {
+      power_loss()
+      start([])
+    }
+
+    expect send("cleo", 2, "withdraw east") == "err stale last=3"
+    expect send("cleo", 3, "withdraw east") == "err stale last=3"
+    expect send("cleo", 0, "poll east") == locked and locked.ends_with("by=cleo")
+  })
+}
+
+test "an order that's overtaken by its own withdrawal doesn't stand" {
+  with_server(() => {
+    expect send("ann", 2, "withdraw east") == "ok height=100 slats=0 control=auto"
+    expect send("ann", 1, "move east 0 90") == "err stale last=2"
+  })
+}
+
+test "an order that's sent again is confirmed, but doesn't jump ahead of a later one" {
+  with_server(() => {
+    _ = send("ann", 1, "move east 20 30")
+    _ = send("bob", 1, "move east 70 0")
+    expect send("ann", 1, "move east 20 30") == "ok height=70 slats=0 control=staff by=bob"
+  })
+}
+
+test "a number can be a time in milliseconds, but can't use up a caller's numbers" {
+  with_server(() => {
+    expect send("cleo", 0, "lock east") == "err stale last=0"
+    expect send("cleo", Int.max_value(), "lock east") == "err too_far_ahead last=0"
+    expect send("cleo", 1_800_000_000_000, "lock east").ends_with("by=cleo")
+  })
+}
+
+test "whatever fails, a confirmed lock is kept, and one that's sent again is confirmed" {
+  with_server(() => {
+    unlocked = send("ann", 1, "move east 20 30")
+    reply = simulate(() => send("cleo", 1, "lock east"))
+
+    locked = "ok height=20 slats=30 control=cleaner by=cleo"
+    seen = send("lobby", 1, "poll east")
+    expect seen == locked or (seen == unlocked and not reply.starts_with("ok"))
+    expect send("cleo", 1, "lock east") == locked
+  })
+}

@@ -9,12 +9,34 @@ pub const max_request_size = 1_024
 // a request.
 const min_token_size = 16
 
-pub data Envelope { number: Int, token: Str, words: List<Str> }
+pub type Number = Int where it >= 0
+pub data Envelope { number: Number, token: Str, words: List<Str> }
 
 pub type Action = move(Position) | alarm | lock | withdraw
-pub type Request = poll(blind: Text) | write(blind: Text, action: Action)
+pub data Write { number: Number, blind: Text, action: Action }
+pub type Request = poll(blind: Text) | write(Write)
 
-pub type Refusal = bad_token | bad_request | no_such_blind | not_allowed | full
+// `last` is the number of the caller's last write.
+pub type Refusal =
+  | bad_token
+  | bad_request
+  | no_such_blind
+  | not_allowed
+  | full
+  | stale(last: Number)
+  | too_far_ahead(last: Number)
+
+pub fn Refusal.words(self) -> Text {
+  match self {
+    :bad_token => "bad_token"
+    :bad_request => "bad_request"
+    :no_such_blind => "no_such_blind"
+    :not_allowed => "not_allowed"
+    :full => "full"
+    :stale(last) => "stale last={last}"
+    :too_far_ahead(last) => "too_far_ahead last={last}"
+  }
+}
 
 // Returns none if the datagram isn't of this protocol, and so gets no reply.
 pub fn open_envelope(datagram: [u8]) -> Envelope? {
@@ -22,20 +44,22 @@ pub fn open_envelope(datagram: [u8]) -> Envelope? {
   number = try (try words.first()).parse_digits(10)
   token = try words.get(1)
   if token.size < min_token_size { return none }
-  Envelope { number: try Int.of(number), token, words: copy words[2..] }
+  Envelope { number: try Number.of(number), token, words: copy words[2..] }
 }
 
-pub fn parse(words: [Str]) -> Request fails Refusal {
-  match words {
+pub fn Envelope.request(self) -> Request? {
+  match @words {
     ["poll", blind] => :poll(blind)
-    ["move", blind, height, slats] => {
-      :write(blind, :move(parse_position(height, slats) else fail :bad_request))
-    }
-    ["alarm", blind] => :write(blind, :alarm)
-    ["lock", blind] => :write(blind, :lock)
-    ["withdraw", blind] => :write(blind, :withdraw)
-    else => fail :bad_request
+    ["move", blind, height, slats] => @write(blind, :move(try parse_position(height, slats)))
+    ["alarm", blind] => @write(blind, :alarm)
+    ["lock", blind] => @write(blind, :lock)
+    ["withdraw", blind] => @write(blind, :withdraw)
+    else => none
   }
+}
+
+fn Envelope.write(self, blind: Str, action: Action) -> Request {
+  :write(Write { number: @number, blind, action })
 }
 
 fn parse_position(height: Str, slats: Str) -> Position? {

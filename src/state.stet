@@ -3,10 +3,14 @@ import server/saved_state
 import server/store
 import ./blind { Blind }
 import ./callers { Caller }
+import ./numbering
 import ./position { Position }
-import ./protocol { Action, Refusal }
+import ./protocol { Action, Refusal, Write }
 
-pub type State { blinds: store.Table<Text, Blind> = store.Table() }
+pub type State {
+  blinds: store.Table<Text, Blind> = store.Table(),
+  last_writes: store.Table<Text, Write> = store.Table(),  // by the caller's name
+}
 
 pub State is store.Tables
 
@@ -36,10 +40,12 @@ fn moved_while_locked(earlier: Blind, later: Blind) -> Bool {
 // A blind has no row until its first order.
 pub fn State.blind(self, name: Str) -> Blind { @blinds.get(name) else Blind() }
 
-pub fn State.apply(edit self, caller: Caller, name: Str, action: Action) fails Refusal {
-  var blind = @blind(name)
-  act(edit blind, caller, action, position.open)
-  @blinds.put(name, blind)
+pub fn State.apply(edit self, caller: Caller, write: Write) fails Refusal {
+  if not numbering.is_new(write, @last_writes.get(caller.name)) { return }
+  var blind = @blind(write.blind)
+  act(edit blind, caller, write.action, position.open)
+  @blinds.put(write.blind, blind)
+  @last_writes.put(caller.name, write)
 }
 
 // `automatic` is where automatic control would have the blind now.

@@ -16,7 +16,7 @@ pub fn answer(setup: Setup, datagram: [u8]) -> Text? {
   envelope = try protocol.open_envelope(datagram)
   details = carry_out(setup, envelope) catch e {
     match e {
-      Refusal(refusal) => return "{envelope.number} err {refusal.name}\n"
+      Refusal(refusal) => return "{envelope.number} err {refusal.words()}\n"
       error.Error(failure) => {
         Log.line("can't save an order: {failure}")
         return "{envelope.number} err try_again\n"
@@ -29,11 +29,12 @@ pub fn answer(setup: Setup, datagram: [u8]) -> Text? {
 
 fn carry_out(setup: Setup, envelope: Envelope) -> Text {
   caller = setup.callers.identify(envelope.token) else fail Refusal.bad_token
-  match protocol.parse(envelope.words) {
+  request = envelope.request() else fail Refusal.bad_request
+  match request {
     :poll(name) => status(find_window(setup.facade, name))
-    :write(name, action) => {
-      window = find_window(setup.facade, name)
-      database.change(rules.no_caller(), (state, _) => state.apply(caller, name, action))
+    :write(write) => {
+      window = find_window(setup.facade, write.blind)
+      database.change(rules.no_caller(), (state, _) => state.apply(caller, write))
       status(window)
     }
   }
