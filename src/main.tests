@@ -247,3 +247,39 @@ test "whatever fails, a confirmed lock is kept, and one that's sent again is con
     expect send("cleo", 1, "lock east") == locked
   })
 }
+
+test "one alarm raises the whole facade, apart from what's locked" {
+  with_server(() => {
+    expect send("timer", 1, "move * 0 90") == "ok blinds=2 locked=0"
+    _ = send("cleo", 1, "lock east")
+    expect send("mast", 1, "alarm *") == "ok blinds=2 locked=1"
+    expect send("lobby", 0, "poll east") == "ok height=0 slats=90 control=cleaner by=cleo"
+    expect send("lobby", 0, "poll west") == "ok height=100 slats=0 control=wind by=mast"
+
+    expect send("cleo", 2, "withdraw *") == "ok blinds=2 locked=0"
+    expect send("lobby", 0, "poll east") == "ok height=100 slats=0 control=wind by=mast"
+    _ = send("mast", 2, "withdraw *")
+    for name in ["east", "west"] {
+      expect send("lobby", 0, "poll {name}") == "ok height=0 slats=90 control=schedule by=timer"
+    }
+  })
+}
+
+test "staff and cleaners order one blind at a time" {
+  with_server(() => {
+    expect send("ann", 1, "move * 0 90") == "err not_allowed"
+    expect send("cleo", 1, "lock *") == "err not_allowed"
+    expect send("timer", 1, "alarm *") == "err not_allowed"
+    expect send("lobby", 0, "poll *") == "ok blinds=2 locked=0"
+  })
+}
+
+test "whatever fails, an alarm raises every blind or none" {
+  with_server(() => {
+    _ = send("timer", 1, "move * 0 90")
+    reply = simulate(() => send("mast", 1, "alarm *"))
+    east = send("lobby", 0, "poll east")
+    expect send("lobby", 0, "poll west") == east
+    expect east.ends_with("by=mast") or (east.ends_with("by=timer") and not reply.starts_with("ok"))
+  })
+}

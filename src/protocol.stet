@@ -12,9 +12,12 @@ const min_token_size = 16
 pub type Number = Int where it >= 0
 pub data Envelope { number: Number, token: Str, words: List<Str> }
 
+// `*` stands for the whole facade.
+pub type Target = blind(name: Text) | facade
+
 pub type Action = move(Position) | alarm | lock | withdraw
-pub data Write { number: Number, blind: Text, action: Action }
-pub type Request = poll(blind: Text) | write(Write)
+pub data Write { number: Number, target: Target, action: Action }
+pub type Request = poll(Target) | write(Write)
 
 // `last` is the number of the caller's last write.
 pub type Refusal =
@@ -49,17 +52,21 @@ pub fn open_envelope(datagram: [u8]) -> Envelope? {
 
 pub fn Envelope.request(self) -> Request? {
   match @words {
-    ["poll", blind] => :poll(blind)
-    ["move", blind, height, slats] => @write(blind, :move(try parse_position(height, slats)))
-    ["alarm", blind] => @write(blind, :alarm)
-    ["lock", blind] => @write(blind, :lock)
-    ["withdraw", blind] => @write(blind, :withdraw)
+    ["poll", target] => :poll(parse_target(target))
+    ["move", target, height, slats] => @write(target, :move(try parse_position(height, slats)))
+    ["alarm", target] => @write(target, :alarm)
+    ["lock", target] => @write(target, :lock)
+    ["withdraw", target] => @write(target, :withdraw)
     else => none
   }
 }
 
-fn Envelope.write(self, blind: Str, action: Action) -> Request {
-  :write(Write { number: @number, blind, action })
+fn Envelope.write(self, target: Str, action: Action) -> Request {
+  :write(Write { number: @number, target: parse_target(target), action })
+}
+
+fn parse_target(word: Str) -> Target {
+  if word == "*" { :facade } else { :blind(word) }
 }
 
 fn parse_position(height: Str, slats: Str) -> Position? {

@@ -1,6 +1,7 @@
 // The site file, in which the operator describes the facade.
 import json { Json }
 import settings
+import ./protocol { Refusal }
 
 const max_windows = 5_000
 
@@ -21,4 +22,6 @@ pub data Site is Json { windows: List<Window> }
 
 pub fn load(file: Path) -> Site { settings.json_file<Site>(file) }
 
-pub fn Site.window(self, name: Str) -> read Window? { @windows.first_where(it => it.name == name) }
+pub fn Site.window(self, name: Str) -> read Window fails Refusal {
+  @windows.first_where(it => it.name == name) else fail :no_such_blind
+}

@@ -6,6 +6,7 @@ import ./callers { Caller }
 import ./numbering
 import ./position { Position }
 import ./protocol { Action, Refusal, Write }
+import ./site { Site }
 
 pub type State {
   blinds: store.Table<Text, Blind> = store.Table(),
@@ -40,16 +41,42 @@ fn moved_while_locked(earlier: Blind, later: Blind) -> Bool {
 // A blind has no row until its first order.
 pub fn State.blind(self, name: Str) -> Blind { @blinds.get(name) else Blind() }
 
-pub fn State.apply(edit self, caller: Caller, write: Write) fails Refusal {
+pub fn State.locked_count(self, facade: Site) -> Int {
+  facade.windows.count(window => @blinds.read(window.name, blind => blind.is_locked()) == true)
+}
+
+// If this fails, its edits have to be discarded, since some blinds may have taken the order.
+pub fn State.apply(edit self, facade: Site, caller: Caller, write: Write) fails Refusal {
   if not numbering.is_new(write, @last_writes.get(caller.name)) { return }
-  var blind = @blind(write.blind)
-  act(edit blind, caller, write.action, position.open)
-  @blinds.put(write.blind, blind)
+  match (write.target, write.action) {
+    (:blind(name), action) => {
+      _ = facade.window(name)
+      @act_on(name, caller, action, position.open)
+    }
+
+    // This covers windows that have left the site file, so that one can't return with an old order.
+    (:facade, :withdraw) => for name in @blinds.all().keys() {
+      if @blind(name).orders.has(caller.name) { @act_on(name, caller, :withdraw, none) }
+    }
+    (:facade, action) => {
+      if caller.priority?.may_order_facade != true { fail :not_allowed }
+      for window in facade.windows { @act_on(window.name, caller, action, none) }
+    }
+  }
+
   @last_writes.put(caller.name, write)
 }
 
-// `automatic` is where automatic control would have the blind now.
-fn act(edit blind: Blind, caller: Caller, action: Action, automatic: Position) fails Refusal {
+fn State.act_on(edit self, name: Str, caller: Caller, action: Action, automatic: Position?)
+    fails Refusal {
+  var blind = @blind(name)
+  act(edit blind, caller, action, automatic)
+  @blinds.put(name, blind)
+}
+
+// `automatic` is where automatic control would have the blind now. Only a lock needs it, and a lock
+// is for one blind, so it isn't worked out for the whole facade.
+fn act(edit blind: Blind, caller: Caller, action: Action, automatic: Position?) fails Refusal {
   // A caller changes only their own order, and it has their own priority.
   claim every other: Text {
     other == caller.name or blind.orders.get(other) == (old blind).orders.get(other)
@@ -62,7 +89,7 @@ fn act(edit blind: Blind, caller: Caller, action: Action, automatic: Position) f
   // While anyone else has it locked, nothing that a caller asks moves the blind, now or later.
   claim every cleaner, order in (old blind).orders {
     if cleaner != caller.name and order.priority is :cleaner {
-      every later: Position { blind.position(later) == (old blind).position(automatic) }
+      every later: Position { blind.position(later) == (old blind).position(later) }
     }
   }
 
@@ -74,7 +101,7 @@ fn act(edit blind: Blind, caller: Caller, action: Action, automatic: Position) f
   match (action, priority) {
     (:move(wanted), :schedule | :staff) => blind.place(caller.name, priority, wanted)
     (:alarm, :wind) => blind.place(caller.name, priority, position.open)
-    (:lock, :cleaner) => blind.lock(caller.name, automatic)
+    (:lock, :cleaner) => blind.lock(caller.name, automatic else fail :not_allowed)
     else => fail :not_allowed
   }
 }

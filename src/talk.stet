@@ -4,7 +4,7 @@ import error
 import server/rules
 import ./callers { Callers }
 import ./position
-import ./protocol { Envelope, Refusal }
+import ./protocol { Envelope, Refusal, Target }
 import ./site { Site, Window }
 import ./state { database }
 
@@ -31,20 +31,26 @@ fn carry_out(setup: Setup, envelope: Envelope) -> Text {
   caller = setup.callers.identify(envelope.token) else fail Refusal.bad_token
   request = envelope.request() else fail Refusal.bad_request
   match request {
-    :poll(name) => status(find_window(setup.facade, name))
+    :poll(target) => status(setup.facade, target)
     :write(write) => {
-      window = find_window(setup.facade, write.blind)
-      database.change(rules.no_caller(), (state, _) => state.apply(caller, write))
-      status(window)
+      database.change(rules.no_caller(), (state, tx) => {
+        if caller.priority is some(:wind | :cleaner) { tx.allow_when_full() }
+        state.apply(setup.facade, caller, write)
+      })
+
+      status(setup.facade, write.target)
     }
   }
 }
 
-fn find_window(facade: Site, name: Str) -> read Window fails Refusal {
-  facade.window(name) else fail :no_such_blind
+fn status(facade: Site, target: Target) -> Text {
+  match target {
+    :blind(name) => blind_status(facade.window(name))
+    :facade => "blinds={facade.windows.size} locked={database.state().locked_count(facade)}"
+  }
 }
 
-fn status(window: Window) -> Text {
+fn blind_status(window: Window) -> Text {
   blind = database.state().blind(window.name)
   current = blind.position(position.open)
   control = match blind.controller() {
