@@ -1,0 +1,100 @@
+// How far the sun reaches into a room, and what automatic control does about it.
+import ./position { Position, SlatAngle }
+import ./rays { Distance, Extent, Offset, Rays, Span }
+import ./shadow { Building }
+
+// The top of a desk. `left` is measured along the facade, as a window's is, `distance` is from the
+// glass to its nearer edge, and `height` is above the floor.
+pub data Desk { left: Offset, width: Extent, distance: Distance, depth: Extent, height: Distance }
+
+// `floor` is the height of the room's floor above the ground, and `sill` is above that floor.
+pub data Window {
+  left: Offset,
+  width: Extent,
+  floor: Distance,
+  sill: Distance,
+  height: Extent,
+  room_depth: Extent,
+  desks: List<Desk> = [],
+}
+  where desks.all(desk => desk.distance + desk.depth <= room_depth),
+    "has a desk beyond the back of its room"
+
+fn Window.top(self) -> Int { @sill + @height }
+
+// The shadows on the last millimeter below a height in the room. Buildings stand on the ground, so
+// whatever is under those shadows is in shadow too.
+fn Window.shadows_below(self, height: Int, buildings: [Building], light: Rays) -> List<Span> {
+  shadow.shadows_at(@floor + height - 1, buildings, light)
+}
+
+// The sun isn't on the facade, or every spot along the window's top is in some building's shadow.
+pub spec fn Window.is_shaded(self, buildings: [Building], sun: Rays?) -> Bool {
+  light = sun else return true
+  every spot in @left..@left + @width {
+    shadow.is_in_shadow(spot, @shadows_below(@top(), buildings, light))
+  }
+}
+
+// Returns the rays that fall on some of the window, or none if it's shaded.
+fn Window.sunlight(self, buildings: [Building], sun: Rays?) -> Rays? {
+  claim result == if @is_shaded(buildings, sun) { none } else { sun }
+
+  light = try sun
+  whole_width = Span { from: @left, to: @left + @width }
+  if shadow.cover(@shadows_below(@top(), buildings, light), whole_width) { none } else { light }
+}
+
+// How far from the glass the sun would reach with the blind up, as far as the back wall.
+pub fn Window.reach(self, buildings: [Building], sun: Rays?) -> Distance {
+  claim (result == 0) == @is_shaded(buildings, sun)
+  claim result <= @room_depth
+
+  light = @sunlight(buildings, sun) else return 0
+  min((@top() * light.out).ceil_div(light.up), @room_depth)
+}
+
+// Lowers the blind just far enough to keep the sun off the desks, and tilts its slats just far
+// enough to stop the rest.
+pub fn Window.automatic_position(self, buildings: [Building], sun: Rays?) -> Position {
+  claim if @is_shaded(buildings, sun) or @desks.is_empty() { result == position.open }
+
+  light = @sunlight(buildings, sun) else return position.open
+  for percent in 0..100 {
+    if @lights_a_desk(percent, buildings, light) {
+      return Position { height: percent, slats: cutoff_angle(light) }
+    }
+  }
+
+  position.open
+}
+
+// Whether any sun would fall on a desk through the band of glass from `percent` of the way up to
+// the next percent. It takes the band to be as sunny as its top, so it errs toward yes.
+fn Window.lights_a_desk(self, percent: Int, buildings: [Building], light: Rays) -> Bool {
+  bottom = @sill + @height * percent / 100
+  top = @sill + (@height * (percent + 1)).ceil_div(100)
+  strips = @desks.filter_map(desk => @strip_toward(desk, Span { from: bottom, to: top }, light))
+  if strips.is_empty() { return false }
+  shadows = @shadows_below(top, buildings, light)
+  strips.any(strip => not shadow.cover(shadows, strip))
+}
+
+// Returns the part of a band of glass that's between the desk and the sun. It may be empty.
+fn Window.strip_toward(self, desk: Desk, band: Span, light: Rays) -> Span? {
+  depths = Span { from: desk.distance, to: desk.distance + desk.depth }
+  rises = Span { from: band.from - desk.height, to: band.to - desk.height }
+  drift = try light.drift(depths, rises)
+  Span {
+    from: max(desk.left + drift.from, @left),
+    to: min(desk.left + desk.width + drift.to, @left + @width),
+  }
+}
+
+// The least tilt at which each slat's shadow reaches the next, if they're as wide as they are far
+// apart. The profile is how high the sun looks from the side of the window.
+fn cutoff_angle(light: Rays) -> SlatAngle {
+  profile = F64(light.up).atan2(F64(light.out)).to_degrees()
+  if profile >= 45.0 { return 0 }
+  (90.0 - 2.0 * profile).ceil().to_int(0, 90) else panic("the profile is from 0 to 45 degrees")
+}
