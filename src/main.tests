@@ -1,12 +1,37 @@
 // These tests run the real main on a simulated network, disk and clock.
 import tasks
 import server/scenarios {
-  checkpoint, power_loss, set_disk_fault, start, send_sigterm, udp_connect_to, write_bytes,
+  checkpoint, move_clock, power_loss, set_disk_fault, start, send_sigterm, udp_connect_to,
+  write_bytes,
 }
 
 with scenarios
 
-const site_json = `{"windows": [{"name": "east"}, {"name": "west"}]}`
+// A test begins just after 09:00, before the sun comes round. The west window is behind a tower.
+const site_json = `
+  {
+    "facing": 180,
+    "windows": {
+      "east": {
+        "left": 0, "width": 2000, "floor": 0, "sill": 1000, "height": 2000, "room_depth": 6000,
+        "desks": [{"left": 200, "width": 1600, "distance": 1500, "depth": 800, "height": 750}]
+      },
+      "west": {
+        "left": 9000, "width": 2000, "floor": 0, "sill": 1000, "height": 2000, "room_depth": 6000,
+        "desks": [{"left": 9200, "width": 1600, "distance": 1500, "depth": 800, "height": 750}]
+      }
+    },
+    "buildings": [{"left": 5000, "width": 9000, "distance": 20000, "depth": 9000, "height": 40000}],
+    "sun": {
+      "01-01": {
+        "08:00": {"azimuth": 80, "elevation": 20},
+        "10:00": {"azimuth": 180, "elevation": 45},
+        "11:00": {"azimuth": 180, "elevation": 29.75},
+        "12:00": {"azimuth": 180, "elevation": -5}
+      }
+    }
+  }
+  `
 
 const callers_file = """
   lobby 0 token-of-the-caller-lobby
@@ -281,5 +306,39 @@ test "whatever fails, an alarm raises every blind or none" {
     east = send("lobby", 0, "poll east")
     expect send("lobby", 0, "poll west") == east
     expect east.ends_with("by=mast") or (east.ends_with("by=timer") and not reply.starts_with("ok"))
+  })
+}
+
+test "automatic control follows the sun, and leaves the shaded window open" {
+  with_server(() => {
+    for east in ["height=62 slats=0", "height=30 slats=31", "height=100 slats=0"] {
+      move_clock(1h)
+      expect send("lobby", 0, "poll east") == "ok {east} control=auto"
+      expect send("lobby", 0, "poll west") == "ok height=100 slats=0 control=auto"
+    }
+  })
+}
+
+test "a lock holds a blind where the sun had it, and it catches up afterward" {
+  with_server(() => {
+    move_clock(1h)
+    locked = "ok height=62 slats=0 control=cleaner by=cleo"
+    expect send("cleo", 1, "lock east") == locked
+    move_clock(1h)
+    expect send("lobby", 0, "poll east") == locked
+    expect send("cleo", 2, "lock east") == locked
+    expect send("cleo", 3, "withdraw east") == "ok height=30 slats=31 control=auto"
+  })
+}
+
+test "a caller can ask how far the sun reaches, now or at any time" {
+  with_server(() => {
+    _ = send("ann", 1, "move east 0 90")
+    move_clock(1h)
+    expect send("lobby", 0, "sun east") == "ok reach=3000 height=62 slats=0"
+    expect send("lobby", 0, "sun west") == "ok reach=0 height=100 slats=0"
+    expect send("lobby", 0, "sun east 9999-12-31T11:30:00Z") == "ok reach=5249 height=30 slats=31"
+    expect send("lobby", 0, "sun east noon") == "err bad_request"
+    expect send("lobby", 0, "sun *") == "err no_such_blind"
   })
 }

@@ -1,5 +1,6 @@
 // Reads requests. A datagram holds one line of words, which begins with a number for its reply to
 // repeat, and the caller's token.
+import time
 import ./position { Height, Position, SlatAngle }
 
 pub const max_request_size = 1_024
@@ -17,7 +18,7 @@ pub type Target = blind(name: Text) | facade
 
 pub type Action = move(Position) | alarm | lock | withdraw
 pub data Write { number: Number, target: Target, action: Action }
-pub type Request = poll(Target) | write(Write)
+pub type Request = poll(Target) | sun(blind: Text, at: Moment?) | write(Write)
 
 // `last` is the number of the caller's last write.
 pub type Refusal =
@@ -53,6 +54,8 @@ pub fn open_envelope(datagram: [u8]) -> Envelope? {
 pub fn Envelope.request(self) -> Request? {
   match @words {
     ["poll", target] => :poll(parse_target(target))
+    ["sun", blind] => :sun(blind, none)
+    ["sun", blind, at] => :sun(blind, try time.parse(at))
     ["move", target, height, slats] => @write(target, :move(try parse_position(height, slats)))
     ["alarm", target] => @write(target, :alarm)
     ["lock", target] => @write(target, :lock)

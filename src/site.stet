@@ -1,7 +1,12 @@
-// The site file, in which the operator describes the facade.
+// The site file, in which the operator describes the facade, its neighbors and the sun.
 import json { Json }
 import settings
+import ./daylight { Window }
+import ./position { Position }
 import ./protocol { Refusal }
+import ./rays { Distance, Rays }
+import ./shadow { Building }
+import ./sun
 
 const max_windows = 5_000
 
@@ -13,15 +18,25 @@ pub type Name = Text
   where 1 <= it.size <= 64 and it.bytes.all(c => name_characters.has(c)),
     "must be 1 to 64 letters, digits, dashes, underscores or dots"
 
-pub data Window { name: Name }
-
-pub data Site is Json { windows: List<Window> }
-  where windows.size <= max_windows, "can have at most 5,000 windows",
-    Set.of(windows.map(window => window.name)).size == windows.size,
-    "can't have two windows with the same name"
+pub data Site is Json {
+  facing: sun.Bearing,  // the way that the windows look
+  windows: Map<Name, Window>,
+  buildings: List<Building> = [],
+  sun: sun.Table,
+} where windows.size <= max_windows, "can have at most 5,000 windows"
 
 pub fn load(file: Path) -> Site { settings.json_file<Site>(file) }
 
-pub fn Site.window(self, name: Str) -> read Window fails Refusal {
-  @windows.first_where(it => it.name == name) else fail :no_such_blind
+fn Site.window(self, name: Str) -> read Window fails Refusal {
+  @windows.get(name) else fail :no_such_blind
+}
+
+fn Site.rays_at(self, now: Moment) -> Rays? { rays.toward(sun.direction_at(@sun, now), @facing) }
+
+pub fn Site.reach(self, name: Str, now: Moment) -> Distance fails Refusal {
+  @window(name).reach(@buildings, @rays_at(now))
+}
+
+pub fn Site.automatic_position(self, name: Str, now: Moment) -> Position fails Refusal {
+  @window(name).automatic_position(@buildings, @rays_at(now))
 }

@@ -42,17 +42,15 @@ fn moved_while_locked(earlier: Blind, later: Blind) -> Bool {
 pub fn State.blind(self, name: Str) -> Blind { @blinds.get(name) else Blind() }
 
 pub fn State.locked_count(self, facade: Site) -> Int {
-  facade.windows.count(window => @blinds.read(window.name, blind => blind.is_locked()) == true)
+  facade.windows.count((name, _) => @blinds.read(name, blind => blind.is_locked()) == true)
 }
 
 // If this fails, its edits have to be discarded, since some blinds may have taken the order.
-pub fn State.apply(edit self, facade: Site, caller: Caller, write: Write) fails Refusal {
+pub fn State.apply(edit self, facade: Site, caller: Caller, write: Write, now: Moment)
+    fails Refusal {
   if not numbering.is_new(write, @last_writes.get(caller.name)) { return }
   match (write.target, write.action) {
-    (:blind(name), action) => {
-      _ = facade.window(name)
-      @act_on(name, caller, action, position.open)
-    }
+    (:blind(name), action) => @act_on(name, caller, action, facade.automatic_position(name, now))
 
     // This covers windows that have left the site file, so that one can't return with an old order.
     (:facade, :withdraw) => for name in @blinds.all().keys() {
@@ -60,7 +58,7 @@ pub fn State.apply(edit self, facade: Site, caller: Caller, write: Write) fails 
     }
     (:facade, action) => {
       if caller.priority?.may_order_facade != true { fail :not_allowed }
-      for window in facade.windows { @act_on(window.name, caller, action, none) }
+      for name, _ in facade.windows { @act_on(name, caller, action, none) }
     }
   }
 

@@ -3,9 +3,8 @@
 import error
 import server/rules
 import ./callers { Callers }
-import ./position
 import ./protocol { Envelope, Refusal, Target }
-import ./site { Site, Window }
+import ./site { Site }
 import ./state { database }
 
 // What the operator gave the server, which doesn't change while it runs.
@@ -32,10 +31,11 @@ fn carry_out(setup: Setup, envelope: Envelope) -> Text {
   request = envelope.request() else fail Refusal.bad_request
   match request {
     :poll(target) => status(setup.facade, target)
+    :sun(name, at) => forecast(setup.facade, name, at else Clock.now())
     :write(write) => {
       database.change(rules.no_caller(), (state, tx) => {
         if caller.priority is some(:wind | :cleaner) { tx.allow_when_full() }
-        state.apply(setup.facade, caller, write)
+        state.apply(setup.facade, caller, write, tx.now)
       })
 
       status(setup.facade, write.target)
@@ -45,18 +45,23 @@ fn carry_out(setup: Setup, envelope: Envelope) -> Text {
 
 fn status(facade: Site, target: Target) -> Text {
   match target {
-    :blind(name) => blind_status(facade.window(name))
+    :blind(name) => blind_status(facade, name)
     :facade => "blinds={facade.windows.size} locked={database.state().locked_count(facade)}"
   }
 }
 
-fn blind_status(window: Window) -> Text {
-  blind = database.state().blind(window.name)
-  current = blind.position(position.open)
+fn blind_status(facade: Site, name: Str) -> Text {
+  blind = database.state().blind(name)
+  current = blind.position(facade.automatic_position(name, Clock.now()))
   control = match blind.controller() {
     some((caller, order)) => "{order.priority.name} by={caller}"
     none => "auto"
   }
 
   "height={current.height} slats={current.slats} control={control}"
+}
+
+fn forecast(facade: Site, name: Str, at: Moment) -> Text {
+  automatic = facade.automatic_position(name, at)
+  "reach={facade.reach(name, at)} height={automatic.height} slats={automatic.slats}"
 }
