@@ -20,6 +20,9 @@ data Options is cli.Cli {
   data: cli.File?,      // the folder that holds the standing orders (data by default)
 }
 
+// An alarm rewrites every blind's row, and mustn't be refused because many orders are standing.
+const store_options = saved_state.Options { max_change_bytes: system.no_limit }
+
 data Datagram { sender: net.Peer, bytes: List<u8> }
 
 fn next_datagram(socket: net.Socket) -> tasks.Next<Datagram> {
@@ -67,7 +70,7 @@ fn main() -> u8 {
   }
 
   data: Path = options.data?.path() else "data"
-  with saved_state.Store = database.open_in(data) {
+  with saved_state.Store = database.open_in(data, store_options) {
     database.upkeep().run(() => serve_until_stopped(options.listen, setup))
   }
 }

@@ -1,0 +1,106 @@
+#!/usr/bin/env python3
+"""Runs the built server on real sockets with crowded blinds, and kills it once.
+
+The argument is the number of windows, from 600 to 5,000.
+"""
+import json
+import os
+import socket
+import subprocess
+import sys
+import time
+
+PORT = int(os.environ["PORT"])
+WINDOWS = int(sys.argv[1]) if len(sys.argv) > 1 else 600
+ORDERS_PER_PRIORITY = 100
+
+# With names this long, an alarm on 5,000 blinds is a change of over 64 MiB.
+DOMAIN = "@building-services.facilities.headquarters.example.com"
+
+
+def window(index):
+    left = index % 100 * 3000
+    desks = [
+        dict(left=left + 200, width=1600, distance=distance, depth=800, height=750)
+        for distance in (1500, 3000, 4500)
+    ]
+    floor = index // 100 * 4000
+    return dict(left=left, width=2000, floor=floor, sill=1000, height=2000, room_depth=6000, desks=desks)
+
+
+def write_files():
+    # The buildings shade the lowest five floors.
+    site = {
+        "facing": 180,
+        "windows": {f"w{index}": window(index) for index in range(WINDOWS)},
+        "buildings": [
+            dict(left=left, width=1000, distance=20000, depth=9000, height=40000)
+            for left in range(0, 300000, 1000)
+        ],
+        "sun": {"01-01": {"00:00": {"azimuth": 180, "elevation": 45}}},
+    }
+    with open("site.json", "w") as file:
+        json.dump(site, file)
+
+    roles = {f"timer{index}": 1 for index in range(ORDERS_PER_PRIORITY + 1)}
+    roles.update({f"vane{index}": 3 for index in range(ORDERS_PER_PRIORITY - 1)})
+    roles.update(mast=3, cleo=4)
+    with open("callers", "w") as file:
+        file.writelines(f"{name}{DOMAIN} {role} token-of-the-caller-{name}\n" for name, role in roles.items())
+
+
+def start():
+    arguments = ["--listen", f"127.0.0.1:{PORT}", "--site", "site.json", "--callers", "callers"]
+    server = subprocess.Popen([os.environ["PROGRAM"], *arguments], stdout=subprocess.PIPE)
+    assert server.stdout.readline().startswith(b"listening"), "the server didn't start"
+    return server
+
+
+def expect(caller, number, request, expected):
+    with socket.socket(type=socket.SOCK_DGRAM) as client:
+        client.settimeout(60)
+        client.sendto(f"{number} token-of-the-caller-{caller} {request}".encode(), ("127.0.0.1", PORT))
+        reply = client.recv(2048).decode()
+
+    if " by=" in expected:
+        expected += DOMAIN
+    assert reply == f"{number} {expected}\n", f"{request} gave {reply}"
+
+
+write_files()
+server = start()
+try:
+    for index in range(WINDOWS):
+        height = 100 if index < 500 else 62
+        expect("mast", 0, f"poll w{index}", f"ok height={height} slats=0 control=auto")
+
+    locked = "ok height=62 slats=0 control=cleaner by=cleo"
+    confirmed = f"ok blinds={WINDOWS} locked=1"
+    expect("cleo", 1, "lock w599", locked)
+    for index in range(ORDERS_PER_PRIORITY):
+        expect(f"timer{index}", 1, f"move * {index} 90", confirmed)
+
+    # One full blind refuses the order for all of them.
+    expect("timer99", 2, "withdraw w0", "ok height=98 slats=90 control=schedule by=timer98")
+    expect("timer100", 1, "move * 0 0", "err full")
+    expect("mast", 0, "poll w0", "ok height=98 slats=90 control=schedule by=timer98")
+
+    for index in range(ORDERS_PER_PRIORITY - 1):
+        expect(f"vane{index}", 1, "alarm *", confirmed)
+
+    began = time.monotonic()
+    expect("mast", 1, "alarm *", confirmed)
+    print(f"the alarm took {time.monotonic() - began:.2f} s")
+
+    server.kill()
+    server.wait()
+    server = start()
+    expect("mast", 0, "poll w599", locked)
+    expect("mast", 0, "poll w7", "ok height=100 slats=0 control=wind by=mast")
+    expect("mast", 2, "withdraw *", confirmed)
+    expect("mast", 0, "poll w7", "ok height=100 slats=0 control=wind by=vane98")
+
+    server.terminate()
+    assert server.wait(30) == 0, "the server didn't stop cleanly"
+finally:
+    server.kill()
