@@ -1,4 +1,5 @@
 // These tests run the real main on a simulated network, disk and clock.
+import random
 import tasks
 import server/scenarios {
   checkpoint, move_clock, power_loss, set_disk_fault, start, send_sigterm, udp_connect_to,
@@ -340,5 +341,59 @@ test "a caller can ask how far the sun reaches, now or at any time" {
     expect send("lobby", 0, "sun east 9999-12-31T11:30:00Z") == "ok reach=5249 height=30 slats=31"
     expect send("lobby", 0, "sun east noon") == "err bad_request"
     expect send("lobby", 0, "sun *") == "err no_such_blind"
+  })
+}
+
+// ## A plain model of one blind, written from the spec
+
+data Standing { caller: Text, control: Text, position: Text }
+
+// `standing` is in the order that it was placed.
+fn expected_status(standing: [Standing], automatic: Str) -> (Text, Text) {
+  for control in ["cleaner", "wind", "staff", "schedule"] {
+    if standing.last_where(it => it.control == control) is some(order) {
+      return (order.position, "{control} by={order.caller}")
+    }
+  }
+
+  (automatic, "auto")
+}
+
+test "a long run of orders, withdrawals and power cuts agrees with the model" {
+  set_time_limit(120s)
+  with_server(() => {
+    var rng = random.new(7), standing = List<Standing>(), automatic = "height=100 slats=0"
+    roles = [
+      ("timer", "schedule"),
+      ("ann", "staff"),
+      ("bob", "staff"),
+      ("mast", "wind"),
+      ("cleo", "cleaner"),
+      ("carl", "cleaner"),
+    ]
+    for number in 1..=600 {
+      if number is 200 | 400 {
+        power_loss()
+        start([])
+        move_clock(1h)
+        automatic = if number == 200 { "height=62 slats=0" } else { "height=30 slats=31" }
+      }
+
+      (caller, control) = roles[rng.below(roles.size)]
+      height = rng.below(101)
+      (request, position) = match control {
+        "cleaner" => ("lock east", expected_status(standing, automatic).0)
+        "wind" => ("alarm east", "height=100 slats=0")
+        else => ("move east {height} 45", "height={height} slats=45")
+      }
+
+      // Withdrawals are commoner, so that the lower priorities get their turn.
+      withdraws = rng.below(3) > 0
+      standing.retain(it => it.caller != caller)
+      if not withdraws { standing.push(Standing { caller, control, position }) }
+      (shown, controller) = expected_status(standing, automatic)
+      expect send(caller, number, if withdraws { "withdraw east" } else { request })
+        == "ok {shown} control={controller}"
+    }
   })
 }

@@ -28,7 +28,8 @@ pub State is saved_state.Stored {
       }
     })
 
-    tx.guard_rule("a locked blind doesn't move", locks_hold)
+    kept_locks_hold = tx.keeps_rule("a locked blind doesn't move", locks_hold)
+    proved require kept_locks_hold
   }
 }
 
