@@ -1,2 +1,74 @@
 # Office Sun Blinds
-A UDP server that plays a facade of motorized blinds. SPEC.md says what it's for.
+A UDP server that plays a facade of motorized blinds. It works out how far the sun reaches into each room, past the shadows of nearby buildings, and lowers each blind just enough to keep it off the desks. Schedules, staff, the wind alarm and window cleaners can overrule that with orders, which are saved to disk.
+
+## Running it
+    stet build
+    tmp/main --listen 127.0.0.1:7000 --site example/site.json --callers example/callers
+
+Orders are kept in the folder `data`, or the one that `--data` names. The example is a south facade in London. Try it from bash, in another terminal:
+
+    exec 3<> /dev/udp/127.0.0.1/7000
+    ask() { echo "$*" >&3; timeout 2 head -n 1 <&3; }
+
+    ask 0 demo-token-for-lobby sun 3-west 2027-02-10T12:00:00Z  # 0 ok reach=5990 height=16 slats=40
+    ask 0 demo-token-for-lobby sun 1-west 2027-02-10T12:00:00Z  # 0 ok reach=0 height=100 slats=0
+    ask 1 demo-token-for-ann move 2-east 40 30  # 1 ok height=40 slats=30 control=staff by=ann
+    ask 1 demo-token-for-cleo lock 2-east       # 1 ok height=40 slats=30 control=cleaner by=cleo
+    ask 1 demo-token-for-mast alarm '*'         # 1 ok blinds=9 locked=1
+    ask 0 demo-token-for-lobby poll 2-east      # 0 ok height=40 slats=30 control=cleaner by=cleo
+    ask 2 demo-token-for-cleo withdraw 2-east   # 2 ok height=100 slats=0 control=wind by=mast
+    ask 2 demo-token-for-mast withdraw '*'      # 2 ok blinds=9 locked=0
+    ask 0 demo-token-for-lobby poll 2-east      # 0 ok height=40 slats=30 control=staff by=ann
+
+## The protocol
+A request is one datagram of up to 1,024 bytes, `NUMBER TOKEN COMMAND …`. The reply is `NUMBER ok …` or `NUMBER err REASON`. A datagram that doesn't begin with a number and a token of at least 16 bytes gets no reply.
+
+| Command | Who may | What it does |
+|-|-|-|
+| `poll BLIND` | anyone listed | Gives the blind's position, and who controls it |
+| `sun BLIND [TIME]` | anyone listed | Gives the sun's reach in mm with the blind up, and the automatic position, now or at an RFC 3339 time |
+| `lock BLIND` | cleaner (role 4) | Holds the blind where it is |
+| `alarm BLIND` | wind (role 3) | Raises the blind |
+| `move BLIND HEIGHT SLATS` | staff (role 2), schedule (role 1) | Sets its position |
+| `withdraw BLIND` | anyone listed | Takes back the caller's own order, if there is one |
+
+HEIGHT is the percent of the window that's uncovered, and SLATS is from 0 degrees (level) to 90 (shut). BLIND can be `*` for the whole facade in a poll, a withdrawal, an alarm or a schedule's move. The last four commands are *writes*, and their reply is that of a poll just afterward.
+
+The higher role controls a blind, and among equals the latest order. A caller has one order on a blind, so a new one replaces it. With none standing, control is automatic.
+
+**Each of a caller's writes needs a higher number than their last,** so that a late datagram can't undo a newer one. Count from 1, or use the time in milliseconds. Send one write at a time, and if no reply comes, send the same datagram again, which is safe. `poll` and `sun` take any number.
+
+| Reason | Meaning |
+|-|-|
+| `bad_token`, `bad_request`, `no_such_blind` | That part of the request is wrong |
+| `not_allowed` | The caller's role can't give that order |
+| `stale last=N` | The number isn't above N, which is that of the caller's last write |
+| `too_far_ahead last=N` | The number is more than 10^13 above N |
+| `full` | A blind already has 100 orders of that priority |
+| `try_again` | Saving failed. The write may or may not stand, so send it again |
+
+Tokens travel in the clear, so keep the server on a network that you trust.
+
+## The files
+Both are read at startup. **The callers file** has a line for each caller, with a name, a role and a random token of at least 16 bytes. Role 0 can't place orders.
+
+**The site file** is JSON, as in example/site.json. Lengths are whole millimeters. Every `left` is measured along the facade from one point of your choosing, to the right as you look out.
+- `facing` is the way that the windows look, in degrees clockwise from north.
+- `windows` has up to 5,000, by name. `floor` is above the ground, and `sill` is above the floor. A desk's `distance` is from the glass, and its `height` is above the floor. List a desk under every window that can light it.
+- `buildings` are boxes on the ground, square to the facade and `distance` in front of it.
+- `sun` gives the sun's azimuth and elevation in degrees, by date and time **in UTC**. Each date and each time holds until the next, and the last holds round to the first. So give each date a row for sunset, with an elevation of 0 or less.
+
+## What's proved
+- The highest standing order controls a blind and sets its position, and no two orders tie. A withdrawal hands control to exactly the next highest, or to automatic control if there's none.
+- A lock keeps the position that the blind had. While someone else has it locked, no order or withdrawal moves it, and nor does the sun. No saved change moves a blind that stays locked.
+- Acting on a blind changes only the caller's own order, and gives it their own priority.
+- Automatic control leaves a window open if no rays reach the facade, or if the buildings' shadows between them cover its top edge. Where the rays and the shadows fall is only tested.
+- The test of a write's number passes it only if it's above the last one. That every write goes through that test is only tested.
+
+The rest is only tested. The sun's reach, the shadows, and that a blind keeps the sun off the desks and comes down no further than it must (to 1% of the window), are checked against a separate ray tracer on 3,000 scenes. Tokens, the sun table, parsing, replies, orders on `*`, races, and that confirmed orders survive crashes are tested by examples, simulation and a model. test/load.py loads the built server, and slow/largest.sh does so with 5,000 blinds.
+
+## How it's built
+- **blind.stet** settles one blind's orders, by the ranks in **priority.stet**.
+- **sun.stet**, **rays.stet**, **shadow.stet** and **daylight.stet** go from the time to an automatic position, for the facade in **site.stet**.
+- **state.stet** saves the orders and carries out writes, which **numbering.stet** keeps in order.
+- **main.stet** receives datagrams, and **talk.stet** answers them, with **protocol.stet** and **callers.stet**.
