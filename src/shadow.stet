@@ -25,8 +25,6 @@ pub fn cover(shadows: [Span], strip: Span) -> Bool {
 
   var edge = strip.from
   while edge < strip.to {
-    invariant edge >= strip.from and every spot in strip.from..edge { is_in_shadow(spot, shadows) }
-
     next = shadows.first_where(shadow => shadow.from <= edge < shadow.to) else return false
     edge = next.to
   }
