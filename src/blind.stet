@@ -78,9 +78,20 @@ pub fn Blind.position(self, automatic: Position) -> Position {
   order.position
 }
 
-pub fn Blind.is_locked(self) -> Bool { @orders.any((_, order) => order.priority is :cleaner) }
+pub fn Blind.is_locked(self) -> Bool {
+  claim result == any _, order in @orders { order.priority is :cleaner }
+
+  @orders.any((_, order) => order.priority is :cleaner)
+}
+
+// How many other callers have an order of this priority.
+pub spec fn Blind.rival_count(self, caller: Str, priority: Priority) -> Int {
+  @orders.count((name, order) => name != caller and order.priority == priority)
+}
 
 pub fn Blind.has_room_for(self, caller: Str, priority: Priority) -> Bool {
+  claim result == (@rival_count(caller, priority) < 100)
+
   @orders.count((name, order) => name != caller and order.priority == priority)
     < max_orders_per_priority
 }

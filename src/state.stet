@@ -73,9 +73,56 @@ fn State.act_on(edit self, name: Str, caller: Caller, action: Action, automatic:
   @blinds.put(name, blind)
 }
 
+// Whether the caller's role has this command.
+spec fn may_ask(caller: Caller, action: Action) -> Bool {
+  match action {
+    :move(_) => caller.priority is some(:schedule | :staff)
+    :alarm => caller.priority is some(:wind)
+    :lock => caller.priority is some(:cleaner)
+    :withdraw => true
+  }
+}
+
+spec fn finds_room(caller: Caller, action: Action, blind: Blind) -> Bool {
+  action is :withdraw
+    or (caller.priority is some(priority) and blind.rival_count(caller.name, priority) < 100)
+}
+
+// Whether the caller's order is now just what they asked for, and is the blind's latest.
+spec fn is_obeyed(
+  caller: Caller,
+  action: Action,
+  earlier: Blind,
+  later: Blind,
+  automatic: Position?,
+) -> Bool {
+  order = later.orders.get(caller.name) else return action is :withdraw
+  is_in_position = match action {
+    :move(wanted) => order.position == wanted
+    :alarm => order.position.height == 100 and order.position.slats == 0
+    :lock => automatic is some(unordered) and order.position == earlier.position(unordered)
+    :withdraw => false
+  }
+
+  is_in_position
+    and caller.priority == order.priority
+    and every _, other in earlier.orders { order.turn > other.turn }
+}
+
 // `automatic` is where automatic control would have the blind now. Only a lock needs it, and a lock
 // is for one blind, so it isn't worked out for the whole facade.
 fn act(edit blind: Blind, caller: Caller, action: Action, automatic: Position?) fails Refusal {
+  claim succeeds
+    == (may_ask(caller, action)
+      and finds_room(caller, action, old blind)
+      and (action is not :lock or automatic is not none))
+  claim if succeeds { is_obeyed(caller, action, old blind, blind, automatic) }
+
+  // The wind never finds a blind down after an alarm, unless a cleaner is holding it.
+  claim if succeeds and action is :alarm and not (old blind).is_locked() {
+    every later: Position { blind.position(later).height == 100 }
+  }
+
   // A caller changes only their own order, and it has their own priority.
   claim every other: Text {
     other == caller.name or blind.orders.get(other) == (old blind).orders.get(other)
