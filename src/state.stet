@@ -46,24 +46,145 @@ pub fn State.locked_count(self, facade: Site) -> Int {
   facade.windows.count((name, _) => @blinds.read(name, blind => blind.is_locked()) == true)
 }
 
+// Whether a write is for this blind. Only `withdraw *` reaches one that has left the site file.
+spec fn is_for(write: Write, name: Text, facade: Site) -> Bool {
+  match write.target {
+    :blind(target) => name == target
+    :facade => write.action is :withdraw or facade.windows.has(name)
+  }
+}
+
+spec fn State.is_valid_write(self, facade: Site, caller: Caller, write: Write) -> Bool {
+  match write.target {
+    :blind(name) => facade.windows.has(name) and can_take(@blind(name), caller, write.action)
+    :facade => write.action is :withdraw or @can_all_take(facade, caller, write.action)
+  }
+}
+
+spec fn State.can_all_take(self, facade: Site, caller: Caller, action: Action) -> Bool {
+  caller.priority is some(:schedule | :wind)
+    and every name, _ in facade.windows { can_take(@blind(name), caller, action) }
+}
+
+// Whether this blind has kept its row, and every order that isn't the caller's.
+spec fn State.spares_others(self, before: State, name: Text, caller: Caller) -> Bool {
+  (before.blinds.row(name) is none or @blinds.row(name) is not none) and every other: Text {
+    other == caller.name or @blind(name).orders.get(other) == before.blind(name).orders.get(other)
+  }
+}
+
 // If this fails, its edits have to be discarded, since some blinds may have taken the order.
 pub fn State.apply(edit self, facade: Site, caller: Caller, write: Write, now: Moment)
     fails Refusal {
-  if not numbering.is_new(write, @last_writes.get(caller.name)) { return }
-  match (write.target, write.action) {
-    (:blind(name), action) => @act_on(name, caller, action, facade.automatic_position(name, now))
+  spec before = old self
+  spec last = before.last_writes.row(caller.name)
+  spec jump = write.number - (last?.number else 0)
 
-    // This covers windows that have left the site file, so that one can't return with an old order.
-    (:facade, :withdraw) => for name in @blinds.all().keys() {
-      if @blind(name).orders.has(caller.name) { @act_on(name, caller, :withdraw, none) }
-    }
-    (:facade, action) => {
-      if caller.priority?.may_order_facade != true { fail :not_allowed }
-      for name, _ in facade.windows { @act_on(name, caller, action, none) }
+  // A late or repeated write changes nothing, and is confirmed only if it's a copy of the last one.
+  claim if jump <= 0 { identical(self, before) and succeeds == (last == write) }
+  claim if succeeds { @last_writes.row(caller.name) == write }
+  claim @last_writes.differs_only_at(before.last_writes, caller.name)
+
+  // A new write is taken just when it's valid, and then every blind that it's for obeys it.
+  claim if jump > 0 {
+    succeeds == (jump <= 10_000_000_000_000 and before.is_valid_write(facade, caller, write))
+  }
+
+  claim every name: Text {
+    if succeeds and jump > 0 and is_for(write, name, facade) {
+      spec automatic = if write.action is :lock {
+        some(facade.automatic_position(name, now))
+      } else {
+        none
+      }
+
+      is_obeyed(caller, write.action, before.blind(name), @blind(name), automatic)
     }
   }
 
+  // It leaves other blinds alone, and other callers' orders.
+  claim every name: Text {
+    is_for(write, name, facade) or identical(@blinds.row(name), before.blinds.row(name))
+  }
+
+  claim if succeeds {
+    every name: Text { @spares_others(before, name, caller) }
+  }
+
+  // No write moves a blind that someone else has locked, now or when the sun moves on.
+  claim every name: Text {
+    every cleaner, order in before.blind(name).orders {
+      if succeeds and cleaner != caller.name and order.priority is :cleaner {
+        every later: Position {
+          @blind(name).position(later) == before.blind(name).position(later)
+        }
+      }
+    }
+  }
+
+  // After an alarm, the wind finds no blind down unless a cleaner is holding it.
+  claim every name: Text {
+    if succeeds and jump > 0 and write.action is :alarm and is_for(write, name, facade) {
+      @blind(name).is_locked()
+        or every later: Position { @blind(name).position(later).height == 100 }
+    }
+  }
+
+  if not numbering.is_new(write, @last_writes.get(caller.name)) { return }
+  match (write.target, write.action) {
+    (:blind(name), action) => @act_on(name, caller, action, facade.automatic_position(name, now))
+    (:facade, :withdraw) => @withdraw_everywhere(caller)
+    (:facade, action) => @order_facade(facade, caller, action)
+  }
+
   @last_writes.put(caller.name, write)
+}
+
+// This covers windows that have left the site file, so that one can't return with an old order.
+fn State.withdraw_everywhere(edit self, caller: Caller) fails Refusal {
+  claim succeeds and identical(@last_writes, (old self).last_writes)
+  claim every name: Text { not @blind(name).orders.has(caller.name) }
+  claim every name: Text { @spares_others(old self, name, caller) }
+
+  names = @blinds.all().keys()
+  for done, name in names {
+    invariant every i in 0..done { not @blind(names[i]).orders.has(caller.name) }
+
+    if @blind(name).orders.has(caller.name) { @act_on(name, caller, :withdraw, none) }
+  }
+}
+
+fn State.order_facade(edit self, facade: Site, caller: Caller, action: Action) fails Refusal {
+  proved require action is not :withdraw
+
+  spec before = old self
+  claim succeeds == before.can_all_take(facade, caller, action)
+  claim identical(@last_writes, before.last_writes)
+  claim every name: Text {
+    facade.windows.has(name) or identical(@blinds.row(name), before.blinds.row(name))
+  }
+
+  claim every name, _ in facade.windows {
+    if succeeds {
+      is_obeyed(caller, action, before.blind(name), @blind(name), none)
+        and @spares_others(before, name, caller)
+    }
+  }
+
+  if caller.priority?.may_order_facade != true { fail :not_allowed }
+  for name, _ in facade.windows {
+    invariant every other: Text {
+      if facade.windows.has(other) and not _rest.has(other) {
+        can_take(before.blind(other), caller, action)
+          and is_obeyed(caller, action, before.blind(other), @blind(other), none)
+          and @spares_others(before, other, caller)
+      } else {
+        identical(@blinds.row(other), before.blinds.row(other))
+      }
+    }
+
+    @act_on(name, caller, action, none)
+  }
 }
 
 fn State.act_on(edit self, name: Str, caller: Caller, action: Action, automatic: Position?)
@@ -83,9 +204,11 @@ spec fn may_ask(caller: Caller, action: Action) -> Bool {
   }
 }
 
-spec fn finds_room(caller: Caller, action: Action, blind: Blind) -> Bool {
-  action is :withdraw
-    or (caller.priority is some(priority) and blind.rival_count(caller.name, priority) < 100)
+// Whether the caller may ask for this, and the blind has room for their order.
+spec fn can_take(blind: Blind, caller: Caller, action: Action) -> Bool {
+  if action is :withdraw { return true }
+  priority = caller.priority else return false
+  may_ask(caller, action) and blind.rival_count(caller.name, priority) < 100
 }
 
 // Whether the caller's order is now just what they asked for, and is the blind's latest.
@@ -113,9 +236,7 @@ spec fn is_obeyed(
 // is for one blind, so it isn't worked out for the whole facade.
 fn act(edit blind: Blind, caller: Caller, action: Action, automatic: Position?) fails Refusal {
   claim succeeds
-    == (may_ask(caller, action)
-      and finds_room(caller, action, old blind)
-      and (action is not :lock or automatic is not none))
+    == (can_take(old blind, caller, action) and (action is not :lock or automatic is not none))
   claim if succeeds { is_obeyed(caller, action, old blind, blind, automatic) }
 
   // The wind never finds a blind down after an alarm, unless a cleaner is holding it.
