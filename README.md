@@ -68,7 +68,7 @@ Both are read at startup. **The callers file** has a line for each caller, with 
 The rest is only tested. The sun's reach, the shadows, and that a blind keeps the sun off the desks and comes down no further than it must (to 1% of the window), are checked against a separate ray tracer on 3,000 scenes. Tokens, the sun table, parsing, replies, orders on `*`, races, and that confirmed orders survive crashes are tested by examples, simulation and a model. test/load.py loads the built server, and slow/largest.sh does so with 5,000 blinds.
 
 ## How it's built
-- **blind.stet** settles one blind's orders, by the ranks in **priority.stet**.
+- **blind.stet** settles one blind's orders, by the ranks in **priority.stet**, and **acting.stet** says what each caller may do to it.
 - **sun.stet**, **rays.stet**, **shadow.stet** and **daylight.stet** go from the time to an automatic position, for the facade in **site.stet**.
 - **state.stet** saves the orders and carries out writes, which **numbering.stet** keeps in order.
 - **main.stet** receives datagrams, and **talk.stet** answers them, with **protocol.stet** and **callers.stet**.

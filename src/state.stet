@@ -7,6 +7,7 @@ import ./numbering
 import ./position { Position }
 import ./protocol { Action, Refusal, Write }
 import ./site { Site }
+import ./acting
 
 pub type State {
   blinds: store.Table<Text, Blind> = store.Table(),
@@ -56,14 +57,14 @@ spec fn is_for(write: Write, name: Text, facade: Site) -> Bool {
 
 spec fn State.is_valid_write(self, facade: Site, caller: Caller, write: Write) -> Bool {
   match write.target {
-    :blind(name) => facade.windows.has(name) and can_take(@blind(name), caller, write.action)
+    :blind(name) => facade.windows.has(name) and acting.can_take(@blind(name), caller, write.action)
     :facade => write.action is :withdraw or @can_all_take(facade, caller, write.action)
   }
 }
 
 spec fn State.can_all_take(self, facade: Site, caller: Caller, action: Action) -> Bool {
   caller.priority is some(:schedule | :wind)
-    and every name, _ in facade.windows { can_take(@blind(name), caller, action) }
+    and every name, _ in facade.windows { acting.can_take(@blind(name), caller, action) }
 }
 
 // Whether this blind has kept its row, and every order that isn't the caller's.
@@ -98,7 +99,7 @@ pub fn State.apply(edit self, facade: Site, caller: Caller, write: Write, now: M
         none
       }
 
-      is_obeyed(caller, write.action, before.blind(name), @blind(name), automatic)
+      acting.is_obeyed(caller, write.action, before.blind(name), @blind(name), automatic)
     }
   }
 
@@ -166,7 +167,7 @@ fn State.order_facade(edit self, facade: Site, caller: Caller, action: Action) f
 
   claim every name, _ in facade.windows {
     if succeeds {
-      is_obeyed(caller, action, before.blind(name), @blind(name), none)
+      acting.is_obeyed(caller, action, before.blind(name), @blind(name), none)
         and @spares_others(before, name, caller)
     }
   }
@@ -175,8 +176,8 @@ fn State.order_facade(edit self, facade: Site, caller: Caller, action: Action) f
   for name, _ in facade.windows {
     invariant every other: Text {
       if facade.windows.has(other) and not _rest.has(other) {
-        can_take(before.blind(other), caller, action)
-          and is_obeyed(caller, action, before.blind(other), @blind(other), none)
+        acting.can_take(before.blind(other), caller, action)
+          and acting.is_obeyed(caller, action, before.blind(other), @blind(other), none)
           and @spares_others(before, other, caller)
       } else {
         identical(@blinds.row(other), before.blinds.row(other))
@@ -190,85 +191,6 @@ fn State.order_facade(edit self, facade: Site, caller: Caller, action: Action) f
 fn State.act_on(edit self, name: Str, caller: Caller, action: Action, automatic: Position?)
     fails Refusal {
   var blind = @blind(name)
-  act(edit blind, caller, action, automatic)
+  acting.act(edit blind, caller, action, automatic)
   @blinds.put(name, blind)
-}
-
-// Whether the caller's role has this command.
-spec fn may_ask(caller: Caller, action: Action) -> Bool {
-  match action {
-    :move(_) => caller.priority is some(:schedule | :staff)
-    :alarm => caller.priority is some(:wind)
-    :lock => caller.priority is some(:cleaner)
-    :withdraw => true
-  }
-}
-
-// Whether the caller may ask for this, and the blind has room for their order.
-spec fn can_take(blind: Blind, caller: Caller, action: Action) -> Bool {
-  if action is :withdraw { return true }
-  priority = caller.priority else return false
-  may_ask(caller, action) and blind.rival_count(caller.name, priority) < 100
-}
-
-// Whether the caller's order is now just what they asked for, and is the blind's latest.
-spec fn is_obeyed(
-  caller: Caller,
-  action: Action,
-  earlier: Blind,
-  later: Blind,
-  automatic: Position?,
-) -> Bool {
-  order = later.orders.get(caller.name) else return action is :withdraw
-  is_in_position = match action {
-    :move(wanted) => order.position == wanted
-    :alarm => order.position.height == 100 and order.position.slats == 0
-    :lock => automatic is some(unordered) and order.position == earlier.position(unordered)
-    :withdraw => false
-  }
-
-  is_in_position
-    and caller.priority == order.priority
-    and every _, other in earlier.orders { order.turn > other.turn }
-}
-
-// `automatic` is where automatic control would have the blind now. Only a lock needs it, and a lock
-// is for one blind, so it isn't worked out for the whole facade.
-fn act(edit blind: Blind, caller: Caller, action: Action, automatic: Position?) fails Refusal {
-  claim succeeds
-    == (can_take(old blind, caller, action) and (action is not :lock or automatic is not none))
-  claim if succeeds { is_obeyed(caller, action, old blind, blind, automatic) }
-
-  // The wind never finds a blind down after an alarm, unless a cleaner is holding it.
-  claim if succeeds and action is :alarm and not (old blind).is_locked() {
-    every later: Position { blind.position(later).height == 100 }
-  }
-
-  // A caller changes only their own order, and it has their own priority.
-  claim every other: Text {
-    other == caller.name or blind.orders.get(other) == (old blind).orders.get(other)
-  }
-
-  claim if succeeds and blind.orders.get(caller.name) is some(order) {
-    caller.priority == order.priority
-  }
-
-  // While anyone else has it locked, nothing that a caller asks moves the blind, now or later.
-  claim every cleaner, order in (old blind).orders {
-    if cleaner != caller.name and order.priority is :cleaner {
-      every later: Position { blind.position(later) == (old blind).position(later) }
-    }
-  }
-
-  // This needs no priority, so a caller who has lost theirs can still take their orders back.
-  if action is :withdraw { return blind.withdraw(caller.name) }
-
-  priority = caller.priority else fail :not_allowed
-  if not blind.has_room_for(caller.name, priority) { fail :full }
-  match (action, priority) {
-    (:move(wanted), :schedule | :staff) => blind.place(caller.name, priority, wanted)
-    (:alarm, :wind) => blind.place(caller.name, priority, position.open)
-    (:lock, :cleaner) => blind.lock(caller.name, automatic else fail :not_allowed)
-    else => fail :not_allowed
-  }
 }

@@ -1,0 +1,84 @@
+// What one caller's action does to one blind.
+import ./blind { Blind }
+import ./callers { Caller }
+import ./position { Position }
+import ./protocol { Action, Refusal }
+
+// Whether the caller's role has this command.
+spec fn may_ask(caller: Caller, action: Action) -> Bool {
+  match action {
+    :move(_) => caller.priority is some(:schedule | :staff)
+    :alarm => caller.priority is some(:wind)
+    :lock => caller.priority is some(:cleaner)
+    :withdraw => true
+  }
+}
+
+// Whether the caller may ask for this, and the blind has room for their order.
+pub spec fn can_take(blind: Blind, caller: Caller, action: Action) -> Bool {
+  if action is :withdraw { return true }
+  priority = caller.priority else return false
+  may_ask(caller, action) and blind.rival_count(caller.name, priority) < 100
+}
+
+// Whether the caller's order is now just what they asked for, and is the blind's latest.
+pub spec fn is_obeyed(
+  caller: Caller,
+  action: Action,
+  earlier: Blind,
+  later: Blind,
+  automatic: Position?,
+) -> Bool {
+  order = later.orders.get(caller.name) else return action is :withdraw
+  is_in_position = match action {
+    :move(wanted) => order.position == wanted
+    :alarm => order.position.height == 100 and order.position.slats == 0
+    :lock => automatic is some(unordered) and order.position == earlier.position(unordered)
+    :withdraw => false
+  }
+
+  is_in_position
+    and caller.priority == order.priority
+    and every _, other in earlier.orders { order.turn > other.turn }
+}
+
+// `automatic` is where automatic control would have the blind now. Only a lock needs it, and a lock
+// is for one blind, so it isn't worked out for the whole facade.
+pub fn act(edit blind: Blind, caller: Caller, action: Action, automatic: Position?) fails Refusal {
+  claim succeeds
+    == (can_take(old blind, caller, action) and (action is not :lock or automatic is not none))
+  claim if succeeds { is_obeyed(caller, action, old blind, blind, automatic) }
+
+  // The wind never finds a blind down after an alarm, unless a cleaner is holding it.
+  claim if succeeds and action is :alarm and not (old blind).is_locked() {
+    every later: Position { blind.position(later).height == 100 }
+  }
+
+  // A caller changes only their own order, and it has their own priority.
+  claim every other: Text {
+    other == caller.name or blind.orders.get(other) == (old blind).orders.get(other)
+  }
+
+  claim if succeeds and blind.orders.get(caller.name) is some(order) {
+    caller.priority == order.priority
+  }
+
+  // While anyone else has it locked, nothing that a caller asks moves the blind, now or later.
+  claim every cleaner, order in (old blind).orders {
+    if cleaner != caller.name and order.priority is :cleaner {
+      every later: Position { blind.position(later) == (old blind).position(later) }
+    }
+  }
+
+  // This needs no priority, so a caller who has lost theirs can still take their orders back.
+  if action is :withdraw { return blind.withdraw(caller.name) }
+
+  priority = caller.priority else fail :not_allowed
+  if not blind.has_room_for(caller.name, priority) { fail :full }
+  match (action, priority) {
+    (:move(wanted), :schedule | :staff) => blind.place(caller.name, priority, wanted)
+    (:alarm, :wind) => blind.place(caller.name, priority, position.open)
+    (:lock, :cleaner) => blind.lock(caller.name, automatic else fail :not_allowed)
+    else => fail :not_allowed
+  }
+}
