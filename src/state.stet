@@ -19,7 +19,7 @@ pub State is store.Tables
 pub const database = saved_state.Database<State>.new()
 
 pub State is saved_state.Stored {
-  // This runs after every change, and nothing is saved if the rule is broken.
+  // This runs after every change, and nothing is saved if a rule is broken.
   fn rules(before: State, after: State, edit tx: saved_state.Tx) {
     locks_hold = after.blinds.all_changes(before.blinds, (_, was, now) => {
       match (was, now) {
@@ -31,7 +31,41 @@ pub State is saved_state.Stored {
 
     kept_locks_hold = tx.keeps_rule("a locked blind doesn't move", locks_hold)
     proved require kept_locks_hold
+
+    // Without this, a change could move a locked blind by dropping its lock.
+    orders_are_own = after.blinds.all_changes(before.blinds, (name, was, now) => {
+      after.owners_asked_for(before, name, was else Blind(), now else Blind())
+    })
+
+    kept_orders_are_own = tx.keeps_rule("only its own caller changes an order", orders_are_own)
+    proved require kept_orders_are_own
+
+    numbers_rise = after.last_writes.all_changes(before.last_writes, (_, was, now) => {
+      (now?.number else 0) > (was?.number else 0)
+    })
+
+    kept_numbers_rise = tx.keeps_rule("a caller's numbers only go up", numbers_rise)
+    proved require kept_numbers_rise
   }
+}
+
+// Whether each order that differs between two versions of a blind was asked for by its own caller.
+fn State.owners_asked_for(self, before: State, name: Str, earlier: Blind, later: Blind) -> Bool {
+  earlier.orders.all(
+    (owner, _) => later.orders.has(owner) or @new_action(before, owner, name) is some(:withdraw)
+  )
+    and later.orders.all((owner, order) => {
+      earlier.orders.get(owner) == order
+        or @new_action(before, owner, name) is some(:move(_) | :alarm | :lock)
+    })
+}
+
+// What the caller has asked of this blind since `before`, if anything.
+fn State.new_action(self, before: State, caller: Str, name: Str) -> Action? {
+  write = try @last_writes.get(caller)
+  if before.last_writes.get(caller) == write { return none }
+  if write.target is :blind(target) and target != name { return none }
+  write.action
 }
 
 fn moved_while_locked(earlier: Blind, later: Blind) -> Bool {

@@ -1,0 +1,85 @@
+// These tests break each rule in `State.rules` on purpose, which no write does.
+
+const half_down = Position { height: 50, slats: 45 }
+
+// Cleo has locked the east blind over Ann's order, in a storm. Each has made one write.
+fn locked_in_a_storm() -> State {
+  var state = State {}, east = Blind()
+  east.place("ann", :staff, half_down)
+  east.lock("cleo", position.open)
+  east.place("mast", :wind, position.open)
+  state.blinds.put("east", east)
+  state.record("ann", 1, :blind("east"), :move(half_down))
+  state.record("cleo", 1, :blind("east"), :lock)
+  state.record("mast", 1, :facade, :alarm)
+  state
+}
+
+fn State.record(edit self, caller: Str, number: Int, target: protocol.Target, action: Action) {
+  @last_writes.put(caller, Write { number, target, action })
+}
+
+fn State.edit_blind(edit self, name: Str, change: fn(edit Blind)) {
+  var blind = @blind(name)
+  change(edit blind)
+  @blinds.put(name, blind)
+}
+
+fn is_allowed(change: fn(edit State)) -> Bool {
+  before = locked_in_a_storm()
+  var after = copy before, tx = saved_state.fake_tx("", Moment.epoch())
+  change(edit after)
+  saved_state.run_rules(before, after, edit tx)
+  tx.broken_rule is none
+}
+
+fn may_drop_lock(caller: Str, number: Int, target: protocol.Target, action: Action) -> Bool {
+  is_allowed(state => {
+    state.edit_blind("east", blind => blind.withdraw("cleo"))
+    state.record(caller, number, target, action)
+  })
+}
+
+test "a lock is dropped only by its own cleaner's new withdrawal from that blind" {
+  expect may_drop_lock("cleo", 2, :blind("east"), :withdraw)
+  expect may_drop_lock("cleo", 2, :facade, :withdraw)
+  expect not may_drop_lock("mast", 2, :blind("east"), :withdraw)
+  expect not may_drop_lock("cleo", 2, :blind("west"), :withdraw)
+  expect not may_drop_lock("cleo", 2, :blind("east"), :lock)
+  expect not is_allowed(state => state.blinds.remove("east"))
+}
+
+test "an earlier withdrawal is no excuse for dropping a lock" {
+  var before = locked_in_a_storm(), tx = saved_state.fake_tx("", Moment.epoch())
+  before.record("cleo", 2, :facade, :withdraw)
+  var after = copy before
+  after.edit_blind("east", blind => blind.withdraw("cleo"))
+  saved_state.run_rules(before, after, edit tx)
+  expect tx.broken_rule is not none
+}
+
+test "not even its own cleaner can lock a blind again somewhere else" {
+  expect not is_allowed(state => {
+    var moved = state.blind("east")
+    moved.withdraw("cleo")
+    moved.lock("cleo", position.open)
+    state.blinds.put("east", moved)
+    state.record("cleo", 2, :blind("east"), :lock)
+  })
+}
+
+test "an order is placed or replaced only by its own caller's write" {
+  (name, writer) = (each("east", "west"), each("ann", "bob"))
+  allowed = is_allowed(state => {
+    state.edit_blind(name, blind => blind.place("ann", :staff, position.open))
+    state.record(writer, 2, :blind(name), :move(position.open))
+  })
+
+  expect allowed == (writer == "ann")
+}
+
+test "a caller's last write is never forgotten, or replaced by one that isn't newer" {
+  expect is_allowed(state => state.record("ann", 2, :facade, :withdraw))
+  expect not is_allowed(state => state.record("ann", each(0, 1), :facade, :withdraw))
+  expect not is_allowed(state => state.last_writes.remove("ann"))
+}
