@@ -16,12 +16,12 @@
 7. An order that was confirmed still stands after a crash or a power cut.
 
 ## Other rules that a user would notice
-- An order stands until its caller withdraws it. None expires, and removing a caller from the callers file doesn't end theirs. To clear them, list that name again with a new token, and send `withdraw *`.
-- A name has one role. If the operator changes it, the caller's standing orders keep their old priority.
+- An order stands until its caller withdraws it. None expires, and removing a caller from the callers file doesn't end theirs. To clear them, list that name again with a new token, and send `withdraw *`. The name keeps its numbering, and a `stale` reply says which number to go above.
+- A name has one role. If the operator changes it, the caller's standing orders keep their old priority. A new order still replaces the caller's old one, so a former cleaner's `move` ends their own lock.
 - With several cleaners on one blind, it stays locked until the last of them withdraws.
 - Staff and cleaners can't order `*`. One person shouldn't move everyone's blinds, or shut the wind alarm out of the whole facade.
-- An order on `*` is taken by every blind or by none. It doesn't cover windows that are added to the site file later.
-- A window that leaves the site file keeps its orders, in case it returns. `withdraw *` clears those too.
+- An order on `*` is taken by every blind or by none. It doesn't cover windows that are added to the site file later, until it's placed again with a new number.
+- A window that leaves the site file keeps its orders, in case it returns. Meanwhile only `withdraw *` can clear them.
 - A write that's refused doesn't use up its number.
 - Sun that misses the desks is let in, so a window with no desks stays open. Desks don't shade each other, and nor do walls, frames or clouds.
 - A lowered blind's slats tilt just enough to stop direct sun, taking them to be as wide as they are far apart. They stay level if the sun is high enough.

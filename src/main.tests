@@ -3,7 +3,7 @@ import random
 import tasks
 import server/scenarios {
   checkpoint, move_clock, power_loss, set_disk_fault, start, send_sigterm, udp_connect_to,
-  write_bytes,
+  write_bytes, write_file,
 }
 
 with scenarios
@@ -341,6 +341,108 @@ test "a caller can ask how far the sun reaches, now or at any time" {
     expect send("lobby", 0, "sun east 9999-12-31T11:30:00Z") == "ok reach=5249 height=30 slats=31"
     expect send("lobby", 0, "sun east noon") == "err bad_request"
     expect send("lobby", 0, "sun *") == "err no_such_blind"
+  })
+}
+
+// ## The operator changes the files between runs
+
+fn restart_with(file: Str, contents: Str) {
+  send_sigterm()
+  write_file(file, contents)
+  start([])
+}
+
+fn site_without_east() -> Text { site_json.replace(`"east"`, `"attic"`) }
+
+test "a window that leaves the site file has its orders when it returns" {
+  with_server(() => {
+    _ = send("ann", 1, "move east 20 30")
+    locked = send("cleo", 1, "lock east")
+    restart_with("site.json", site_without_east())
+    expect send("lobby", 0, "poll east") == "err no_such_blind"
+    expect send("cleo", 2, "withdraw east") == "err no_such_blind"
+    expect send("mast", 1, "alarm *") == "ok blinds=2 locked=0"
+
+    restart_with("site.json", site_json)
+    expect send("lobby", 0, "poll east") == locked
+    expect send("cleo", 2, "withdraw east") == "ok height=20 slats=30 control=staff by=ann"
+  })
+}
+
+test "withdrawing from the whole facade clears a window that has left the site file" {
+  with_server(() => {
+    _ = send("ann", 1, "move east 20 30")
+    _ = send("mast", 1, "alarm *")
+    restart_with("site.json", site_without_east())
+    expect send("mast", 2, "withdraw *") == "ok blinds=2 locked=0"
+    restart_with("site.json", site_json)
+    expect send("lobby", 0, "poll east") == "ok height=20 slats=30 control=staff by=ann"
+  })
+}
+
+test "an order on the whole facade covers a new window only when it's placed again" {
+  with_server(() => {
+    _ = send("mast", 1, "alarm *")
+    restart_with("site.json", site_without_east())
+    expect send("mast", 1, "alarm *") == "ok blinds=2 locked=0"
+    expect send("lobby", 0, "poll attic") == "ok height=100 slats=0 control=auto"
+    _ = send("mast", 2, "alarm *")
+    expect send("lobby", 0, "poll attic") == "ok height=100 slats=0 control=wind by=mast"
+  })
+}
+
+test "a lock holds a blind when the site file moves its desk" {
+  with_server(() => {
+    move_clock(1h)
+    _ = send("cleo", 1, "lock east")
+    restart_with("site.json", site_json.replace(`"distance": 1500`, `"distance": 1000`))
+    expect send("lobby", 0, "poll east") == "ok height=62 slats=0 control=cleaner by=cleo"
+    expect send("cleo", 2, "withdraw east") == "ok height=37 slats=0 control=auto"
+  })
+}
+
+test "a caller's new role applies only to their new orders" {
+  with_server(() => {
+    _ = send("ann", 1, "move east 20 30")
+    _ = send("timer", 1, "move * 0 90")
+    restart_with("callers", callers_file.replace("ann   2", "ann 1").replace("timer 1", "timer 2"))
+    expect send("lobby", 0, "poll east") == "ok height=20 slats=30 control=staff by=ann"
+    expect send("lobby", 0, "poll west") == "ok height=0 slats=90 control=schedule by=timer"
+    expect send("timer", 2, "move * 5 5") == "err not_allowed"
+    expect send("timer", 2, "move west 5 5") == "ok height=5 slats=5 control=staff by=timer"
+    expect send("ann", 2, "move east 70 0") == "ok height=70 slats=0 control=schedule by=ann"
+  })
+}
+
+test "a cleaner who loses their role keeps their lock until they end it" {
+  (role, request, reply) = each(
+    (0, "withdraw east", "ok height=0 slats=90 control=schedule by=timer"),
+    (2, "move east 70 0", "ok height=70 slats=0 control=staff by=cleo"),
+  )
+
+  with_server(() => {
+    locked = send("cleo", 1, "lock east")
+    restart_with("callers", callers_file.replace("cleo  4", "cleo {role}"))
+    expect send("timer", 1, "move east 0 90") == locked
+    expect send("cleo", 2, "lock west") == "err not_allowed"
+    expect send("cleo", 2, request) == reply
+  })
+}
+
+test "a removed caller's orders stand, until their name is listed with a new token" {
+  with_server(() => {
+    _ = send("cleo", 1, "lock west")
+    locked = send("cleo", 7, "lock east")
+    others = callers_file.lines().filter(line => not line.starts_with("cleo")).join("\n")
+    restart_with("callers", others)
+    expect send("cleo", 8, "withdraw *") == "err bad_token"
+    expect send("ann", 1, "move east 20 30") == locked
+
+    restart_with("callers", "{others}\ncleo {each(0, 4)} token-of-the-caller-operator\n")
+    expect send("cleo", 8, "withdraw *") == "err bad_token"
+    expect send("operator", 1, "withdraw *") == "err stale last=7"
+    expect send("operator", 8, "withdraw *") == "ok blinds=2 locked=0"
+    expect send("lobby", 0, "poll east") == "ok height=20 slats=30 control=staff by=ann"
   })
 }
 
