@@ -21,7 +21,7 @@ Orders are kept in the folder `data`, or the one that `--data` names. The exampl
     ask 0 demo-token-for-lobby poll 2-east      # 0 ok height=40 slats=30 control=staff by=ann
 
 ## The protocol
-A request is one datagram of up to 1,024 bytes, `NUMBER TOKEN COMMAND …`. The reply is `NUMBER ok …` or `NUMBER err REASON`. A datagram that doesn't begin with a number and a token of at least 16 bytes gets no reply.
+A request is one datagram of up to 1,024 bytes, `NUMBER TOKEN COMMAND …`. The reply is `NUMBER ok …` or `NUMBER err REASON`. A datagram that doesn't begin with a number and a token of at least 16 bytes gets no reply. Nor does one of over 1,024 bytes, and no part of it is carried out.
 
 | Command | Who may | What it does |
 |-|-|-|
@@ -33,6 +33,13 @@ A request is one datagram of up to 1,024 bytes, `NUMBER TOKEN COMMAND …`. The 
 | `withdraw BLIND` | anyone listed | Takes back the caller's own order, if there is one |
 
 HEIGHT is the percent of the window that's uncovered, and SLATS is from 0 degrees (level) to 90 (shut). BLIND can be `*` for the whole facade in a poll, a withdrawal, an alarm or a schedule's move. The last four commands are *writes*, and their reply is that of a poll just afterward.
+
+| A reply about | Goes on, after `NUMBER ok` |
+|-|-|
+| A blind that an order controls | `height=40 slats=30 control=staff by=ann`, where `control` is `schedule`, `staff`, `wind` or `cleaner` |
+| A blind under automatic control | `height=62 slats=0 control=auto`, with no `by` |
+| The whole facade | `blinds=9 locked=1` |
+| The sun | `reach=3000 height=62 slats=0` |
 
 The higher role controls a blind, and among equals the latest order. A caller has one order on a blind, so a new one replaces it. With none standing, control is automatic.
 

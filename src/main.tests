@@ -102,6 +102,15 @@ test "a datagram of another protocol gets no reply" {
   })
 }
 
+test "a datagram of over 1,024 bytes is dropped whole, and the server carries on" {
+  with_server(() => {
+    request = "1 token-of-the-caller-ann move east 20 30"
+    expect send_raw("ann", request.pad_end(each(1_025, 9_000))) == ""
+    expect send("lobby", 0, "poll east") == "ok height=100 slats=0 control=auto"
+    expect send_raw("ann", request.pad_end(1_024)) == "1 ok height=20 slats=30 control=staff by=ann"
+  })
+}
+
 test "the server stops cleanly when it's told to" {
   with_server(() => {
     since = checkpoint()

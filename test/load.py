@@ -67,9 +67,22 @@ def expect(caller, number, request, expected):
     assert reply == f"{number} {expected}\n", f"{request} gave {reply}"
 
 
+def expect_oversized_datagrams_are_dropped():
+    # A real socket could cut a datagram short, which here would leave a valid write.
+    with socket.socket(type=socket.SOCK_DGRAM) as client:
+        client.settimeout(60)
+        for number, size in ((3, 1025), (2, 9000), (1, 1024)):
+            request = f"{number} token-of-the-caller-timer100 withdraw w0".ljust(size)
+            client.sendto(request.encode(), ("127.0.0.1", PORT))
+        reply = client.recv(2048).decode()
+
+    assert reply == "1 ok height=100 slats=0 control=auto\n", f"the first reply was {reply}"
+
+
 write_files()
 server = start()
 try:
+    expect_oversized_datagrams_are_dropped()
     for index in range(WINDOWS):
         height = 100 if index < 500 else 62
         expect("mast", 0, f"poll w{index}", f"ok height={height} slats=0 control=auto")
@@ -82,7 +95,7 @@ try:
 
     # One full blind refuses the order for all of them.
     expect("timer99", 2, "withdraw w0", "ok height=98 slats=90 control=schedule by=timer98")
-    expect("timer100", 1, "move * 0 0", "err full")
+    expect("timer100", 2, "move * 0 0", "err full")
     expect("mast", 0, "poll w0", "ok height=98 slats=90 control=schedule by=timer98")
 
     for index in range(ORDERS_PER_PRIORITY - 1):
