@@ -13,6 +13,9 @@ import ./site
 import ./state { database }
 import ./talk { Setup }
 
+// Nothing changes the saved orders without going through the checks in `carry_out`.
+claim never uses saved_state.Database.change except [talk.carry_out]
+
 data Options is cli.Cli {
   listen: net.Address,  // where callers send their datagrams
   site: cli.File,       // the JSON file that describes the facade

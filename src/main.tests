@@ -85,6 +85,19 @@ test "a stranger is refused in fewer bytes than they sent" {
   })
 }
 
+test "a token is never logged or saved" {
+  with_server(() => {
+    since = checkpoint()
+    _ = send("ann", 1, "move east 20 30")
+    _ = send("eve", 1, "move east 20 30")
+    set_disk_fault(:full)
+    expect send("bob", 1, "move east 20 30") == "err try_again"
+    set_disk_fault(:ok)
+    expect since.was_logged("can't save an order") and not since.was_logged("token-of-the")
+    expect scenarios.count_files_containing("token-of-the") == 1  // That's the callers file.
+  })
+}
+
 test "the server doesn't start if a caller's role is unknown, or they have two" {
   line = each("dora 5 token-of-the-caller-dora", "cleo 2 another-token-of-cleo")
   files: List<(Str, [u8])> = [("site.json", site_json), ("callers", "{callers_file}\n{line}\n")]

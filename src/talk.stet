@@ -2,16 +2,29 @@
 // on disk.
 import error
 import server/rules
+import server/saved_state
+import ./blind { Blind }
 import ./callers { Callers }
+import ./position { Position }
 import ./protocol { Envelope, Refusal, Target }
 import ./site { Site }
-import ./state { database }
+import ./state { State, database }
 
 // What the operator gave the server, which doesn't change while it runs.
 pub data Setup { facade: Site, callers: Callers }
 
 // Returns the reply, or none if the datagram is to be ignored.
 pub fn answer(setup: Setup, datagram: [u8]) -> Text? {
+  // A stranger's reply is made from their own datagram alone, so it can't give anything away.
+  claim if result is some(reply) and not Callers.identify returned some(_) {
+    protocol.open_envelope(datagram) is some(sent) and reply == "{sent.number} err bad_token\n"
+  }
+
+  // A request that isn't carried out is never confirmed.
+  claim if result is some(reply) and not carry_out returned _ {
+    protocol.open_envelope(datagram) is some(sent) and reply.starts_with("{sent.number} err ")
+  }
+
   envelope = try protocol.open_envelope(datagram)
   details = carry_out(setup, envelope) catch e {
     match e {
@@ -27,6 +40,22 @@ pub fn answer(setup: Setup, datagram: [u8]) -> Text? {
 }
 
 fn carry_out(setup: Setup, envelope: Envelope) -> Text {
+  claim if succeeds { Callers.identify returned some(_) }
+  claim before Callers.identify(_, token) { token == envelope.token }
+
+  // The only write that's tried is the one in the request, as the owner of the request's token.
+  claim before State.apply(_, _, writer, write, _) {
+    envelope.request() == :write(write)
+      and any Callers.identify(_, _) returned known { known == writer }
+  }
+
+  // A write is confirmed only after the store has taken it.
+  claim if succeeds and envelope.request() is some(:write(_)) {
+    State.apply returned _ and saved_state.Database.change returned _
+  }
+
+  claim if envelope.request() is not some(:write(_)) { saved_state.Database.change never called }
+
   caller = setup.callers.identify(envelope.token) else fail Refusal.bad_token
   request = envelope.request() else fail Refusal.bad_request
   match request {
@@ -45,14 +74,25 @@ fn carry_out(setup: Setup, envelope: Envelope) -> Text {
 
 fn status(facade: Site, target: Target) -> Text {
   match target {
-    :blind(name) => blind_status(facade, name)
+    :blind(name) =>
+      blind_status(database.state().blind(name), facade.automatic_position(name, Clock.now()))
     :facade => "blinds={facade.windows.size} locked={database.state().locked_count(facade)}"
   }
 }
 
-fn blind_status(facade: Site, name: Str) -> Text {
-  blind = database.state().blind(name)
-  current = blind.position(facade.automatic_position(name, Clock.now()))
+fn blind_status(blind: Blind, automatic: Position) -> Text {
+  claim if blind.orders.is_empty() {
+    result == "height={automatic.height} slats={automatic.slats} control=auto"
+  }
+
+  claim every caller, order in blind.orders {
+    spec at = order.position
+    if blind.is_led_by(caller) {
+      result == "height={at.height} slats={at.slats} control={order.priority.name} by={caller}"
+    }
+  }
+
+  current = blind.position(automatic)
   control = match blind.controller() {
     some((caller, order)) => "{order.priority.name} by={caller}"
     none => "auto"
