@@ -61,7 +61,7 @@ pub fn Window.automatic_position(self, buildings: [Building], sun: Rays?) -> Pos
 
   light = @sunlight(buildings, sun) else return position.open
   for percent in 0..100 {
-    if @lights_a_desk(percent, buildings, light) {
+    if @lights_a_desk(@band(percent), buildings, light) {
       return Position { height: percent, slats: cutoff_angle(light) }
     }
   }
@@ -69,14 +69,32 @@ pub fn Window.automatic_position(self, buildings: [Building], sun: Rays?) -> Pos
   position.open
 }
 
-// Whether any sun would fall on a desk through the band of glass from `percent` of the way up to
-// the next percent. It takes the band to be as sunny as its top, so it errs toward yes.
-fn Window.lights_a_desk(self, percent: Int, buildings: [Building], light: Rays) -> Bool {
-  bottom = @sill + @height * percent / 100
-  top = @sill + (@height * (percent + 1)).ceil_div(100)
-  strips = @desks.filter_map(desk => @strip_toward(desk, Span { from: bottom, to: top }, light))
+// The heights of the glass from `percent` of the way up to the next percent, rounded outward.
+fn Window.band(self, percent: Int) -> Span {
+  Span {
+    from: @sill + @height * percent / 100,
+    to: @sill + (@height * (percent + 1)).ceil_div(100),
+  }
+}
+
+// Whether any sun would fall on a desk through this band of glass. A shadow's edge may cross the
+// band, so one that's in doubt is halved, down to a single millimeter.
+fn Window.lights_a_desk(self, band: Span, buildings: [Building], light: Rays) -> Bool {
+  require band.from < band.to
+  decreases band.to - band.from
+
+  if not @may_light_a_desk(band, buildings, light) { return false }
+  if band.to - band.from == 1 { return true }
+  middle = (band.from + band.to) / 2
+  @lights_a_desk(Span { from: middle, to: band.to }, buildings, light)
+    or @lights_a_desk(Span { from: band.from, to: middle }, buildings, light)
+}
+
+// This takes the band to be as sunny as its top, so it errs toward yes.
+fn Window.may_light_a_desk(self, band: Span, buildings: [Building], light: Rays) -> Bool {
+  strips = @desks.filter_map(desk => @strip_toward(desk, band, light))
   if strips.is_empty() { return false }
-  shadows = @shadows_below(top, buildings, light)
+  shadows = @shadows_below(band.to, buildings, light)
   strips.any(strip => not shadow.cover(shadows, strip))
 }
 

@@ -61,3 +61,12 @@ test "a partly shaded window is covered only where the sun still comes through" 
   expect office.automatic_position([across_the_street(0, 2_000, 32_600)], light).height == 80
   expect office.automatic_position([across_the_street(100, 1_800, 40_000)], light) == position.open
 }
+
+test "a blind stays up if a shadow only just covers the desk" {
+  // The ray to this desk's far edge crosses the glass 2,550 above the floor, in the 78th percent.
+  shallow = Window { ..office, desks: [Desk { ..desk, depth: 300 }] }
+  light = sun_at(180.0, 45.0)
+  expect shallow.automatic_position([across_the_street(0, 2_000, 32_549)], light).height == 77
+  expect shallow.automatic_position([across_the_street(0, 2_000, each(32_550, 32_559))], light)
+    == position.open
+}

@@ -47,13 +47,13 @@ fn Scene.is_lit(self, x: F64, z: F64, padding: F64) -> Bool {
   })
 }
 
-// Whether the ray that comes in at this spot lands on a desk, or at most `above` over one.
-fn Scene.meets_a_desk(self, x: F64, z: F64, padding: Vector, above: Int = 0) -> Bool {
+// Whether the ray that comes in at this spot lands on a desk.
+fn Scene.meets_a_desk(self, x: F64, z: F64, padding: Vector) -> Bool {
   step = @to_sun()
   @window.desks.any(it => {
     block = Block {
       low: [it.left, -it.distance - it.depth, it.height],
-      high: [it.left + it.width, -it.distance, it.height + above],
+      high: [it.left + it.width, -it.distance, it.height],
     }
 
     hits([x, 0.0, z], [-step[0], -step[1], -step[2]], block, padding)
@@ -131,10 +131,12 @@ fn Scene.check_desks_are_shaded(self, chosen: Position) {
 }
 
 fn Scene.check_lowering_was_needed(self, chosen: Position) {
-  z = @blind_edge(chosen.height + 1)
-  expect @columns(1).any(x => {
-    @meets_a_desk(x, z, [margin; 3], above: @window.height / 100) and @is_lit(x, z, -margin)
-  })
+  top = @blind_edge(chosen.height + 1)
+  rows = List.filled_by(@window.height / 100 + 2, drop => top - F64(drop))
+  columns = @columns(1)
+  expect rows.any(
+    z => columns.any(x => @meets_a_desk(x, z, [margin; 3]) and @is_lit(x, z, -margin))
+  )
 
   step = @to_sun()
   less_tilt = F64(chosen.slats - 1).to_radians()
