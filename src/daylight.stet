@@ -92,6 +92,8 @@ fn Window.lights_a_desk(self, band: Span, buildings: [Building], light: Rays) ->
 
 // This takes the band to be as sunny as its top, so it errs toward yes.
 fn Window.may_light_a_desk(self, band: Span, buildings: [Building], light: Rays) -> Bool {
+  proved require band.from < band.to
+
   strips = @desks.filter_map(desk => @strip_toward(desk, band, light))
   if strips.is_empty() { return false }
   shadows = @shadows_below(band.to, buildings, light)
@@ -100,6 +102,8 @@ fn Window.may_light_a_desk(self, band: Span, buildings: [Building], light: Rays)
 
 // Returns the part of a band of glass that's between the desk and the sun. It may be empty.
 fn Window.strip_toward(self, desk: Desk, band: Span, light: Rays) -> Span? {
+  proved require band.from < band.to
+
   depths = Span { from: desk.distance, to: desk.distance + desk.depth }
   rises = Span { from: band.from - desk.height, to: band.to - desk.height }
   drift = try light.drift(depths, rises)

@@ -1,15 +1,37 @@
 // The shadows that nearby buildings cast on the facade.
-import ./rays { Distance, Extent, Offset, Rays, Span }
+import ./rays { Between, Block, Distance, Extent, Offset, Rays, Span }
 
 // A box that stands on the ground, square to the facade and `distance` in front of it.
 pub data Building { left: Offset, width: Extent, distance: Distance, depth: Extent, height: Extent }
 
+// Whether a ray toward the sun from somewhere in the millimeter after `spot` runs into the
+// building.
+spec fn Building.hides(self, spot: Int, level: Int, light: Rays) -> Bool {
+  light.enters(Block {
+    along: Between { low: @left - (spot + 1), high: @left + @width - spot },
+    out: Between { low: @distance, high: @distance + @depth },
+    up: Between { low: 0, high: @height - level },
+  })
+}
+
+pub spec fn is_hidden(spot: Int, level: Int, buildings: [Building], light: Rays) -> Bool {
+  any building in buildings { building.hides(spot, level, light) }
+}
+
 // Returns the parts of the facade that are in shadow at this height above the ground.
 pub fn shadows_at(level: Int, buildings: [Building], light: Rays) -> List<Span> {
+  claim every spot: Int {
+    is_in_shadow(spot, result) == is_hidden(spot, level, buildings, light)
+  }
+
   buildings.filter_map(building => building.shadow_at(level, light))
 }
 
 fn Building.shadow_at(self, level: Int, light: Rays) -> Span? {
+  claim every spot: Int {
+    (result is some(shadow) and shadow.from <= spot < shadow.to) == @hides(spot, level, light)
+  }
+
   depths = Span { from: @distance, to: @distance + @depth }
   drift = try light.drift(depths, Span { from: 0, to: @height - level })
   Span { from: @left - drift.to, to: @left + @width - drift.from }
