@@ -1,6 +1,8 @@
 // How far the sun reaches into a room, and what automatic control does about it.
+part proofs/daylight
+
 import ./position { Position, SlatAngle }
-import ./rays { Distance, Extent, Offset, Rays, Span }
+import ./rays { Between, Block, Distance, Extent, Offset, Rays, Span }
 import ./shadow { Building }
 
 // The top of a desk. `left` is measured along the facade, as a window's is, `distance` is from the
@@ -28,11 +30,38 @@ fn Window.shadows_below(self, height: Int, buildings: [Building], light: Rays) -
   shadow.shadows_at(@floor + height - 1, buildings, light)
 }
 
-// The sun isn't on the facade, or every spot along the window's top is in some building's shadow.
+// The sun isn't on the facade, or a building hides it from every spot along the window's top.
 pub spec fn Window.is_shaded(self, buildings: [Building], sun: Rays?) -> Bool {
   light = sun else return true
   every spot in @left..@left + @width {
-    shadow.is_in_shadow(spot, @shadows_below(@top(), buildings, light))
+    shadow.is_hidden(spot, @floor + @sill + @height - 1, buildings, light)
+  }
+}
+
+// A ray from the desk crosses the millimeter of glass after `spot`, between these two heights, if
+// it enters this.
+spec fn Desk.view(self, spot: Int, bottom: Int, top: Int) -> Block {
+  Block {
+    along: Between { low: spot - (@left + @width), high: spot + 1 - @left },
+    out: Between { low: @distance, high: @distance + @depth },
+    up: Between { low: bottom - @height, high: top - @height },
+  }
+}
+
+// Whether the row of glass at this height has a square millimeter that's in the sun, and is in line
+// with a desk.
+spec fn Window.glares_at(self, level: Int, buildings: [Building], light: Rays) -> Bool {
+  any spot in @left..@left + @width {
+    not shadow.is_hidden(spot, @floor + level, buildings, light)
+      and any desk in @desks { light.enters(desk.view(spot, level, level + 1)) }
+  }
+}
+
+// Whether sun would come in under a blind that's `percent` of the way up, and fall on a desk.
+pub spec fn Window.glares_under(self, percent: Int, buildings: [Building], sun: Rays?) -> Bool {
+  light = sun else return false
+  any level in @sill..@sill + @height {
+    (level - @sill) * 100 < @height * percent and @glares_at(level, buildings, light)
   }
 }
 
@@ -58,9 +87,15 @@ pub fn Window.reach(self, buildings: [Building], sun: Rays?) -> Distance {
 // enough to stop the rest.
 pub fn Window.automatic_position(self, buildings: [Building], sun: Rays?) -> Position {
   claim if @is_shaded(buildings, sun) or @desks.is_empty() { result == position.open }
+  claim not @glares_under(result.height, buildings, sun)
+  claim result == position.open
+    or (result.height < 100 and @glares_under(result.height + 1, buildings, sun))
 
+  proof shade_has_no_glare(self, buildings, sun)
   light = @sunlight(buildings, sun) else return position.open
   for percent in 0..100 {
+    invariant not @glares_under(percent, buildings, sun)
+
     if @lights_a_desk(@band(percent), buildings, light) {
       return Position { height: percent, slats: cutoff_angle(light) }
     }
@@ -82,8 +117,16 @@ fn Window.band(self, percent: Int) -> Span {
 fn Window.lights_a_desk(self, band: Span, buildings: [Building], light: Rays) -> Bool {
   require band.from < band.to
   decreases band.to - band.from
+  claim result == any level in band.from..band.to { @glares_at(level, buildings, light) }
 
-  if not @may_light_a_desk(band, buildings, light) { return false }
+  if not @may_light_a_desk(band, buildings, light) {
+    prove every level in band.from..band.to { not @glares_at(level, buildings, light) } by {
+      glare_is_in_band(self, level, band.from, band.to, buildings, light)
+    }
+
+    return false
+  }
+
   if band.to - band.from == 1 { return true }
   middle = (band.from + band.to) / 2
   @lights_a_desk(Span { from: middle, to: band.to }, buildings, light)
@@ -93,16 +136,25 @@ fn Window.lights_a_desk(self, band: Span, buildings: [Building], light: Rays) ->
 // This takes the band to be as sunny as its top, so it errs toward yes.
 fn Window.may_light_a_desk(self, band: Span, buildings: [Building], light: Rays) -> Bool {
   proved require band.from < band.to
+  claim result == any spot in @left..@left + @width {
+    not shadow.is_hidden(spot, @floor + band.to - 1, buildings, light)
+      and any desk in @desks { light.enters(desk.view(spot, band.from, band.to)) }
+  }
 
-  strips = @desks.filter_map(desk => @strip_toward(desk, band, light))
-  if strips.is_empty() { return false }
+  if @desks.all(desk => @strip_toward(desk, band, light) is none) { return false }
   shadows = @shadows_below(band.to, buildings, light)
-  strips.any(strip => not shadow.cover(shadows, strip))
+  @desks.any(
+    desk => @strip_toward(desk, band, light) is some(strip) and not shadow.cover(shadows, strip)
+  )
 }
 
 // Returns the part of a band of glass that's between the desk and the sun. It may be empty.
 fn Window.strip_toward(self, desk: Desk, band: Span, light: Rays) -> Span? {
   proved require band.from < band.to
+  claim every spot: Int {
+    (result is some(strip) and strip.from <= spot < strip.to)
+      == (@left <= spot < @left + @width and light.enters(desk.view(spot, band.from, band.to)))
+  }
 
   depths = Span { from: desk.distance, to: desk.distance + desk.depth }
   rises = Span { from: band.from - desk.height, to: band.to - desk.height }

@@ -4,18 +4,36 @@ import ./rays { Between, Block, Distance, Extent, Offset, Rays, Span }
 // A box that stands on the ground, square to the facade and `distance` in front of it.
 pub data Building { left: Offset, width: Extent, distance: Distance, depth: Extent, height: Extent }
 
-// Whether a ray toward the sun from somewhere in the millimeter after `spot` runs into the
-// building.
-spec fn Building.hides(self, spot: Int, level: Int, light: Rays) -> Bool {
-  light.enters(Block {
+// A ray from somewhere in the millimeter after `spot` runs into the building if it enters this.
+spec fn Building.block(self, spot: Int, level: Int) -> Block {
+  Block {
     along: Between { low: @left - (spot + 1), high: @left + @width - spot },
     out: Between { low: @distance, high: @distance + @depth },
     up: Between { low: 0, high: @height - level },
-  })
+  }
 }
 
+// Whether a building is between the sun and that millimeter of the facade.
 pub spec fn is_hidden(spot: Int, level: Int, buildings: [Building], light: Rays) -> Bool {
-  any building in buildings { building.hides(spot, level, light) }
+  any building in buildings { light.enters(building.block(spot, level)) }
+}
+
+// Buildings stand on the ground, so whatever is under a shadow is in shadow too.
+pub proof fn shadows_reach_the_ground(
+  buildings: [Building],
+  light: Rays,
+  spot: Int,
+  lower: Int,
+  upper: Int,
+) {
+  require lower <= upper
+  claim if is_hidden(spot, upper, buildings, light) { is_hidden(spot, lower, buildings, light) }
+
+  prove every building in buildings {
+    if light.enters(building.block(spot, upper)) { light.enters(building.block(spot, lower)) }
+  } by {
+    rays.enters_larger(light, building.block(spot, upper), building.block(spot, lower))
+  }
 }
 
 // Returns the parts of the facade that are in shadow at this height above the ground.
@@ -29,7 +47,8 @@ pub fn shadows_at(level: Int, buildings: [Building], light: Rays) -> List<Span> 
 
 fn Building.shadow_at(self, level: Int, light: Rays) -> Span? {
   claim every spot: Int {
-    (result is some(shadow) and shadow.from <= spot < shadow.to) == @hides(spot, level, light)
+    (result is some(shadow) and shadow.from <= spot < shadow.to)
+      == light.enters(@block(spot, level))
   }
 
   depths = Span { from: @distance, to: @distance + @depth }

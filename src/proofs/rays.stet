@@ -122,3 +122,13 @@ proof fn ends_are_enough(light: Rays, block: Block) {
     drifts_one_way(end, top, light.along, block.along)
   }
 }
+
+pub proof fn enters_larger(light: Rays, inner: Block, outer: Block) {
+  require inner.along == outer.along, inner.out == outer.out
+  require outer.up.low <= inner.up.low, inner.up.high <= outer.up.high
+  claim if light.enters(inner) { light.enters(outer) }
+
+  prove every trip: Trip {
+    if light.ends_in(trip, inner) { light.ends_in(trip, outer) }
+  }
+}
