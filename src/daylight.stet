@@ -79,6 +79,12 @@ pub fn Window.reach(self, buildings: [Building], sun: Rays?) -> Distance {
   claim (result == 0) == @is_shaded(buildings, sun)
   claim result <= @room_depth
 
+  // The ray through the top of the glass lands in the last millimeter, or meets the back wall.
+  claim if result > 0 and sun is some(light) {
+    (result - 1) * light.up < (@sill + @height) * light.out
+      and (result == @room_depth or (@sill + @height) * light.out <= result * light.up)
+  }
+
   light = @sunlight(buildings, sun) else return 0
   min((@top() * light.out).ceil_div(light.up), @room_depth)
 }

@@ -34,9 +34,33 @@ fn Site.window(self, name: Str) -> read Window fails Refusal {
 fn Site.rays_at(self, now: Moment) -> Rays? { rays.toward(sun.direction_at(@sun, now), @facing) }
 
 pub fn Site.reach(self, name: Str, now: Moment) -> Distance fails Refusal {
+  claim succeeds == @windows.has(name)
+  claim if succeeds and @windows.get(name) is some(window) {
+    result == window.reach(@buildings, @rays_at(now))
+  }
+
   @window(name).reach(@buildings, @rays_at(now))
 }
 
 pub fn Site.automatic_position(self, name: Str, now: Moment) -> Position fails Refusal {
+  spec light = @rays_at(now)
+  claim succeeds == @windows.has(name)
+  claim if succeeds and @windows.get(name) is some(window) and window.is_shaded(@buildings, light) {
+    result == Position { height: 100, slats: 0 }
+  }
+
+  // No sun gets under the blind to a desk, and some would if it were one percent higher.
+  claim if succeeds and @windows.get(name) is some(window) {
+    not window.glares_under(result.height, @buildings, light)
+      and (result.height == 100 or window.glares_under(result.height + 1, @buildings, light))
+  }
+
+  // Nobody loses daylight for nothing.
+  claim if succeeds
+      and @windows.get(name) is some(window)
+      and not window.glares_under(100, @buildings, light) {
+    result == Position { height: 100, slats: 0 }
+  }
+
   @window(name).automatic_position(@buildings, @rays_at(now))
 }

@@ -29,5 +29,14 @@ pub fn direction_at(table: Table, now: Moment) -> Direction {
 
 // Years and days come round again, so before the first key, the last one is still in force.
 fn in_force(keys: [Text], now: Str) -> Text {
+  claim keys.has(result)
+  claim every key in keys {
+    if key <= now { key <= result <= now }
+  }
+
+  claim if keys.all(key => key > now) {
+    every key in keys { key <= result }
+  }
+
   keys.filter(key => key <= now).max() else keys.max() else panic("a table isn't empty")
 }
