@@ -276,6 +276,36 @@ test "an order that's sent again is confirmed, but doesn't jump ahead of a later
   })
 }
 
+test "a copy of a write isn't confirmed while the first is still on its way to the disk" {
+  with_server(() => {
+    request = "1 token-of-the-caller-cleo lock east"
+    locked = "ok height=100 slats=0 control=cleaner by=cleo"
+    set_disk_fault(:slow(2s))
+    udp_connect_to("first", 8090)
+    expect write_bytes("first", request, 100ms).bytes().is_empty()
+    expect send("lobby", 0, "poll east") == "ok height=100 slats=0 control=auto"
+    expect send_raw("second", request) == "1 {locked}"
+
+    power_loss()
+    set_disk_fault(:ok)
+    start([])
+    expect send("lobby", 0, "poll east") == locked
+  })
+}
+
+test "a lock stands if it races copies of itself and of an older withdrawal" {
+  with_server(() => {
+    requests = [(1, "withdraw *"), (2, "lock east"), (1, "withdraw *"), (2, "lock east")]
+    replies = simulate(only: [], () => tasks.map_index(requests.size, i => {
+      send_raw("socket-{i}", "{requests[i].0} token-of-the-caller-cleo {requests[i].1}")
+    }))
+
+    locked = "ok height=100 slats=0 control=cleaner by=cleo"
+    expect replies[1] == "2 {locked}" and replies[3] == "2 {locked}"
+    expect send("lobby", 0, "poll east") == locked
+  })
+}
+
 test "a number can be a time in milliseconds, but can't use up a caller's numbers" {
   with_server(() => {
     expect send("cleo", 0, "lock east") == "err stale last=0"
