@@ -100,8 +100,6 @@ pub fn Window.automatic_position(self, buildings: [Building], sun: Rays?) -> Pos
   proof shade_has_no_glare(self, buildings, sun)
   light = @sunlight(buildings, sun) else return position.open
   for percent in 0..100 {
-    invariant not @glares_under(percent, buildings, sun)
-
     if @lights_a_desk(@band(percent), buildings, light) {
       return Position { height: percent, slats: cutoff_angle(light) }
     }

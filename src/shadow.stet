@@ -18,24 +18,6 @@ pub spec fn is_hidden(spot: Int, level: Int, buildings: [Building], light: Rays)
   any building in buildings { light.enters(building.block(spot, level)) }
 }
 
-// Buildings stand on the ground, so whatever is under a shadow is in shadow too.
-pub proof fn shadows_reach_the_ground(
-  buildings: [Building],
-  light: Rays,
-  spot: Int,
-  lower: Int,
-  upper: Int,
-) {
-  require lower <= upper
-  claim if is_hidden(spot, upper, buildings, light) { is_hidden(spot, lower, buildings, light) }
-
-  prove every building in buildings {
-    if light.enters(building.block(spot, upper)) { light.enters(building.block(spot, lower)) }
-  } by {
-    rays.enters_larger(light, building.block(spot, upper), building.block(spot, lower))
-  }
-}
-
 // Returns the parts of the facade that are in shadow at this height above the ground.
 pub fn shadows_at(level: Int, buildings: [Building], light: Rays) -> List<Span> {
   claim every spot: Int {

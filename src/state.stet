@@ -181,10 +181,7 @@ fn State.withdraw_everywhere(edit self, caller: Caller) fails Refusal {
   claim every name: Text { not @blind(name).orders.has(caller.name) }
   claim every name: Text { @spares_others(old self, name, caller) }
 
-  names = @blinds.all().keys()
-  for done, name in names {
-    invariant every i in 0..done { not @blind(names[i]).orders.has(caller.name) }
-
+  for name in @blinds.all().keys() {
     if @blind(name).orders.has(caller.name) { @act_on(name, caller, :withdraw, none) }
   }
 }

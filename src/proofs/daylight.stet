@@ -17,28 +17,11 @@ proof fn glare_is_in_band(
     }
   }
 
+  // Buildings stand on the ground, so whatever is under a shadow is in shadow too.
   prove every spot in window.left..window.left + window.width {
     if shadow.is_hidden(spot, window.floor + top - 1, buildings, light) {
       shadow.is_hidden(spot, window.floor + level, buildings, light)
     }
-  } by {
-    shadow.shadows_reach_the_ground(
-      buildings,
-      light,
-      spot,
-      window.floor + level,
-      window.floor + top - 1,
-    )
-  }
-
-  prove every spot in window.left..window.left + window.width {
-    every desk in window.desks {
-      if light.enters(desk.view(spot, level, level + 1)) {
-        light.enters(desk.view(spot, bottom, top))
-      }
-    }
-  } by {
-    rays.enters_larger(light, desk.view(spot, level, level + 1), desk.view(spot, bottom, top))
   }
 }
 

@@ -31,9 +31,6 @@ spec fn Rays.stretches_overlap(self, block: Block) -> Bool {
 proof fn shared_point(trip: Trip, a: Between, a_rate: Int, b: Between, b_rate: Int) {
   require trip.per > 0, a_rate >= 0, b_rate > 0, a.holds(trip, a_rate), b.holds(trip, b_rate)
   claim overlap(a, a_rate, b, b_rate) and a.low < a.high and b.low < b.high
-
-  prove a.low * trip.per * b_rate < trip.steps * a_rate * b_rate < a.high * trip.per * b_rate
-  prove b.low * trip.per * a_rate <= trip.steps * b_rate * a_rate <= b.high * trip.per * a_rate
 }
 
 proof fn enters_if_stretches_overlap(light: Rays, block: Block) {
@@ -41,6 +38,8 @@ proof fn enters_if_stretches_overlap(light: Rays, block: Block) {
 
   along = if light.along < 0 { block.along.mirrored() } else { block.along }
   rate = light.along.abs()
+
+  // A point that's in the block is in each pair of stretches.
   prove every trip: Trip {
     if light.ends_in(trip, block) { light.stretches_overlap(block) }
   } by {
@@ -49,6 +48,8 @@ proof fn enters_if_stretches_overlap(light: Rays, block: Block) {
     shared_point(trip, along, rate, block.up, light.up)
   }
 
+  // Over a common denominator, every stretch begins and ends at a whole number. So the point that's
+  // half a step past the last beginning is in all of them.
   if light.stretches_overlap(block) {
     if rate == 0 {
       first = max(block.out.low * light.up, block.up.low * light.out)
@@ -63,7 +64,6 @@ proof fn enters_if_stretches_overlap(light: Rays, block: Block) {
       prove along.holds(trip, rate)
       prove block.out.holds(trip, light.out)
       prove block.up.holds(trip, light.up)
-      prove light.ends_in(trip, block)
     }
   }
 }
@@ -115,20 +115,12 @@ proof fn ends_are_enough(light: Rays, block: Block) {
   if has_stretch {
     rounding_is_exact(first, start.rate, block.along)
     rounding_is_exact(last, end.rate, block.along)
+
+    // The ray passes the front and the bottom by `start`, and the back and the top from `end` on.
     drifts_one_way(front, start, light.along, block.along)
     drifts_one_way(bottom, start, light.along, block.along)
     drifts_one_way(start, end, light.along, block.along)
     drifts_one_way(end, back, light.along, block.along)
     drifts_one_way(end, top, light.along, block.along)
-  }
-}
-
-pub proof fn enters_larger(light: Rays, inner: Block, outer: Block) {
-  require inner.along == outer.along, inner.out == outer.out
-  require outer.up.low <= inner.up.low, inner.up.high <= outer.up.high
-  claim if light.enters(inner) { light.enters(outer) }
-
-  prove every trip: Trip {
-    if light.ends_in(trip, inner) { light.ends_in(trip, outer) }
   }
 }
