@@ -75,7 +75,14 @@ fn moved_while_locked(earlier: Blind, later: Blind) -> Bool {
 }
 
 // A blind has no row until its first order.
-pub fn State.blind(self, name: Str) -> Blind { @blinds.get(name) else Blind() }
+pub fn State.blind(self, name: Str) -> Blind {
+  claim match @blinds.row(name) {
+    some(saved) => identical(result, saved)
+    none => result.orders.is_empty()
+  }
+
+  @blinds.get(name) else Blind()
+}
 
 pub fn State.locked_count(self, facade: Site) -> Int {
   facade.windows.count((name, _) => @blinds.read(name, blind => blind.is_locked()) == true)
