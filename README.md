@@ -66,16 +66,39 @@ Both are read at startup. **The callers file** has a line for each caller, with 
 - `sun` gives the sun's azimuth and elevation in degrees, by date and time **in UTC**. Each date and each time holds until the next, and the last holds round to the first. So give each date a row for sunset, with an elevation of 0 or less.
 
 ## What's proved
+**Control**
 - The highest standing order controls a blind and sets its position, and no two orders tie. A withdrawal hands control to exactly the next highest, or to automatic control if there's none.
-- A lock keeps the position that the blind had. While someone else has it locked, no order or withdrawal moves it, and nor does the sun. No saved change moves a blind that stays locked.
-- Acting on a blind changes only the caller's own order, and gives it their own priority.
-- Automatic control leaves a window open if no rays reach the facade, or if the buildings' shadows between them cover its top edge. Where the rays and the shadows fall is only tested.
-- The test of a write's number passes it only if it's above the last one. That every write goes through that test is only tested.
+- A lock keeps the position that the blind had. While someone else has it locked, no order or withdrawal moves it, and nor does the sun.
+- An alarm raises every blind that it's for, unless that blind is locked.
 
-The rest is only tested. The sun's reach, the shadows, and that a blind keeps the sun off the desks and comes down no further than it must (to 1% of the window), are checked against a separate ray tracer on 3,000 scenes. Tokens, the sun table, parsing, replies, orders on `*`, races, and that confirmed orders survive crashes are tested by examples, simulation and a model. test/load.py loads the built server, and slow/largest.sh does so with 5,000 blinds.
+**Writes,** on one blind or on `*`
+- A write is accepted just when its number is new and not too far ahead, the caller's role allows it, and the blinds exist and have room. Saving it can still fail. Which reason a refusal gives is only tested.
+- An accepted order then stands on every blind that it's for, at the caller's priority and the position asked for. A withdrawal leaves none of the caller's orders there, and `withdraw *` covers windows that have left the site file.
+- A write leaves other blinds and other callers' orders alone. A stale or repeated one changes nothing.
+- No saved change moves a blind that stays locked, changes an order without a new write from that order's own caller, or takes a caller's number back. These three are also checked on every change as the server runs.
+
+**Replies**
+- The only write that a request can make is its own, as the caller whom its token was found to belong to. It's confirmed only after the store has taken it. Parsing, and finding a token's name and role, are only tested.
+- A stranger gets `bad_token` or no reply, whatever the server holds. That says nothing about timing.
+- The words that describe a blind give its controlling order's position, role and caller, or else the automatic position. That a reply describes the right blind at the right time is only tested, and so are the replies for `*` and `sun`.
+
+**Daylight,** for any direction of the rays
+- Automatic control leaves a window open if no rays reach the facade, if buildings hide the sun from its whole top edge, or if no sun would fall on a desk.
+- No direct sun passes under the blind onto a desk, and some would if a lowered blind were 1% higher.
+- The reach is 0 just when the window is shaded. Otherwise it's where the ray through the top of the glass lands, or the back wall.
+- These follow rays to the desks and the buildings, for each square millimeter of glass. One that's partly in shadow counts as in shadow, so a sliver of sun under a millimeter across may get by.
+- The sun table's date or time that's in force is the latest one that has begun, or else the last. Turning the clock into a date and a time, turning degrees into rays, and the slats' angle are only tested.
+
+The proofs take the store's word for how it keeps rows, and that it saves nothing of a change that's refused. They don't rule out a panic, which would end that one request.
+
+## What's only tested
+- The slats, the reach and the height, from the sun's degrees on, against a separate ray tracer on 3,000 scenes.
+- Races, and that confirmed orders survive crashes and power cuts, by examples, simulation and a model.
+- Changing the site or the callers between runs, dropping oversized datagrams, and keeping tokens out of the log and the saved data.
+- test/load.py loads the built server, and slow/largest.sh does so with 5,000 blinds.
 
 ## How it's built
 - **blind.stet** settles one blind's orders, by the ranks in **priority.stet**, and **acting.stet** says what each caller may do to it.
-- **sun.stet**, **rays.stet**, **shadow.stet** and **daylight.stet** go from the time to an automatic position, for the facade in **site.stet**.
+- **sun.stet**, **rays.stet**, **shadow.stet** and **daylight.stet** go from the time to an automatic position, for the facade in **site.stet**. The lemmas for that geometry are in src/proofs/.
 - **state.stet** saves the orders and carries out writes, which **numbering.stet** keeps in order.
 - **main.stet** receives datagrams, and **talk.stet** answers them, with **protocol.stet** and **callers.stet**.
