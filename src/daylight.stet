@@ -145,11 +145,12 @@ fn Window.may_light_a_desk(self, band: Span, buildings: [Building], light: Rays)
       and any desk in @desks { light.enters(desk.view(spot, band.from, band.to)) }
   }
 
-  if @desks.all(desk => @strip_toward(desk, band, light) is none) { return false }
-  shadows = @shadows_below(band.to, buildings, light)
-  @desks.any(
-    desk => @strip_toward(desk, band, light) is some(strip) and not shadow.cover(shadows, strip)
-  )
+  for desk in @desks {
+    strip = @strip_toward(desk, band, light) else continue
+    if not shadow.cover(@shadows_below(band.to, buildings, light), strip) { return true }
+  }
+
+  false
 }
 
 // Returns the part of a band of glass that's between the desk and the sun. It may be empty.
