@@ -45,7 +45,7 @@ proof fn enters_if_stretches_overlap(light: Rays, block: Block) {
   } by {
     shared_point(trip, block.out, light.out, block.up, light.up)
     shared_point(trip, along, rate, block.out, light.out)
-    shared_point(trip, along, rate, block.up, light.up)
+    shared_point(trip, along, rate, block.up, light.up)  // This is the third pair.
   }
 
   // Over a common denominator, every stretch begins and ends at a whole number. So the point that's
