@@ -384,6 +384,34 @@ test "a lock holds a blind where the sun had it, and it catches up afterward" {
   })
 }
 
+// Sends a request from a socket of its own, and doesn't wait for the reply.
+fn post(caller: Str, number: Int, request: Str) {
+  socket = "{caller}-{number}"
+  udp_connect_to(socket, 8090)
+  _ = write_bytes(socket, "{number} token-of-the-caller-{caller} {request}", 10ms)
+}
+
+test "a lock doesn't move a blind just after the clock has been set back" {
+  with_server(() => {
+    move_clock(1h)
+    _ = send("ann", 1, "move west 20 30")
+    move_clock(-30s)
+    expect send("lobby", 0, "poll east") == "ok height=100 slats=0 control=auto"
+    expect send("cleo", 1, "lock east") == "ok height=100 slats=0 control=cleaner by=cleo"
+  })
+}
+
+test "a blind doesn't follow the sun and jump back while its lock is being saved" {
+  with_server(() => {
+    set_disk_fault(:slow(2s))
+    post("cleo", 1, "lock east")
+    move_clock(1h)
+    expect send("lobby", 0, "poll east") == "ok height=100 slats=0 control=auto"
+    scenarios.wait(10s)
+    expect send("lobby", 0, "poll east") == "ok height=100 slats=0 control=cleaner by=cleo"
+  })
+}
+
 test "a caller can ask how far the sun reaches, now or at any time" {
   with_server(() => {
     _ = send("ann", 1, "move east 0 90")
