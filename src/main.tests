@@ -412,6 +412,43 @@ test "a blind doesn't follow the sun and jump back while its lock is being saved
   })
 }
 
+fn position_in(reply: Str) -> Text { reply.cut_text(" control=").0 }
+
+// The sun's row changes at 10:00. The clock stays some seconds clear of that, so the sun moves only
+// when the clock is set, and a poll follows each time.
+test "a lock finds a blind where polls last showed it, whatever the clock and the disk do" {
+  set_time_limit(120s)
+  (seed, sync_time) = (each(0..30), each(0ms, 300ms))
+  with_server(() => {
+    move_clock(1h - 15s)
+    if sync_time > 0ms { set_disk_fault(:slow(sync_time), optional: true) }
+    var rng = random.new(seed), shown = send("lobby", 0, "poll east")
+    var is_past_ten = false, was_lock_sent = false
+    for number in 1..=12 {
+      match rng.below(7) {
+        0..=2 => {
+          move_clock(if is_past_ten { -30s } else { 30s })
+          is_past_ten = not is_past_ten
+        }
+        3 | 4 => post("ann", number, "move west 20 30")
+        5 => {
+          post(if rng.below(2) == 0 { "cleo" } else { "carl" }, number, "lock east")
+          was_lock_sent = true
+        }
+        else => scenarios.wait(400ms)
+      }
+
+      earlier = replace(edit shown, send("lobby", 0, "poll east"))
+      if shown.contains("control=cleaner") { expect position_in(shown) == position_in(earlier) }
+    }
+
+    scenarios.wait(3s)
+    settled = send("lobby", 0, "poll east")
+    expect position_in(settled) == position_in(shown)
+    expect settled.contains("control=cleaner") == was_lock_sent
+  })
+}
+
 test "a caller can ask how far the sun reaches, now or at any time" {
   with_server(() => {
     _ = send("ann", 1, "move east 0 90")
