@@ -100,5 +100,5 @@ The proofs take the store's word for how it keeps rows, and that it saves nothin
 ## How it's built
 - **blind.stet** settles one blind's orders, by the ranks in **priority.stet**, and **acting.stet** says what each caller may do to it.
 - **sun.stet**, **rays.stet**, **shadow.stet** and **daylight.stet** go from the time to an automatic position, for the facade in **site.stet**. The lemmas for that geometry are in src/proofs/.
-- **state.stet** saves the orders and carries out writes, which **numbering.stet** keeps in order.
+- **state.stet** saves the orders and carries out writes, which **numbering.stet** keeps in order. **pause.stet** stops the sun for a blind while its lock is being saved.
 - **main.stet** receives datagrams, and **talk.stet** answers them, with **protocol.stet** and **callers.stet**.

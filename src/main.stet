@@ -8,6 +8,7 @@ import system
 import tasks
 import server/saved_state
 import ./callers
+import ./pause { Paused, Pauses }
 import ./protocol
 import ./site
 import ./state { database }
@@ -73,7 +74,7 @@ fn main() -> u8 {
   }
 
   data: Path = options.data?.path() else "data"
-  with saved_state.Store = database.open_in(data, store_options) {
+  with saved_state.Store = database.open_in(data, store_options), Pauses = Paused() {
     database.upkeep().run(() => serve_until_stopped(options.listen, setup))
   }
 }

@@ -412,6 +412,26 @@ test "a blind doesn't follow the sun and jump back while its lock is being saved
   })
 }
 
+test "a lock that's being saved stops the sun only for its own blind, and only for a cleaner" {
+  (caller, request) = each(("cleo", "lock west"), ("ann", "lock east"), ("cleo", "withdraw east"))
+  with_server(() => {
+    set_disk_fault(:slow(2s))
+    post("bob", 1, "move west 20 30")
+    post(caller, 1, request)
+    move_clock(1h)
+    expect send("lobby", 0, "poll east") == "ok height=62 slats=0 control=auto"
+  })
+}
+
+test "a blind goes on following the sun after a lock that can't be saved" {
+  with_server(() => {
+    set_disk_fault(:full)
+    expect send("cleo", 1, "lock east") == "err try_again"
+    move_clock(1h)
+    expect send("lobby", 0, "poll east") == "ok height=62 slats=0 control=auto"
+  })
+}
+
 fn position_in(reply: Str) -> Text { reply.cut_text(" control=").0 }
 
 // The sun's row changes at 10:00. The clock stays some seconds clear of that, so the sun moves only

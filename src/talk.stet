@@ -5,6 +5,7 @@ import server/rules
 import server/saved_state
 import ./blind { Blind }
 import ./callers { Callers }
+import ./pause { Pauses }
 import ./position { Position }
 import ./protocol { Envelope, Refusal, Target }
 import ./site { Site }
@@ -62,9 +63,11 @@ fn carry_out(setup: Setup, envelope: Envelope) -> Text {
     :poll(target) => status(setup.facade, target)
     :sun(name, at) => forecast(setup.facade, name, at else Clock.now())
     :write(write) => {
+      paused = pause.for_write(caller, write)
+      now = paused?.at else Clock.now()
       database.change(rules.no_caller(), (state, tx) => {
         if caller.priority is some(:wind | :cleaner) { tx.allow_when_full() }
-        state.apply(setup.facade, caller, write, tx.now)
+        state.apply(setup.facade, caller, write, now)
       })
 
       status(setup.facade, write.target)
@@ -74,8 +77,10 @@ fn carry_out(setup: Setup, envelope: Envelope) -> Text {
 
 fn status(facade: Site, target: Target) -> Text {
   match target {
-    :blind(name) =>
-      blind_status(database.state().blind(name), facade.automatic_position(name, Clock.now()))
+    :blind(name) => {
+      automatic = facade.automatic_position(name, Pauses.time_for(name, Clock.now()))
+      blind_status(database.state().blind(name), automatic)
+    }
     :facade => "blinds={facade.windows.size} locked={database.state().locked_count(facade)}"
   }
 }

@@ -1,0 +1,37 @@
+// A lock takes a moment to save. The sun stands still for its blind meanwhile, or polls would show
+// the blind moving on, and then jumping back to where the lock found it.
+import ./callers { Caller }
+import ./protocol { Write }
+
+pub shared port Pauses = Paused { begin, end, time_for }
+
+// The sun stays where it was `at` that time, for one blind, until this is dropped.
+pub unique type Pause { id: Int, pub readonly at: Moment } cleanup Pauses.end(id)
+
+data Entry { id: Int, blind: Text, at: Moment }
+
+pub type Paused { entries: List<Entry> = [], last_id: Int = 0 }
+
+pub fn Paused.new() -> Paused { Paused {} }
+
+// The time whose sun this blind follows.
+fn Paused.time_for(self, blind: Str, now: Moment) -> Moment {
+  @entries.first_where(entry => entry.blind == blind)?.at else now
+}
+
+// Pauses that overlap on a blind all keep the first one's time.
+fn Paused.begin(edit self, blind: Str, now: Moment) -> Pause {
+  at = @time_for(blind, now)
+  @last_id += 1
+  @entries.push(Entry { id: @last_id, blind, at })
+  Pause { id: @last_id, at }
+}
+
+fn Paused.end(edit self, id: Int) { @entries.retain(entry => entry.id != id) }
+
+// Only a cleaner's lock begins a pause, so nobody else can hold a blind by asking for one.
+pub fn for_write(caller: Caller, write: Write) -> Pause? {
+  :blind(name) = write.target else return none
+  if write.action is not :lock or caller.priority is not some(:cleaner) { return none }
+  Pauses.begin(name, Clock.now())
+}
