@@ -314,6 +314,24 @@ test "a number can be a time in milliseconds, but can't use up a caller's number
   })
 }
 
+test "a caller can't run through their numbers in leaps, and leave a lock that nobody can end" {
+  with_server(() => {
+    expect send("cleo", 10_000_000_000_000, "lock east").ends_with("by=cleo")
+    expect send("cleo", 20_000_000_000_000, "lock east") == "err too_far_ahead last=10000000000000"
+    expect send("cleo", 10_000_000_000_001, "withdraw east").ends_with("control=auto")
+  })
+}
+
+test "a late copy of a withdrawal with a mistyped number doesn't end a newer lock" {
+  with_server(() => {
+    mistyped = 11_800_000_000_000
+    expect send("cleo", mistyped, "withdraw east") == "err too_far_ahead last=0"
+    locked = send("cleo", 1_800_000_000_500, "lock east")
+    expect send("cleo", mistyped, "withdraw east") == "err too_far_ahead last=1800000000500"
+    expect send("lobby", 0, "poll east") == locked and locked.ends_with("by=cleo")
+  })
+}
+
 test "whatever fails, a confirmed lock is kept, and one that's sent again is confirmed" {
   with_server(() => {
     unlocked = send("ann", 1, "move east 20 30")
