@@ -13,6 +13,11 @@ pub fn is_new(write: Write, last: Write?) -> Bool fails Refusal {
   claim (succeeds and result) == (last_number < write.number <= last_number + max_jump)
   claim if succeeds and not result { last == write }
 
+  // Past the times in milliseconds, it would take 10^15 writes to use up a caller's numbers.
+  claim if succeeds {
+    write.number - max(last_number, 10_000_000_000_000) <= Int.max_value() / 1_000_000_000_000_000
+  }
+
   previous = last?.number else 0
   if write.number <= previous {
     if last == write { return false }
