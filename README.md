@@ -50,7 +50,7 @@ The higher role controls a blind, and among equals the latest order. A caller ha
 | `bad_token`, `bad_request`, `no_such_blind` | That part of the request is wrong |
 | `not_allowed` | The caller's role can't give that order |
 | `stale last=N` | The number isn't above N, which is that of the caller's last write |
-| `too_far_ahead last=N` | The number is more than 10^13 above N |
+| `too_far_ahead last=N` | The number is more than 1,000 above both N and 10^13 |
 | `full` | A blind already has 100 orders of that priority |
 | `try_again` | Saving failed. The write may or may not stand, so send it again |
 

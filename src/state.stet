@@ -129,7 +129,8 @@ pub fn State.apply(edit self, facade: Site, caller: Caller, write: Write, now: M
 
   // A new write is taken just when it's valid, and then every blind that it's for obeys it.
   claim if jump > 0 {
-    succeeds == (jump <= 10_000_000_000_000 and before.is_valid_write(facade, caller, write))
+    spec is_in_reach = numbering.is_in_reach(write.number, last?.number else 0)
+    succeeds == (is_in_reach and before.is_valid_write(facade, caller, write))
   }
 
   claim every name: Text {
