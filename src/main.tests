@@ -584,6 +584,15 @@ test "a cleaner who loses their role keeps their lock until they end it" {
   })
 }
 
+test "a second token whose role doesn't exist can't act as its caller" {
+  with_server(() => {
+    locked = send("cleo", 1, "lock east")
+    restart_with("callers", "{callers_file}\ncleo {each(5, 40)} token-of-the-caller-spare\n")
+    expect send("spare", 2, "withdraw *") == "err bad_token"
+    expect send("cleo", 0, "poll east") == locked
+  })
+}
+
 test "a removed caller's orders stand, until their name is listed with a new token" {
   with_server(() => {
     _ = send("cleo", 1, "lock west")
