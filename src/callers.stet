@@ -31,6 +31,13 @@ pub fn load(file: Path) -> Callers {
 
 // Guesses aren't slowed down, since the protocol only takes tokens that are too long to guess.
 pub fn Callers.identify(self, token: Str) -> Caller? {
+  // A caller has just the name and the role that their token is listed with.
+  claim if result is some(caller) {
+    any auth.by_token(_, _) returned :known(listed) {
+      caller.name == listed.caller_id and (caller.priority?.rank else 0) == listed.role
+    }
+  }
+
   :known(known) = auth.by_token(credentials.any_from_text(token), @tokens) else return none
   Caller { name: known.caller_id, priority: Priority.all.first_where(it => it.rank == known.role) }
 }
