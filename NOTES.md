@@ -17,7 +17,8 @@
 
 ## Other rules that a user would notice
 - An order stands until its caller withdraws it. None expires, and removing a caller from the callers file doesn't end theirs. To clear them, list that name again with a new token, and send `withdraw *`. The name keeps its numbering, and a `stale` reply says which number to go above.
-- A name has one role. If the operator changes it, the caller's standing orders keep their old priority. A new order still replaces the caller's old one, so a former cleaner's `move` ends their own lock.
+- A name has one role, or the server won't start. The exception is a further token for that name with a role above 4, which just gets `bad_token`.
+- If the operator changes a caller's role, their standing orders keep their old priority. A new order still replaces the caller's old one, so a former cleaner's `move` ends their own lock.
 - While a cleaner's lock is being saved, its blind stops following the sun, so that it doesn't jump back when the lock is confirmed.
 - With several cleaners on one blind, it stays locked until the last of them withdraws.
 - Staff and cleaners can't order `*`. One person shouldn't move everyone's blinds, or shut the wind alarm out of the whole facade.

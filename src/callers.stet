@@ -39,5 +39,9 @@ pub fn Callers.identify(self, token: Str) -> Caller? {
   }
 
   :known(known) = auth.by_token(credentials.any_from_text(token), @tokens) else return none
-  Caller { name: known.caller_id, priority: Priority.all.first_where(it => it.rank == known.role) }
+  priority = Priority.all.first_where(it => it.rank == known.role)
+
+  // `load` can't see an unknown role if the same name also has a token with a good one.
+  if priority is none and known.role != onlooker_role { return none }
+  Caller { name: known.caller_id, priority }
 }
