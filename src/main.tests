@@ -332,15 +332,33 @@ test "a late copy of a withdrawal with a mistyped number doesn't end a newer loc
   })
 }
 
+// `reply` is what Cleo got for locking the east blind, over Ann's order.
+fn check_lock_after_faults(reply: Str) {
+  unlocked = "ok height=20 slats=30 control=staff by=ann"
+  locked = "ok height=20 slats=30 control=cleaner by=cleo"
+  seen = send("lobby", 1, "poll east")
+  expect seen == locked or (seen == unlocked and not reply.starts_with("ok"))
+
+  // A copy of the first reply may still be waiting on Cleo's own socket.
+  expect send_raw("again", "1 token-of-the-caller-cleo lock east") == "1 {locked}"
+}
+
 test "whatever fails, a confirmed lock is kept, and one that's sent again is confirmed" {
   with_server(() => {
-    unlocked = send("ann", 1, "move east 20 30")
-    reply = simulate(() => send("cleo", 1, "lock east"))
+    _ = send("ann", 1, "move east 20 30")
+    check_lock_after_faults(simulate(() => send("cleo", 1, "lock east")))
+  })
+}
 
-    locked = "ok height=20 slats=30 control=cleaner by=cleo"
-    seen = send("lobby", 1, "poll east")
-    expect seen == locked or (seen == unlocked and not reply.starts_with("ok"))
-    expect send("cleo", 1, "lock east") == locked
+test "a lock that's sent again is confirmed, after a failed save whose refusal came twice" {
+  with_server(() => {
+    _ = send("ann", 1, "move east 20 30")
+    check_lock_after_faults(
+      simulate(
+        replay: "error(Disk.write_at, 1, failed(other)), repeated(datagram, 2)",
+        () => send("cleo", 1, "lock east"),
+      )
+    )
   })
 }
 
