@@ -5,7 +5,7 @@ A UDP server that plays a facade of motorized blinds. It works out how far the s
     stet build
     tmp/main --listen 127.0.0.1:7000 --site example/site.json --callers example/callers
 
-Orders are kept in the folder `data`, or the one that `--data` names. The example is a south facade in London. Try it from bash, in another terminal:
+Orders are kept in the folder `data`, or the one that `--data` names. After the first run, set `DATA_THERE=1`, so that the server refuses to start if that folder is missing, rather than forget its locks. The example is a south facade in London. Try it from bash, in another terminal:
 
     exec 3<> /dev/udp/127.0.0.1/7000
     ask() { echo "$*" >&3; timeout 2 head -n 1 <&3; }
@@ -21,7 +21,7 @@ Orders are kept in the folder `data`, or the one that `--data` names. The exampl
     ask 0 demo-token-for-lobby poll 2-east      # 0 ok height=40 slats=30 control=staff by=ann
 
 ## The protocol
-A request is one datagram of up to 1,024 bytes, `NUMBER TOKEN COMMAND …`. The reply is `NUMBER ok …` or `NUMBER err REASON`. A datagram that doesn't begin with a number and a token of at least 16 bytes gets no reply. Nor does one of over 1,024 bytes, and no part of it is carried out.
+A request is one datagram of up to 1,024 bytes of UTF-8, `NUMBER TOKEN COMMAND …`, with a number below 2^63. The reply is `NUMBER ok …` or `NUMBER err REASON`. A datagram that doesn't begin with a number and a token of at least 16 bytes gets no reply. Nor does one that's too long or isn't UTF-8, and no part of it is carried out.
 
 | Command | Who may | What it does |
 |-|-|-|
@@ -57,7 +57,7 @@ The higher role controls a blind, and among equals the latest order. A caller ha
 Tokens travel in the clear, so keep the server on a network that you trust.
 
 ## The files
-Both are read at startup. **The callers file** has a line for each caller, with a name, a role and a random token of at least 16 bytes. Role 0 can't place orders.
+Both are read at startup. **The callers file** has a line for each caller, with a name, a role and a random token of at least 16 bytes. A caller with a shorter token is never answered, and a name can't begin with `key:`. Role 0 can't place orders.
 
 **The site file** is JSON, as in example/site.json. Lengths are whole millimeters. Every `left` is measured along the facade from one point of your choosing, to the right as you look out.
 - `facing` is the way that the windows look, in degrees clockwise from north.
@@ -68,17 +68,18 @@ Both are read at startup. **The callers file** has a line for each caller, with 
 ## What's proved
 **Control**
 - The highest standing order controls a blind and sets its position, and no two orders tie. A withdrawal hands control to exactly the next highest, or to automatic control if there's none.
-- A lock keeps the position that the blind had. While someone else has it locked, no order or withdrawal moves it, and nor does the sun.
-- An alarm raises every blind that it's for, unless that blind is locked.
+- A lock keeps the position that the blind had. While someone else has it locked, no order or withdrawal moves it, and nor does the sun. That a lock finds the sun where the last poll did is only tested.
+- An alarm raises every blind that it's for, unless that blind is locked. `alarm *` is for the windows that are in the site file when it's placed.
 
 **Writes,** on one blind or on `*`
 - A write is accepted just when its number is new and not too far ahead, the caller's role allows it, and the blinds exist and have room. Saving it can still fail. Which reason a refusal gives is only tested.
 - An accepted order then stands on every blind that it's for, at the caller's priority and the position asked for. A withdrawal leaves none of the caller's orders there, and `withdraw *` covers windows that have left the site file.
 - A write leaves other blinds and other callers' orders alone. A stale or repeated one changes nothing.
+- It would take 10^15 writes to use up a caller's numbers, and leave them none to withdraw by.
 - No saved change moves a blind that stays locked, changes an order without a new write from that order's own caller, or takes a caller's number back. These three are also checked on every change as the server runs.
 
 **Replies**
-- The only write that a request can make is its own, as the caller whom its token was found to belong to. It's confirmed only after the store has taken it. Parsing, and finding a token's name and role, are only tested.
+- The only write that a request can make is its own, with the name and the role that were found for its token. It's confirmed only after the store has taken it. Parsing, and reading the callers file, are only tested.
 - A stranger gets `bad_token` or no reply, whatever the server holds. That says nothing about timing.
 - The words that describe a blind give its controlling order's position, role and caller, or else the automatic position. That a reply describes the right blind at the right time is only tested, and so are the replies for `*` and `sun`.
 
