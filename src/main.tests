@@ -40,6 +40,7 @@ const callers_file = """
   ann   2 token-of-the-caller-ann
   bob   2 token-of-the-caller-bob
   mast  3 token-of-the-caller-mast
+  vane  3 token-of-the-caller-vane
   cleo  4 token-of-the-caller-cleo
   carl  4 token-of-the-caller-carl
   """
@@ -538,7 +539,8 @@ test "a window that leaves the site file has its orders when it returns" {
 
     restart_with("site.json", site_json)
     expect send("lobby", 0, "poll east") == locked
-    expect send("cleo", 2, "withdraw east") == "ok height=20 slats=30 control=staff by=ann"
+    expect send("cleo", 2, "withdraw east") == "ok height=100 slats=0 control=wind by=mast"
+    expect send("mast", 2, "withdraw east") == "ok height=20 slats=30 control=staff by=ann"
   })
 }
 
@@ -553,14 +555,28 @@ test "withdrawing from the whole facade clears a window that has left the site f
   })
 }
 
-test "an order on the whole facade covers a new window only when it's placed again" {
+test "a schedule's move on the whole facade covers a new window only when it's placed again" {
   with_server(() => {
+    _ = send("timer", 1, "move * 0 90")
+    restart_with("site.json", site_without_east())
+    expect send("timer", 1, "move * 0 90") == "ok blinds=2 locked=0"
+    expect send("lobby", 0, "poll attic") == "ok height=100 slats=0 control=auto"
+    _ = send("timer", 2, "move * 0 90")
+    expect send("lobby", 0, "poll attic") == "ok height=0 slats=90 control=schedule by=timer"
+  })
+}
+
+test "an alarm on the whole facade covers a new window, until it's withdrawn" {
+  with_server(() => {
+    raised = "ok height=100 slats=0 control=wind by=mast"
     _ = send("mast", 1, "alarm *")
     restart_with("site.json", site_without_east())
-    expect send("mast", 1, "alarm *") == "ok blinds=2 locked=0"
-    expect send("lobby", 0, "poll attic") == "ok height=100 slats=0 control=auto"
-    _ = send("mast", 2, "alarm *")
-    expect send("lobby", 0, "poll attic") == "ok height=100 slats=0 control=wind by=mast"
+    expect send("lobby", 0, "poll attic") == raised
+    expect send("ann", 1, "move attic 0 90") == raised
+    _ = send("mast", 2, "withdraw {each("*", "attic")}")
+    power_loss()
+    start([])
+    expect send("lobby", 0, "poll attic") == "ok height=0 slats=90 control=staff by=ann"
   })
 }
 
