@@ -38,6 +38,11 @@ pub type Blind { pub readonly orders: Map<Text, Order> = Map(), last_turn: Int =
     }
   }
 
+  // A wind order never has a blind down.
+  claim every _, order in @orders {
+    if order.priority is :wind { order.position.height == 100 }
+  }
+
 pub Blind is store.Row
 
 pub fn Blind.new() -> Blind { Blind {} }
@@ -46,6 +51,11 @@ pub fn Blind.new() -> Blind { Blind {} }
 pub spec fn Blind.is_led_by(self, caller: Text) -> Bool {
   @orders.get(caller) is some(order)
     and every rival, other in @orders { rival == caller or order.outranks(other) }
+}
+
+// Whether this caller has an alarm or a lock on the blind.
+pub spec fn Blind.is_held_by(self, caller: Text) -> Bool {
+  @orders.get(caller)?.priority is some(:wind | :cleaner)
 }
 
 // Returns the caller who controls the blind, with their order, or none under automatic control.
@@ -72,6 +82,11 @@ pub fn Blind.position(self, automatic: Position) -> Position {
   // A lock holds the blind, whatever else is standing and wherever the sun is.
   claim every _, order in @orders {
     if order.priority is :cleaner { result == order.position }
+  }
+
+  // The wind finds it up as long as any alarm stands on it, unless it's locked.
+  claim every caller, _ in @orders {
+    if @is_held_by(caller) { @is_locked() or result.height == 100 }
   }
 
   (_, order) = @controller() else return automatic
@@ -101,6 +116,8 @@ pub fn Blind.place(edit self, caller: Str, priority: Priority, wanted: Position)
   proved require every _, order in @orders {
     if priority is :cleaner and order.priority is :cleaner { order.position == wanted }
   }
+
+  proved require if priority is :wind { wanted.height == 100 }
 
   claim @orders.get(caller) is some(order)
     and order.priority == priority

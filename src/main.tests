@@ -697,3 +697,85 @@ test "a long run of orders, withdrawals and power cuts agrees with the model" {
     }
   })
 }
+
+// ## A plain model of a facade whose windows come and go, written from the ticket
+
+const window_names: List<Text> = ["a", "b", "c", "d"]
+
+// These windows have no desks, so automatic control leaves them open.
+fn site_with(names: [Text]) -> Text {
+  window = `{"left": 0, "width": 2000, "floor": 0, "sill": 1000, "height": 2000,`
+    + ` "room_depth": 6000, "desks": []}`
+  windows = names.map(name => "\"{name}\": {window}").join(", ")
+  table = `{"01-01": {"00:00": {"azimuth": 180, "elevation": 45}}}`
+  "\{\"facing\": 180, \"windows\": \{{windows}}, \"sun\": {table}}"
+}
+
+// `standing` has each window's orders, whether or not it's `present` in the site file.
+type FacadeModel { present: List<Text>, standing: Map<Text, List<Standing>> }
+
+fn FacadeModel.status(self, name: Str) -> (Text, Text) {
+  expected_status(@standing.get(name) else [], "height=100 slats=0")
+}
+
+fn FacadeModel.write(edit self, caller: Str, control: Str, command: Str, target: Str, height: Int) {
+  for name in window_names {
+    is_covered = target == name or (target == "*" and (command != "move" or @present.has(name)))
+    if not is_covered { continue }
+    position: Text = match command {
+      "lock" => @status(name).0
+      "alarm" => "height=100 slats=0"
+      else => "height={height} slats=45"
+    }
+
+    edit orders = @standing.get_or_insert(name, [])
+    orders.retain(it => it.caller != caller)
+    if command != "withdraw" { orders.push(Standing { caller, control, position }) }
+  }
+}
+
+test "whatever windows come and go, every blind agrees with the model" {
+  set_time_limit(120s)
+  seed = each(0..12)
+  with_server(() => {
+    var rng = random.new(seed), model = FacadeModel { present: [], standing: Map() }
+    roles = [
+      ("timer", "schedule"),
+      ("ann", "staff"),
+      ("mast", "wind"),
+      ("vane", "wind"),
+      ("cleo", "cleaner"),
+    ]
+    for number in 1..=80 {
+      // The later names are seen for the first time only after some orders have been placed.
+      if number % 8 == 1 {
+        model.present = window_names.first_items(1 + number / 16).filter(_ => rng.below(3) > 0)
+        power_loss()
+        write_file("site.json", site_with(model.present))
+        start([])
+      }
+
+      (caller, control) = roles[rng.below(roles.size)]
+      command = match control {
+        _ if rng.below(3) == 0 => "withdraw"
+        "cleaner" => "lock"
+        "wind" => "alarm"
+        else => "move"
+      }
+
+      var targets = copy model.present
+      if command == "withdraw" or control is "schedule" | "wind" { targets.push("*") }
+      if rng.choice(targets) is some(target) {
+        height = rng.below(100)
+        request = if command == "move" { "move {target} {height} 45" } else { "{command} {target}" }
+        model.write(caller, control, command, target, height)
+        expect send(caller, number, request).starts_with("ok ")
+      }
+
+      for name in model.present {
+        (shown, controller) = model.status(name)
+        expect send("lobby", 0, "poll {name}") == "ok {shown} control={controller}"
+      }
+    }
+  })
+}

@@ -173,6 +173,13 @@ pub fn State.apply(edit self, facade: Site, caller: Caller, write: Write, now: M
     }
   }
 
+  // That goes for any window that a later site file may have, if the alarm is for the whole facade.
+  claim every name: Text {
+    if succeeds and jump > 0 and write.action is :alarm and write.target is :facade {
+      @blind(name).is_held_by(caller.name)
+    }
+  }
+
   if not numbering.is_new(write, @last_writes.get(caller.name)) { return }
   match (write.target, write.action) {
     (:blind(name), action) => @act_on(name, caller, action, facade.automatic_position(name, now))
