@@ -43,6 +43,8 @@ HEIGHT is the percent of the window that's uncovered, and SLATS is from 0 degree
 
 The higher role controls a blind, and among equals the latest order. A caller has one order on a blind, so a new one replaces it. With none standing, control is automatic.
 
+**`alarm *` stands until its caller's `withdraw *`.** Meanwhile it also covers any window that's added to the site file, is renamed or returns, as an ordinary wind order. If the caller withdraws from one blind, it stays withdrawn there. An alarm that was saved by a version without this rule covers only the blinds that it did then, until it's placed again with a new number. A schedule's `move *` covers only the windows that are there when it's placed.
+
 **Each of a caller's writes needs a higher number than their last,** so that a late datagram can't undo a newer one. Count from 1, or use the time in milliseconds. Send one write at a time, and if no reply comes, send the same datagram again, which is safe. `poll` and `sun` take any number.
 
 | Reason | Meaning |
@@ -51,7 +53,7 @@ The higher role controls a blind, and among equals the latest order. A caller ha
 | `not_allowed` | The caller's role can't give that order |
 | `stale last=N` | The number isn't above N, which is that of the caller's last write |
 | `too_far_ahead last=N` | The number is more than 1,000 above both N and 10^13 |
-| `full` | A blind already has 100 orders of that priority |
+| `full` | A blind already has 100 orders of that priority, and none is the caller's |
 | `try_again` | Saving failed. The write may or may not stand, so send it again |
 
 Tokens travel in the clear, so keep the server on a network that you trust.
@@ -62,6 +64,7 @@ Both are read at startup. **The callers file** has a line for each caller, with 
 **The site file** is JSON, as in example/site.json. Lengths are whole millimeters. Every `left` is measured along the facade from one point of your choosing, to the right as you look out.
 - `facing` is the way that the windows look, in degrees clockwise from north.
 - `windows` has up to 5,000, by name. `floor` is above the ground, and `sill` is above the floor. A desk's `distance` is from the glass, and its `height` is above the floor. List a desk under every window that can light it.
+- **Don't rename a window while it's locked.** A window is known by its name alone, so the renamed one is new and has no lock, and its blind can move with a cleaner at it.
 - `buildings` are boxes on the ground, square to the facade and `distance` in front of it.
 - `sun` gives the sun's azimuth and elevation in degrees, by date and time **in UTC**. Each date and each time holds until the next, and the last holds round to the first. So give each date a row for sunset, with an elevation of 0 or less.
 
@@ -69,11 +72,11 @@ Both are read at startup. **The callers file** has a line for each caller, with 
 **Control**
 - The highest standing order controls a blind and sets its position, and no two orders tie. A withdrawal hands control to exactly the next highest, or to automatic control if there's none.
 - A lock keeps the position that the blind had. While someone else has it locked, no order or withdrawal moves it, and nor does the sun. That a lock finds the sun where the last poll did is only tested.
-- An alarm raises every blind that it's for, unless that blind is locked. `alarm *` is for the windows that are in the site file when it's placed.
+- An alarm raises every blind that it's for, unless that blind is locked. `alarm *` is for every window that any later site file may have. A blind is up or locked for as long as an alarm stands on it.
 
 **Writes,** on one blind or on `*`
 - A write is accepted just when its number is new and not too far ahead, the caller's role allows it, and the blinds exist and have room. Saving it can still fail. Which reason a refusal gives is only tested.
-- An accepted order then stands on every blind that it's for, at the caller's priority and the position asked for. A withdrawal leaves none of the caller's orders there, and `withdraw *` covers windows that have left the site file.
+- An accepted order then stands on every blind that it's for, at the caller's priority and the position asked for, except that `alarm *` leaves the caller's own lock on a window that's out of the site file. A withdrawal leaves none of the caller's orders there, and `withdraw *` covers windows that have left the site file.
 - A write leaves other blinds and other callers' orders alone. A stale or repeated one changes nothing.
 - It would take 10^15 writes to use up a caller's numbers, and leave them none to withdraw by.
 - No saved change moves a blind that stays locked, changes an order without a new write from that order's own caller, or takes a caller's number back. These three are also checked on every change as the server runs.

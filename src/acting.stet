@@ -18,7 +18,8 @@ spec fn may_ask(caller: Caller, action: Action) -> Bool {
 pub spec fn can_take(blind: Blind, caller: Caller, action: Action) -> Bool {
   if action is :withdraw { return true }
   priority = caller.priority else return false
-  may_ask(caller, action) and blind.rival_count(caller.name, priority) < 100
+  is_replacement = blind.orders.get(caller.name)?.priority == priority
+  may_ask(caller, action) and (is_replacement or blind.rival_count(caller.name, priority) < 100)
 }
 
 // Whether the caller's order is now just what they asked for, and is the blind's latest.

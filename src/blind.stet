@@ -99,16 +99,22 @@ pub fn Blind.is_locked(self) -> Bool {
   @orders.any((_, order) => order.priority is :cleaner)
 }
 
+pub fn Blind.is_locked_by(self, caller: Str) -> Bool {
+  @orders.get(caller)?.priority is some(:cleaner)
+}
+
 // How many other callers have an order of this priority.
 pub spec fn Blind.rival_count(self, caller: Str, priority: Priority) -> Int {
   @orders.count((name, order) => name != caller and order.priority == priority)
 }
 
 pub fn Blind.has_room_for(self, caller: Str, priority: Priority) -> Bool {
-  claim result == (@rival_count(caller, priority) < 100)
+  claim result
+    == (@orders.get(caller)?.priority == priority or @rival_count(caller, priority) < 100)
 
-  @orders.count((name, order) => name != caller and order.priority == priority)
-    < max_orders_per_priority
+  @orders.get(caller)?.priority == priority
+    or @orders.count((name, order) => name != caller and order.priority == priority)
+      < max_orders_per_priority
 }
 
 // Adds the caller's order, in place of any that they had.

@@ -580,6 +580,45 @@ test "an alarm on the whole facade covers a new window, until it's withdrawn" {
   })
 }
 
+test "a returning window has the alarms that it missed, in the order that they were placed" {
+  with_server(() => {
+    _ = send("mast", 1, "alarm *")
+    _ = send("mast", 2, "withdraw east")
+    restart_with("site.json", site_without_east())
+    _ = send("vane", 1, "alarm *")
+    _ = send("mast", 3, "alarm *")
+    restart_with("site.json", site_json)
+    expect send("lobby", 0, "poll east") == "ok height=100 slats=0 control=wind by=mast"
+    expect send("mast", 4, "withdraw east") == "ok height=100 slats=0 control=wind by=vane"
+  })
+}
+
+test "a window that's full while it's away takes an alarm, and doesn't refuse it" {
+  with_server(() => {
+    vanes = List.filled_by(100, i => "vane{i} 3 token-of-the-caller-vane{i}\n").join("")
+    restart_with("callers", "{callers_file}\n{vanes}")
+    for i in 0..100 { _ = send("vane{i}", 1, "alarm east") }
+    expect send("mast", 1, "alarm *") == "err full"
+    restart_with("site.json", site_without_east())
+    expect send("mast", 1, "alarm *") == "ok blinds=2 locked=0"
+
+    restart_with("site.json", site_json)
+    expect send("lobby", 0, "poll east") == "ok height=100 slats=0 control=wind by=mast"
+    expect send("mast", 2, "alarm *") == "ok blinds=2 locked=0"
+    expect send("vane", 1, "alarm east") == "err full"
+  })
+}
+
+test "only the wind's alarm waits for windows, when the site file has none" {
+  with_server(() => {
+    restart_with("site.json", site_with([]))
+    expect send("mast", 1, "alarm *") == "ok blinds=0 locked=0"
+    expect send("timer", 1, "alarm *") == "err not_allowed"
+    restart_with("site.json", site_json)
+    expect send("lobby", 0, "poll east") == "ok height=100 slats=0 control=wind by=mast"
+  })
+}
+
 test "a lock holds a blind when the site file moves its desk" {
   with_server(() => {
     move_clock(1h)

@@ -9,6 +9,10 @@ import ./protocol { Action, Refusal, Write }
 import ./site { Site }
 import ./acting
 
+// Each `alarm *` is also kept in this row, which a window starts from until it has one of its own.
+// No window can have this name.
+const new_windows = "*"
+
 pub type State {
   blinds: store.Table<Text, Blind> = store.Table(),
   last_writes: store.Table<Text, Write> = store.Table(),  // by the caller's name
@@ -21,12 +25,8 @@ pub const database = saved_state.Database<State>.new()
 pub State is saved_state.Stored {
   // This runs after every change, and nothing is saved if a rule is broken.
   fn rules(before: State, after: State, edit tx: saved_state.Tx) {
-    locks_hold = after.blinds.all_changes(before.blinds, (_, was, now) => {
-      match (was, now) {
-        (some(earlier), some(later)) => not moved_while_locked(earlier, later)
-        (_, none) => false
-        (none, _) => true
-      }
+    locks_hold = after.blinds.all_changes(before.blinds, (name, was, now) => {
+      now is some(later) and not moved_while_locked(was else before.blind(name), later)
     })
 
     kept_locks_hold = tx.keeps_rule("a locked blind doesn't move", locks_hold)
@@ -34,7 +34,7 @@ pub State is saved_state.Stored {
 
     // Without this, a change could move a locked blind by dropping its lock.
     orders_are_own = after.blinds.all_changes(before.blinds, (name, was, now) => {
-      after.owners_asked_for(before, name, was else Blind(), now else Blind())
+      after.owners_asked_for(before, name, was else before.blind(name), now else Blind())
     })
 
     kept_orders_are_own = tx.keeps_rule("only its own caller changes an order", orders_are_own)
@@ -74,32 +74,36 @@ fn moved_while_locked(earlier: Blind, later: Blind) -> Bool {
     and earlier.position(position.open) != later.position(position.open)
 }
 
-// A blind has no row until its first order.
+// A blind has no row until its first write.
 pub fn State.blind(self, name: Str) -> Blind {
-  claim match @blinds.row(name) {
+  claim match @blinds.row(name) else @blinds.row(new_windows) {
     some(saved) => identical(result, saved)
     none => result.orders.is_empty()
   }
 
-  @blinds.get(name) else Blind()
+  @blinds.get(name) else @blinds.get(new_windows) else Blind()
 }
 
 pub fn State.locked_count(self, facade: Site) -> Int {
   facade.windows.count((name, _) => @blinds.read(name, blind => blind.is_locked()) == true)
 }
 
-// Whether a write is for this blind. Only `withdraw *` reaches one that has left the site file.
+// Whether a write is for this blind. Only `move *` is limited to the windows in the site file.
 spec fn is_for(write: Write, name: Text, facade: Site) -> Bool {
   match write.target {
     :blind(target) => name == target
-    :facade => write.action is :withdraw or facade.windows.has(name)
+    :facade => write.action is :withdraw | :alarm or facade.windows.has(name)
   }
 }
 
 spec fn State.is_valid_write(self, facade: Site, caller: Caller, write: Write) -> Bool {
   match write.target {
     :blind(name) => facade.windows.has(name) and acting.can_take(@blind(name), caller, write.action)
-    :facade => write.action is :withdraw or @can_all_take(facade, caller, write.action)
+    :facade => match write.action {
+      :withdraw => true
+      :alarm => caller.priority is some(:wind) and @can_all_take(facade, caller, :alarm)
+      else => @can_all_take(facade, caller, write.action)
+    }
   }
 }
 
@@ -108,10 +112,25 @@ spec fn State.can_all_take(self, facade: Site, caller: Caller, action: Action) -
     and every name, _ in facade.windows { acting.can_take(@blind(name), caller, action) }
 }
 
+spec fn State.leaves_alone(self, before: State, name: Text) -> Bool {
+  identical(@blinds.row(name), before.blinds.row(name))
+    and identical(@blind(name), before.blind(name))
+}
+
 // Whether this blind has kept its row, and every order that isn't the caller's.
 spec fn State.spares_others(self, before: State, name: Text, caller: Caller) -> Bool {
   (before.blinds.row(name) is none or @blinds.row(name) is not none) and every other: Text {
     other == caller.name or @blind(name).orders.get(other) == before.blind(name).orders.get(other)
+  }
+}
+
+// Whether a window that's out of the site file has taken the caller's alarm, or kept their lock.
+spec fn State.keeps_alarm(self, before: State, name: Text, caller: Caller) -> Bool {
+  (earlier, later) = (before.blind(name), @blind(name))
+  if earlier.is_locked_by(caller.name) {
+    later.orders.get(caller.name) == earlier.orders.get(caller.name)
+  } else {
+    acting.is_obeyed(caller, :alarm, earlier, later, none)
   }
 }
 
@@ -141,14 +160,16 @@ pub fn State.apply(edit self, facade: Site, caller: Caller, write: Write, now: M
         none
       }
 
-      acting.is_obeyed(caller, write.action, before.blind(name), @blind(name), automatic)
+      if write.action is :alarm and not facade.windows.has(name) {
+        @keeps_alarm(before, name, caller)
+      } else {
+        acting.is_obeyed(caller, write.action, before.blind(name), @blind(name), automatic)
+      }
     }
   }
 
   // It leaves other blinds alone, and other callers' orders.
-  claim every name: Text {
-    is_for(write, name, facade) or identical(@blinds.row(name), before.blinds.row(name))
-  }
+  claim every name: Text { is_for(write, name, facade) or @leaves_alone(before, name) }
 
   claim if succeeds {
     every name: Text { @spares_others(before, name, caller) }
@@ -184,7 +205,10 @@ pub fn State.apply(edit self, facade: Site, caller: Caller, write: Write, now: M
   match (write.target, write.action) {
     (:blind(name), action) => @act_on(name, caller, action, facade.automatic_position(name, now))
     (:facade, :withdraw) => @withdraw_everywhere(caller)
-    (:facade, action) => @order_facade(facade, caller, action)
+    (:facade, action) => {
+      @order_facade(facade, caller, action)
+      if action is :alarm { @alarm_absent_windows(facade, caller) }
+    }
   }
 
   @last_writes.put(caller.name, write)
@@ -231,6 +255,43 @@ fn State.order_facade(edit self, facade: Site, caller: Caller, action: Action) f
     }
 
     @act_on(name, caller, action, none)
+  }
+}
+
+// This covers the windows that have left the site file, and those that it has never had. They take
+// the alarm even if they're full, so that a window that isn't there can't keep the others down.
+fn State.alarm_absent_windows(edit self, facade: Site, caller: Caller) fails Refusal {
+  spec before = old self
+  claim succeeds == (caller.priority is some(:wind))
+  claim identical(@last_writes, before.last_writes)
+  claim every name, _ in facade.windows { identical(@blinds.row(name), before.blinds.row(name)) }
+  claim every name: Text {
+    if succeeds and not facade.windows.has(name) {
+      @keeps_alarm(before, name, caller) and @spares_others(before, name, caller)
+    }
+  }
+
+  if caller.priority is not some(:wind) { fail :not_allowed }
+  @blinds.put(new_windows, @blind(new_windows))
+  names = @blinds.all().keys()
+  for done, name in names {
+    invariant every other: Text {
+      if not facade.windows.has(other) and names[..done].has(other) {
+        @blinds.row(other) is not none
+          and @keeps_alarm(before, other, caller)
+          and @spares_others(before, other, caller)
+      } else if other == new_windows {
+        identical(@blinds.row(other), some(before.blind(other)))
+      } else {
+        identical(@blinds.row(other), before.blinds.row(other))
+      }
+    }
+
+    if facade.windows.has(name) { continue }
+    var blind = @blind(name)
+    if blind.is_locked_by(caller.name) { continue }
+    blind.place(caller.name, :wind, position.open)
+    @blinds.put(name, blind)
   }
 }
 
