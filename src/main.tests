@@ -642,10 +642,14 @@ test "a caller's new role applies only to their new orders" {
   })
 }
 
-test "a cleaner who loses their role keeps their lock until they end it" {
+test "a cleaner who loses their role keeps their lock until they withdraw it" {
   (role, request, reply) = each(
-    (0, "withdraw east", "ok height=0 slats=90 control=schedule by=timer"),
+    (0, "move east 70 0", "err not_allowed"),
+    (1, "move east 70 0", "ok height=70 slats=0 control=schedule by=cleo"),
+    (1, "move * 70 0", "ok blinds=2 locked=0"),
     (2, "move east 70 0", "ok height=70 slats=0 control=staff by=cleo"),
+    (3, "alarm east", "ok height=100 slats=0 control=wind by=cleo"),
+    (3, "alarm *", "ok blinds=2 locked=0"),
   )
 
   with_server(() => {
@@ -653,7 +657,24 @@ test "a cleaner who loses their role keeps their lock until they end it" {
     restart_with("callers", callers_file.replace("cleo  4", "cleo {role}"))
     expect send("timer", 1, "move east 0 90") == locked
     expect send("cleo", 2, "lock west") == "err not_allowed"
-    expect send("cleo", 2, request) == reply
+    expect send("cleo", 2, request) == "err not_allowed"
+    expect send("lobby", 0, "poll east") == locked
+    expect send("lobby", 0, "poll west") == "ok height=100 slats=0 control=auto"
+    expect send("cleo", 2, "withdraw east") == "ok height=0 slats=90 control=schedule by=timer"
+    expect send("cleo", 3, request) == reply
+  })
+}
+
+test "a wind caller who loses their role can't lower a blind that their alarm * still holds" {
+  (role, control, target) = each((1, "schedule", "*"), (2, "staff", "east"))
+  with_server(() => {
+    _ = send("mast", 1, "alarm *")
+    restart_with("callers", callers_file.replace("mast  3", "mast {role}"))
+    expect send("mast", 2, "move {target} 0 90") == "err not_allowed"
+    expect send("lobby", 0, "poll east") == "ok height=100 slats=0 control=wind by=mast"
+    _ = send("mast", 2, "withdraw east")
+    expect send("mast", 3, "move east 0 90") == "ok height=0 slats=90 control={control} by=mast"
+    expect send("lobby", 0, "poll west") == "ok height=100 slats=0 control=wind by=mast"
   })
 }
 
