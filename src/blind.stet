@@ -54,7 +54,7 @@ pub spec fn Blind.is_led_by(self, caller: Text) -> Bool {
 }
 
 // Whether this caller has an alarm or a lock on the blind.
-pub spec fn Blind.is_held_by(self, caller: Text) -> Bool {
+pub fn Blind.is_held_by(self, caller: Str) -> Bool {
   @orders.get(caller)?.priority is some(:wind | :cleaner)
 }
 

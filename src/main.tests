@@ -771,17 +771,37 @@ fn site_with(names: [Text]) -> Text {
   "\{\"facing\": 180, \"windows\": \{{windows}}, \"sun\": {table}}"
 }
 
-// `standing` has each window's orders, whether or not it's `present` in the site file.
-type FacadeModel { present: List<Text>, standing: Map<Text, List<Standing>> }
+// `standing` has each window's orders, whether or not it's `present` in the site file. `alarms` has
+// the callers whose `alarm *` stands.
+type FacadeModel {
+  present: List<Text> = [],
+  standing: Map<Text, List<Standing>> = Map(),
+  alarms: Set<Text> = Set(),
+}
 
 fn FacadeModel.status(self, name: Str) -> (Text, Text) {
   expected_status(@standing.get(name) else [], "height=100 slats=0")
 }
 
+fn FacadeModel.has_order(self, name: Str, caller: Str, control: Str) -> Bool {
+  @standing.get(name) is some(orders)
+    and orders.any(it => it.caller == caller and it.control == control)
+}
+
+fn FacadeModel.allows(self, caller: Str, command: Str, target: Str) -> Bool {
+  @present.filter(name => target == "*" or target == name).all(name => match command {
+    "move" if @alarms.has(caller) and @has_order(name, caller, "wind") => false
+    "move" | "alarm" => not @has_order(name, caller, "cleaner")
+    else => true
+  })
+}
+
 fn FacadeModel.write(edit self, caller: Str, control: Str, command: Str, target: Str, height: Int) {
+  if target == "*" and command == "alarm" { @alarms.add(caller) }
+  if target == "*" and command == "withdraw" { @alarms.swap_remove(caller) }
   for name in window_names {
     is_covered = target == name or (target == "*" and (command != "move" or @present.has(name)))
-    if not is_covered { continue }
+    if not is_covered or (command == "alarm" and @has_order(name, caller, "cleaner")) { continue }
     position: Text = match command {
       "lock" => @status(name).0
       "alarm" => "height=100 slats=0"
@@ -794,28 +814,29 @@ fn FacadeModel.write(edit self, caller: Str, control: Str, command: Str, target:
   }
 }
 
-test "whatever windows come and go, every blind agrees with the model" {
+test "whatever windows come and go, and roles change, every blind agrees with the model" {
   set_time_limit(120s)
-  seed = each(0..12)
+  (seed, do_roles_change) = (each(0..12), each(false, true))
   with_server(() => {
-    var rng = random.new(seed), model = FacadeModel { present: [], standing: Map() }
-    roles = [
-      ("timer", "schedule"),
-      ("ann", "staff"),
-      ("mast", "wind"),
-      ("vane", "wind"),
-      ("cleo", "cleaner"),
-    ]
+    var rng = random.new(seed), model = FacadeModel {}
+    var roles = [("timer", 1), ("ann", 2), ("mast", 3), ("vane", 3), ("cleo", 4)]
     for number in 1..=80 {
       // The later names are seen for the first time only after some orders have been placed.
       if number % 8 == 1 {
         model.present = window_names.first_items(1 + number / 16).filter(_ => rng.below(3) > 0)
+        for edit listed in roles {
+          if do_roles_change and rng.below(2) == 0 { listed.1 = 1 + rng.below(4) }
+        }
+
         power_loss()
         write_file("site.json", site_with(model.present))
+        lines = roles.map(((name, role)) => "{name} {role} token-of-the-caller-{name}\n")
+        write_file("callers", "lobby 0 token-of-the-caller-lobby\n" + lines.join(""))
         start([])
       }
 
-      (caller, control) = roles[rng.below(roles.size)]
+      (caller, role) = roles[rng.below(roles.size)]
+      control = ["schedule", "staff", "wind", "cleaner"][role - 1]
       command = match control {
         _ if rng.below(3) == 0 => "withdraw"
         "cleaner" => "lock"
@@ -828,8 +849,12 @@ test "whatever windows come and go, every blind agrees with the model" {
       if rng.choice(targets) is some(target) {
         height = rng.below(100)
         request = if command == "move" { "move {target} {height} 45" } else { "{command} {target}" }
-        model.write(caller, control, command, target, height)
-        expect send(caller, number, request).starts_with("ok ")
+        if model.allows(caller, command, target) {
+          model.write(caller, control, command, target, height)
+          expect send(caller, number, request).starts_with("ok ")
+        } else {
+          expect send(caller, number, request) == "err not_allowed"
+        }
       }
 
       for name in model.present {

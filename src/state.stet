@@ -40,6 +40,14 @@ pub State is saved_state.Stored {
     kept_orders_are_own = tx.keeps_rule("only its own caller changes an order", orders_are_own)
     proved require kept_orders_are_own
 
+    // Its own caller could otherwise replace one, after a change of role.
+    holds_last = after.blinds.all_changes(before.blinds, (name, was, now) => {
+      after.keeps_holds(before, name, was else before.blind(name), now else Blind())
+    })
+
+    kept_holds_last = tx.keeps_rule("only a withdrawal ends a lock or an alarm *", holds_last)
+    proved require kept_holds_last
+
     numbers_rise = after.last_writes.all_changes(before.last_writes, (_, was, now) => {
       (now?.number else 0) > (was?.number else 0)
     })
@@ -58,6 +66,20 @@ fn State.owners_asked_for(self, before: State, name: Str, earlier: Blind, later:
       earlier.orders.get(owner) == order
         or @new_action(before, owner, name) is some(:move(_) | :alarm | :lock)
     })
+}
+
+// Whether each lock on a blind, and each standing `alarm *`, still holds it or was withdrawn from
+// it.
+fn State.keeps_holds(self, before: State, name: Str, earlier: Blind, later: Blind) -> Bool {
+  earlier.orders.all((owner, order) => {
+    is_kept = match order.priority {
+      :cleaner => later.is_locked_by(owner)
+      :wind => later.is_held_by(owner) or not before.has_facade_alarm(owner)
+      :schedule | :staff => true
+    }
+
+    is_kept or @new_action(before, owner, name) is some(:withdraw)
+  })
 }
 
 // What the caller has asked of this blind since `before`, if anything.
@@ -82,6 +104,11 @@ pub fn State.blind(self, name: Str) -> Blind {
   }
 
   @blinds.get(name) else @blinds.get(new_windows) else Blind()
+}
+
+// Whether this caller's `alarm *` is standing.
+fn State.has_facade_alarm(self, caller: Str) -> Bool {
+  @blinds.read(new_windows, blind => blind.orders.has(caller)) == true
 }
 
 pub fn State.locked_count(self, facade: Site) -> Int {

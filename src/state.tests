@@ -9,6 +9,7 @@ fn locked_in_a_storm() -> State {
   east.lock("cleo", position.open)
   east.place("mast", :wind, position.open)
   state.blinds.put("east", east)
+  state.edit_blind(new_windows, blind => blind.place("mast", :wind, position.open))
   state.record("ann", 1, :blind("east"), :move(half_down))
   state.record("cleo", 1, :blind("east"), :lock)
   state.record("mast", 1, :facade, :alarm)
@@ -66,6 +67,24 @@ test "not even its own cleaner can lock a blind again somewhere else" {
     state.blinds.put("east", moved)
     state.record("cleo", 2, :blind("east"), :lock)
   })
+}
+
+test "not even its own caller can replace a lock, or an alarm * on any window, with a move" {
+  (name, caller) = each(("east", "cleo"), ("east", "mast"), ("west", "mast"))
+  expect not is_allowed(state => {
+    state.edit_blind(name, blind => blind.place(caller, :staff, half_down))
+    state.record(caller, 2, :blind(name), :move(half_down))
+  })
+}
+
+test "an alarm * is ended only by its own caller's withdrawal from the whole facade" {
+  (caller, is_for_facade) = (each("mast", "ann"), each(false, true))
+  allowed = is_allowed(state => {
+    state.edit_blind(new_windows, blind => blind.withdraw("mast"))
+    state.record(caller, 2, if is_for_facade { :facade } else { :blind("east") }, :withdraw)
+  })
+
+  expect allowed == (caller == "mast" and is_for_facade)
 }
 
 test "an order is placed or replaced only by its own caller's write" {
