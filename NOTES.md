@@ -1,15 +1,15 @@
 # Notes
 
 ## Open questions about the spec
+- **May a former wind caller's `move` replace their own `alarm *`?** It would lower a blind that the alarm wasn't withdrawn from, against rule 9. So it gets `not_allowed` until they withdraw there, as with a lock.
 - **Does a cleaner's lock outrank the wind alarm?** The spec says that a locked blind never moves, whoever else asks, so it does. A locked blind that's down stays down in a storm.
 - **Do staff outrank schedules?** The spec gives no order. We chose cleaner, wind alarm, staff, schedule, and then automatic control. Among equals, the latest order wins.
 - **Who keeps the schedules?** They aren't among the things that the server is given, so a schedule is a caller that places and withdraws its orders on time.
 - **Do the motors take time?** The spec gives no speed, so a blind is at its new position at once.
-- **May a former cleaner's new order end their own lock?** It does, without a withdrawal.
 - **Should the wind alarm work when the disk doesn't?** It gets `try_again` like any write, and the blinds stay down.
 - **Should a caller's pace be limited?** It isn't, so any listed caller can delay the wind alarm.
 
-REVIEWS.md has an example of each of those last three, and the alternative.
+REVIEWS.md has an example of each of those last two, and the alternative.
 
 ## Rules that must always hold
 1. A blind that's locked for a window cleaner never moves, whoever else asks and wherever the sun goes.
@@ -21,16 +21,17 @@ REVIEWS.md has an example of each of those last three, and the alternative.
 7. An order that was confirmed still stands after a crash or a power cut.
 8. No caller can leave an order that can never be withdrawn.
 9. While `alarm *` stands, every blind in the site file is up, unless it's locked or that alarm was withdrawn from it.
+10. A lock ends only when its own caller withdraws it.
 
 ## Other rules that a user would notice
 - An order stands until its caller withdraws it. None expires, and removing a caller from the callers file doesn't end theirs. To clear them, list that name again with a new token, and send `withdraw *`. The name keeps its numbering, and a `stale` reply says which number to go above.
 - A name has one role, or the server won't start. The exception is a further token for that name with a role above 4, which just gets `bad_token`.
-- If the operator changes a caller's role, their standing orders keep their old priority. A new order still replaces the caller's old one, so a former cleaner's `move` ends their own lock.
+- If the operator changes a caller's role, their standing orders keep their old priority.
 - While a cleaner's lock is being saved, its blind stops following the sun, so that it doesn't jump back when the lock is confirmed.
 - With several cleaners on one blind, it stays locked until the last of them withdraws.
 - Staff and cleaners can't order `*`. One person shouldn't move everyone's blinds, or shut the wind alarm out of the whole facade.
 - An order on `*` is taken by every blind or by none.
-- A window that's out of the site file never makes `alarm *` fail. It takes the alarm even if it has 100 wind orders already.
+- A window that's out of the site file never makes `alarm *` fail. It takes the alarm even if it has 100 wind orders already. If the alarm's own caller has locked it, it keeps that lock in place of the alarm.
 - A window that leaves the site file keeps its orders, in case it returns. Meanwhile only `withdraw *` can clear them.
 - A write that's refused doesn't use up its number. So a late copy of it can still be carried out, until a write with that number or a higher one is accepted.
 - Sun that misses the desks is let in, so a window with no desks stays open. Desks don't shade each other, and nor do walls, frames or clouds.

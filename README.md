@@ -43,6 +43,8 @@ HEIGHT is the percent of the window that's uncovered, and SLATS is from 0 degree
 
 The higher role controls a blind, and among equals the latest order. A caller has one order on a blind, so a new one replaces it. With none standing, control is automatic.
 
+**Only a withdrawal ends a lock.** If a cleaner's role is changed, their `move` or `alarm` for a blind that they've locked gets `not_allowed`, and so does one on `*` while that window is in the site file. Likewise, while a former wind caller's `alarm *` stands, their `move` can't replace a wind order of theirs. Either can still withdraw, and then order as their new role allows.
+
 **`alarm *` stands until its caller's `withdraw *`.** Meanwhile it also covers any window that's added to the site file, is renamed or returns, as an ordinary wind order. If the caller withdraws from one blind, it stays withdrawn there. An alarm that was saved by a version without this rule covers only the blinds that it did then, until it's placed again with a new number. A schedule's `move *` covers only the windows that are there when it's placed.
 
 **Each of a caller's writes needs a higher number than their last,** so that a late datagram can't undo a newer one. Count from 1, or use the time in milliseconds. Send one write at a time, and if no reply comes, send the same datagram again, which is safe. `poll` and `sun` take any number.
@@ -50,7 +52,7 @@ The higher role controls a blind, and among equals the latest order. A caller ha
 | Reason | Meaning |
 |-|-|
 | `bad_token`, `bad_request`, `no_such_blind` | That part of the request is wrong |
-| `not_allowed` | The caller's role can't give that order |
+| `not_allowed` | The caller's role can't give that order, or they have to withdraw their lock or alarm first |
 | `stale last=N` | The number isn't above N, which is that of the caller's last write |
 | `too_far_ahead last=N` | The number is more than 1,000 above both N and 10^13 |
 | `full` | A blind already has 100 orders of that priority, and none is the caller's |
@@ -75,11 +77,12 @@ Both are read at startup. **The callers file** has a line for each caller, with 
 - An alarm raises every blind that it's for, unless that blind is locked. `alarm *` is for every window that any later site file may have. A blind is up or locked for as long as an alarm stands on it.
 
 **Writes,** on one blind or on `*`
-- A write is accepted just when its number is new and not too far ahead, the caller's role allows it, and the blinds exist and have room. Saving it can still fail. Which reason a refusal gives is only tested.
+- A write is accepted just when its number is new and not too far ahead, the caller's role allows it, it wouldn't replace their own lock or `alarm *` as described above, and the blinds exist and have room. Saving it can still fail. Which reason a refusal gives is only tested.
 - An accepted order then stands on every blind that it's for, at the caller's priority and the position asked for, except that `alarm *` leaves the caller's own lock on a window that's out of the site file. A withdrawal leaves none of the caller's orders there, and `withdraw *` covers windows that have left the site file.
 - A write leaves other blinds and other callers' orders alone. A stale or repeated one changes nothing.
 - It would take 10^15 writes to use up a caller's numbers, and leave them none to withdraw by.
-- No saved change moves a blind that stays locked, changes an order without a new write from that order's own caller, or takes a caller's number back. These three are also checked on every change as the server runs.
+- A lock, or a standing `alarm *`, holds a blind until its own caller withdraws it from there. A former wind caller can turn their alarm into a lock.
+- No saved change moves a blind that stays locked, changes an order without a new write from that order's own caller, or takes a caller's number back. These, and the rule above, are also checked on every change as the server runs.
 
 **Replies**
 - The only write that a request can make is its own, with the name and the role that were found for its token. It's confirmed only after the store has taken it. Parsing, and reading the callers file, are only tested.

@@ -665,6 +665,39 @@ test "a cleaner who loses their role keeps their lock until they withdraw it" {
   })
 }
 
+test "a former cleaner's order is refused for their lock, even if a blind is also full" {
+  with_server(() => {
+    _ = send("cleo", 1, "lock west")
+    timers = List.filled_by(100, i => "timer{i} 1 token-of-the-caller-timer{i}\n").join("")
+    restart_with("callers", callers_file.replace("cleo  4", "cleo 1") + "\n{timers}")
+    for i in 0..100 { _ = send("timer{i}", 1, "move * 0 90") }
+    expect send("cleo", 2, "move east 70 0") == "err full"
+    for target in ["west", "*"] {
+      expect send("cleo", 2, "move {target} 70 0") == "err not_allowed"
+    }
+  })
+}
+
+test "a former cleaner's alarm * leaves their lock on a window that's away" {
+  with_server(() => {
+    _ = send("ann", 1, "move east 20 30")
+    locked = send("cleo", 1, "lock east")
+    restart_with("callers", callers_file.replace("cleo  4", "cleo 3"))
+    restart_with("site.json", site_without_east())
+    expect send("cleo", 2, "alarm *") == "ok blinds=2 locked=0"
+    restart_with("site.json", site_json)
+    expect send("lobby", 0, "poll east") == locked
+  })
+}
+
+test "a former wind caller's move replaces an alarm that was for just that blind" {
+  with_server(() => {
+    _ = send("mast", 1, "alarm east")
+    restart_with("callers", callers_file.replace("mast  3", "mast 2"))
+    expect send("mast", 2, "move east 0 90") == "ok height=0 slats=90 control=staff by=mast"
+  })
+}
+
 test "a wind caller who loses their role can't lower a blind that their alarm * still holds" {
   (role, control, target) = each((1, "schedule", "*"), (2, "staff", "east"))
   with_server(() => {

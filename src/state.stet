@@ -5,6 +5,7 @@ import ./blind { Blind }
 import ./callers { Caller }
 import ./numbering
 import ./position { Position }
+import ./priority { Priority }
 import ./protocol { Action, Refusal, Write }
 import ./site { Site }
 import ./acting
@@ -68,8 +69,7 @@ fn State.owners_asked_for(self, before: State, name: Str, earlier: Blind, later:
     })
 }
 
-// Whether each lock on a blind, and each standing `alarm *`, still holds it or was withdrawn from
-// it.
+// Whether each lock, and each standing `alarm *`, still holds the blind or was withdrawn from it.
 fn State.keeps_holds(self, before: State, name: Str, earlier: Blind, later: Blind) -> Bool {
   earlier.orders.all((owner, order) => {
     is_kept = match order.priority {
@@ -111,6 +111,23 @@ fn State.has_facade_alarm(self, caller: Str) -> Bool {
   @blinds.read(new_windows, blind => blind.orders.has(caller)) == true
 }
 
+// The priority of the caller's order on a blind. Unlike `blind`, this doesn't copy the row.
+fn State.priority_on(self, name: Str, caller: Str) -> Priority? {
+  claim result == @blind(name).orders.get(caller)?.priority
+
+  row = if @blinds.has(name) { name } else { new_windows }
+  try @blinds.read(row, blind => blind.orders.get(caller)?.priority)
+}
+
+// A caller whose role has changed can't replace their own lock, or their standing `alarm *`.
+fn State.must_withdraw_first(self, name: Str, caller: Caller, action: Action) -> Bool {
+  match (@priority_on(name, caller.name), action) {
+    (some(:cleaner), :move(_) | :alarm) => true
+    (some(:wind), :move(_)) => @has_facade_alarm(caller.name)
+    else => false
+  }
+}
+
 pub fn State.locked_count(self, facade: Site) -> Int {
   facade.windows.count((name, _) => @blinds.read(name, blind => blind.is_locked()) == true)
 }
@@ -123,9 +140,21 @@ spec fn is_for(write: Write, name: Text, facade: Site) -> Bool {
   }
 }
 
+// Whether the caller's order would take the place of their lock, or lower a blind that's under
+// their `alarm *`.
+spec fn State.would_end_hold(self, name: Text, caller: Caller, action: Action) -> Bool {
+  blind = @blind(name)
+  (action is :move(_) | :alarm and blind.is_locked_by(caller.name))
+    or (action is :move(_) and blind.is_held_by(caller.name) and @has_facade_alarm(caller.name))
+}
+
+spec fn State.can_take(self, name: Text, caller: Caller, action: Action) -> Bool {
+  acting.can_take(@blind(name), caller, action) and not @would_end_hold(name, caller, action)
+}
+
 spec fn State.is_valid_write(self, facade: Site, caller: Caller, write: Write) -> Bool {
   match write.target {
-    :blind(name) => facade.windows.has(name) and acting.can_take(@blind(name), caller, write.action)
+    :blind(name) => facade.windows.has(name) and @can_take(name, caller, write.action)
     :facade => match write.action {
       :withdraw => true
       :alarm => caller.priority is some(:wind) and @can_all_take(facade, caller, :alarm)
@@ -136,7 +165,7 @@ spec fn State.is_valid_write(self, facade: Site, caller: Caller, write: Write) -
 
 spec fn State.can_all_take(self, facade: Site, caller: Caller, action: Action) -> Bool {
   caller.priority is some(:schedule | :wind)
-    and every name, _ in facade.windows { acting.can_take(@blind(name), caller, action) }
+    and every name, _ in facade.windows { @can_take(name, caller, action) }
 }
 
 spec fn State.leaves_alone(self, before: State, name: Text) -> Bool {
@@ -230,7 +259,11 @@ pub fn State.apply(edit self, facade: Site, caller: Caller, write: Write, now: M
 
   if not numbering.is_new(write, @last_writes.get(caller.name)) { return }
   match (write.target, write.action) {
-    (:blind(name), action) => @act_on(name, caller, action, facade.automatic_position(name, now))
+    (:blind(name), action) => {
+      automatic = facade.automatic_position(name, now)
+      if @must_withdraw_first(name, caller, action) { fail :not_allowed }
+      @act_on(name, caller, action, automatic)
+    }
     (:facade, :withdraw) => @withdraw_everywhere(caller)
     (:facade, action) => {
       @order_facade(facade, caller, action)
@@ -270,6 +303,10 @@ fn State.order_facade(edit self, facade: Site, caller: Caller, action: Action) f
   }
 
   if caller.priority?.may_order_facade != true { fail :not_allowed }
+  if facade.windows.any((name, _) => @must_withdraw_first(name, caller, action)) {
+    fail :not_allowed
+  }
+
   for name, _ in facade.windows {
     invariant every other: Text {
       if facade.windows.has(other) and not _rest.has(other) {
