@@ -99,15 +99,6 @@ test "a token is never logged or saved" {
   })
 }
 
-test "the server doesn't start if a caller's role is unknown, or they have two" {
-  line = each("dora 5 token-of-the-caller-dora", "cleo 2 another-token-of-cleo")
-  files: List<(Str, [u8])> = [("site.json", site_json), ("callers", "{callers_file}\n{line}\n")]
-  scenarios.run(main, autostart: false, files: files, () => {
-    result = scenarios.run_command(arguments.join(" "))
-    expect result.exit_code == 2 and result.stderr.contains("just one role")
-  })
-}
-
 test "a datagram of another protocol gets no reply" {
   with_server(() => {
     expect send_raw("stranger", "poll east") == ""
@@ -711,15 +702,6 @@ test "a wind caller who loses their role can't lower a blind that their alarm * 
   })
 }
 
-test "a second token whose role doesn't exist can't act as its caller" {
-  with_server(() => {
-    locked = send("cleo", 1, "lock east")
-    restart_with("callers", "{callers_file}\ncleo {each(5, 40)} token-of-the-caller-spare\n")
-    expect send("spare", 2, "withdraw *") == "err bad_token"
-    expect send("cleo", 0, "poll east") == locked
-  })
-}
-
 test "a removed caller's orders stand, until their name is listed with a new token" {
   with_server(() => {
     _ = send("cleo", 1, "lock west")
@@ -734,6 +716,46 @@ test "a removed caller's orders stand, until their name is listed with a new tok
     expect send("operator", 1, "withdraw *") == "err stale last=7"
     expect send("operator", 8, "withdraw *") == "ok blinds=2 locked=0"
     expect send("lobby", 0, "poll east") == "ok height=20 slats=30 control=staff by=ann"
+  })
+}
+
+// ## Mistakes in the callers file
+
+fn with_callers(contents: Str, scenario: fn(scenarios.HostProcess)) {
+  scenarios.run(
+    main,
+    autostart: false,
+    files: [("site.json", site_json), ("callers", contents)],
+    () => {
+      server = scenarios.start_command(arguments.join(" "))
+      scenarios.wait(1s)
+      scenario(server)
+    },
+  )
+}
+
+test "the server doesn't start with a caller who could never be heard, and says why" {
+  (name, role, token, reason) = each(
+    ("roof", 3, "exactly15bytes_", "token under 16 bytes"),
+    ("mast", 3, "exactly15bytes_", "token under 16 bytes"),
+    ("roof", 3, "a-long-enough-token".pad_end(1_016, 'x'), "token that's too long"),
+    ("key:roof", 3, "a-long-enough-token", "name that begins with key:"),
+    ("visitor:roof", 3, "a-long-enough-token", "name that begins with visitor:"),
+    ("dora", 5, "a-long-enough-token", "role above 4"),
+    ("cleo", 5, "a-long-enough-token", "role above 4"),
+    ("cleo", 40, "a-long-enough-token", "role above 4"),
+  )
+
+  with_callers("{callers_file}\n# a comment\n\n{name} {role} {token}{each("\n", "")}", server => {
+    expect server.exit_code() == 2 and server.stdout().is_empty()
+    expect server.stderr().contains("line 11 of the callers file has a {reason}")
+    expect not server.stderr().contains(token) and not server.stderr().contains("token-of-the")
+  })
+}
+
+test "the server doesn't start if a caller has two roles" {
+  with_callers("{callers_file}\ncleo 2 another-token-of-cleo\n", server => {
+    expect server.exit_code() == 2 and server.stderr().contains("just one role")
   })
 }
 
