@@ -1,5 +1,7 @@
 // These tests run the real main on a simulated network, disk and clock.
+import codec
 import random
+import sha256
 import tasks
 import server/scenarios {
   checkpoint, move_clock, power_loss, set_disk_fault, start, send_sigterm, udp_connect_to,
@@ -756,6 +758,47 @@ test "the server doesn't start with a caller who could never be heard, and says 
 test "the server doesn't start if a caller has two roles" {
   with_callers("{callers_file}\ncleo 2 another-token-of-cleo\n", server => {
     expect server.exit_code() == 2 and server.stderr().contains("just one role")
+  })
+}
+
+fn is_heard(name: Str, role: Int, token: Str) -> Bool {
+  if send_raw(name, "0 {token} poll *") != "0 ok blinds=2 locked=0" { return false }
+  if token.size > 900 { return true }  // An order wouldn't fit beside it.
+  request = ["lock", "move", "move", "alarm", "lock"][role] + " east"
+  reply = send_raw(name, "1 {token} {request}{if role is 1 | 2 { " 5 5" } else { "" }}")
+  _ = send_raw(name, "2 {token} withdraw *")
+  if role == 0 { return reply == "1 err not_allowed" }
+  reply.ends_with("control={["schedule", "staff", "wind", "cleaner"][role - 1]} by={name}")
+}
+
+test "a server starts just when README.md allows its callers file, and then hears every caller" {
+  set_time_limit(120s)
+  var rng = random.new(each(0..300)), contents: Text = ["", "\u{feff}"][rng.below(2)]
+  var listed = List<(Text, Int, Text)>(), is_good = true
+  for index in 0..=rng.below(3) {
+    prefix = ["", "", "", "key", "KEY:", "device:", "a#", "zoë", "key:", "visitor:"][rng.below(10)]
+    (name, role) = ("{prefix}{index}", rng.below(6))
+    size = [3, 15, 16, 16, 17, 40, 71, 1_015, 1_016][rng.below(9)]
+    head: Text = "{index}" + ["", "é", "\u{a0}", "#"][rng.below(4)]
+    token = head + "x".repeat(size - head.size)
+    is_hashed = 16 <= size <= 1_015 and rng.below(3) == 0
+    written = if is_hashed { "sha256:{codec.hex(sha256.sha256(token))}" } else { token }
+
+    gap = [" ", "\t", "  \t"][rng.below(3)]
+    contents.add(["", " ", "\n", "# key:old 9 short\n", " #key:old 9 short\r\n"][rng.below(5)])
+    contents.add("{name}{gap}{role.zero_pad(1 + rng.below(2))}{gap}{written}")
+    contents.add(["\n", "\r\n", " \n"][rng.below(3)])
+    listed.push((name, role, token))
+    if prefix is "key:" | "visitor:" or role > 4 or size < 16 or size > 1_015 { is_good = false }
+  }
+
+  with_callers(contents, server => {
+    if server.exit_code() is none {
+      for (name, role, token) in listed { expect is_heard(name, role, token) }
+    }
+
+    expect server.exit_code() == if is_good { none } else { some(2) }
+    expect listed.all(((_, _, token)) => not server.stderr().contains(token))
   })
 }
 
