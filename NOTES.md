@@ -22,10 +22,11 @@ REVIEWS.md has an example of each of those last two, and the alternative.
 8. No caller can leave an order that can never be withdrawn.
 9. While `alarm *` stands, every blind in the site file is up, unless it's locked or that alarm was withdrawn from it.
 10. A lock ends only when its own caller withdraws it.
+11. A server that starts recognizes every caller in its callers file, within the limits that README.md gives.
 
 ## Other rules that a user would notice
 - An order stands until its caller withdraws it. None expires, and removing a caller from the callers file doesn't end theirs. To clear them, list that name again with a new token, and send `withdraw *`. The name keeps its numbering, and a `stale` reply says which number to go above.
-- A name has one role, or the server won't start. The exception is a further token for that name with a role above 4, which just gets `bad_token`.
+- A name has one role, or the server won't start.
 - If the operator changes a caller's role, their standing orders keep their old priority.
 - While a cleaner's lock is being saved, its blind stops following the sun, so that it doesn't jump back when the lock is confirmed.
 - With several cleaners on one blind, it stays locked until the last of them withdraws.

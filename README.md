@@ -61,7 +61,9 @@ The higher role controls a blind, and among equals the latest order. A caller ha
 Tokens travel in the clear, so keep the server on a network that you trust.
 
 ## The files
-Both are read at startup. **The callers file** has a line for each caller, with a name, a role and a random token of at least 16 bytes. A caller with a shorter token is never answered, and a name can't begin with `key:`. Role 0 can't place orders.
+Both are read at startup. **The callers file** has a line for each caller, with a name, a role and a random token of at least 16 bytes. Role 0 can't place orders. The file may be a pipe.
+- The server refuses to start, with exit code 2, if any line has a token under 16 bytes, a name that begins with `key:` or `visitor:`, or a role above 4. The same goes for a token over 1,015 bytes, which fits in no request. One near that size fits only the shortest. The message gives the line's number and what's wrong.
+- A token may be given as `sha256:` and its hash in hex. **A hash can't be measured,** so it's always accepted, and if its token is too short or too long, that caller is never answered. Try such a token once.
 
 **The site file** is JSON, as in example/site.json. Lengths are whole millimeters. Every `left` is measured along the facade from one point of your choosing, to the right as you look out.
 - `facing` is the way that the windows look, in degrees clockwise from north.
@@ -101,7 +103,9 @@ The proofs take the store's word for how it keeps rows, and that it saves nothin
 ## What's only tested
 - The slats, the reach and the height, from the sun's degrees on, against a separate ray tracer on 3,000 scenes.
 - Races, and that confirmed orders survive crashes and power cuts, by examples, simulation and a model.
-- Changing the site or the callers between runs, dropping oversized datagrams, and keeping tokens out of the log and the saved data.
+- That a server that starts hears every caller in its file, on 300 drawn files.
+- Changing the site or the callers between runs, by examples and a model.
+- Dropping oversized datagrams, and keeping tokens out of the log and the saved data.
 - test/load.py loads the built server, and slow/largest.sh does so with 5,000 blinds.
 
 ## How it's built

@@ -1,18 +1,71 @@
 // Who may call, and at what priority. The operator lists them in a file.
+import io
+import system
 import server/auth
 import server/config
 import server/credentials
 import ./priority { Priority }
+import ./protocol
 
 const onlooker_role = 0
+
+// The library keeps these for its own callers, and never signs in a listed name that has one.
+const reserved_prefixes: List<Text> = ["key:", "visitor:"]
 
 // A caller with no priority can only look. Only a token can make a Caller.
 pub type Caller { pub readonly name: Text, pub readonly priority: Priority? }
 
 pub type Callers { tokens: config.Tokens }
 
+// The library only takes a path, and a pipe can't be read twice. So this answers its read with the
+// text that was checked.
+type AlreadyRead { contents: Text }
+
+AlreadyRead is Fs {
+  fn read(self, _at: system.At, _max_bytes: Int) -> Fs.read { :ok(copy @contents.bytes) }
+
+  forward begin,
+    write,
+    list,
+    list_with_stat,
+    stat_path,
+    prefetch,
+    mkdir,
+    mkdir_above,
+    rename,
+    remove
+}
+
+// Why this line's caller could never be heard. A line that's malformed is left to the library.
+fn fault_in(line: Str) -> LogLine? {
+  [name, role, token] = line.words().list() else return none
+  if name.starts_with("#") { return none }
+  if reserved_prefixes.first_where(it => name.starts_with(it)) is some(prefix) {
+    return "a name that begins with {prefix}"
+  }
+
+  if role.parse_digits(10) is some(rank) and rank > Priority.cleaner.rank {
+    return "a role above 4"
+  }
+
+  // A `sha256:` hash always passes these, whatever the size of its token.
+  if token.size < protocol.min_token_size { return "a token under 16 bytes" }
+  if token.size > protocol.max_token_size { return "a token that's too long to fit in a request" }
+  none
+}
+
 pub fn load(file: Path) -> Callers {
-  tokens = config.tokens_from_file(file)
+  contents = io.read_text(file) catch e {
+    fail config.exit_error(2, "can't read the callers file {e}")
+  }
+
+  // No word of the line is shown, since a token may be in the wrong column.
+  for index, line in contents.lines() {
+    fault = fault_in(line) else continue
+    fail config.exit_error(2, "line {index + 1} of the callers file has {fault}")
+  }
+
+  tokens = with Fs = AlreadyRead { contents } { config.tokens_from_file(file) }
 
   // Orders are kept by name, so with two roles a cleaner's other orders would replace their locks.
   var role_counts = Map<Text, Int>()
@@ -41,7 +94,7 @@ pub fn Callers.identify(self, token: Str) -> Caller? {
   :known(known) = auth.by_token(credentials.any_from_text(token), @tokens) else return none
   priority = Priority.all.first_where(it => it.rank == known.role)
 
-  // `load` can't see an unknown role if the same name also has a token with a good one.
+  // `load` refuses an unknown role, but that's only tested, so it's never taken for role 0 here.
   if priority is none and known.role != onlooker_role { return none }
   Caller { name: known.caller_id, priority }
 }

@@ -8,7 +8,10 @@ pub const max_request_size = 1_024
 // A token this long can't be guessed. It also makes a request longer than the refusal that a
 // stranger gets, so a forged address can't be used to flood anyone, and a reply is never taken for
 // a request.
-const min_token_size = 16
+pub const min_token_size = 16
+
+// A longer token leaves no room for the shortest request.
+pub const max_token_size = max_request_size - "0  poll *".size
 
 pub type Number = Int where it >= 0
 pub data Envelope { number: Number, token: Str, words: List<Str> }
