@@ -41,7 +41,7 @@ pub State is saved_state.Stored {
     kept_orders_are_own = tx.keeps_rule("only its own caller changes an order", orders_are_own)
     proved require kept_orders_are_own
 
-    // Its own caller could otherwise replace one, after a change of role.
+    // The rule above would let a caller whose role has changed replace their own lock or alarm.
     holds_last = after.blinds.all_changes(before.blinds, (name, was, now) => {
       after.keeps_holds(before, name, was else before.blind(name), now else Blind())
     })
@@ -253,7 +253,7 @@ pub fn State.apply(edit self, facade: Site, caller: Caller, write: Write, now: M
   // That goes for any window that a later site file may have, if the alarm is for the whole facade.
   claim every name: Text {
     if succeeds and jump > 0 and write.action is :alarm and write.target is :facade {
-      @blind(name).is_held_by(caller.name)
+      @blind(name).is_held_by(caller.name) and @has_facade_alarm(caller.name)
     }
   }
 
