@@ -2,14 +2,6 @@
 
 ## Open questions about the spec
 - **May a former wind caller's `move` replace their own `alarm *`?** It would lower a blind that the alarm wasn't withdrawn from, against rule 9. So it gets `not_allowed` until they withdraw there, as with a lock.
-- **Does a cleaner's lock outrank the wind alarm?** The spec says that a locked blind never moves, whoever else asks, so it does. A locked blind that's down stays down in a storm.
-- **Do staff outrank schedules?** The spec gives no order. We chose cleaner, wind alarm, staff, schedule, and then automatic control. Among equals, the latest order wins.
-- **Who keeps the schedules?** They aren't among the things that the server is given, so a schedule is a caller that places and withdraws its orders on time.
-- **Do the motors take time?** The spec gives no speed, so a blind is at its new position at once.
-- **Should the wind alarm work when the disk doesn't?** It gets `try_again` like any write, and the blinds stay down.
-- **Should a caller's pace be limited?** It isn't, so any listed caller can delay the wind alarm.
-
-REVIEWS.md has an example of each of those last two, and the alternative.
 
 ## Rules that must always hold
 1. A blind that's locked for a window cleaner never moves, whoever else asks and wherever the sun goes.
@@ -25,6 +17,12 @@ REVIEWS.md has an example of each of those last two, and the alternative.
 11. A server that starts recognizes every caller in its callers file, within the limits that README.md gives.
 
 ## Other rules that a user would notice
+- A lock outranks the wind alarm, even in a storm, so a locked blind that's down stays down.
+- Staff outrank schedules. A schedule is a caller that places and withdraws its orders on time.
+- Motors take no time, so a blind is at its new position at once.
+- An alarm that can't be saved gets `try_again`, like any write.
+- A caller's pace isn't limited, so any listed caller can delay the wind alarm.
+- A write's number can be at most 1,000 above its caller's last or 10^13, whichever is higher.
 - An order stands until its caller withdraws it. None expires, and removing a caller from the callers file doesn't end theirs. To clear them, list that name again with a new token, and send `withdraw *`. The name keeps its numbering, and a `stale` reply says which number to go above.
 - A name has one role, or the server won't start.
 - If the operator changes a caller's role, their standing orders keep their old priority.

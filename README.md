@@ -106,6 +106,7 @@ The proofs take the store's word for how it keeps rows, and that it saves nothin
 - That a server that starts hears every caller in its file, on 300 drawn files.
 - Changing the site or the callers between runs, by examples and a model.
 - Dropping oversized datagrams, and keeping tokens out of the log and the saved data.
+- test/restarts.py changes the built server's files between runs, and gives it the callers through a pipe.
 - test/load.py loads the built server, and slow/largest.sh does so with 5,000 blinds.
 
 ## How it's built

@@ -12,7 +12,7 @@ Read the spec, the code and the claims, and tried each gap that README.md and NO
 4. **A token whose role doesn't exist could act as its name.** With `cleo 4 A` and `cleo 40 B` in the callers file, the server started, and B could withdraw Cleo's locks.
 
 ### For the owner to decide
-The spec doesn't settle these, so they're unchanged.
+The spec doesn't settle these, so the review left them unchanged. The owner has since decided them, and NOTES.md and README.md have today's rules.
 - **A new or renamed window misses a standing `alarm *`.** After a restart in a storm, it polled as `height=22 control=auto`. Resending the alarm with its old number said `ok blinds=9`, and didn't raise it. A renamed window loses its lock too. The alternative is to apply standing orders on `*` to new windows at startup. Until then, have the wind sensor repeat its alarm with new numbers.
 - **A locked blind stays down in a storm,** as the spec says, and a lock never expires. So one that's forgotten can cost a blind. The only sign is `locked=N` in the alarm's reply.
 - **A former cleaner's order ends their own lock.** After Cleo became staff, her `move` ended the lock and the blind moved at once. A schedule's `move *` would end all of that name's locks. The alternative is to refuse the order until they withdraw.
