@@ -44,8 +44,8 @@ proof fn enters_if_stretches_overlap(light: Rays, block: Block) {
     if light.ends_in(trip, block) { light.stretches_overlap(block) }
   } by {
     shared_point(trip, block.out, light.out, block.up, light.up)
-    shared_point(trip, along, rate, block.out, light.out)
-    shared_point(trip, along, rate, block.up, light.up)  // This is the third pair.
+    shared_point(trip, along, rate, block.out, light.out)  // This is the second pair.
+    shared_point(trip, along, rate, block.up, light.up)    // This is the third pair.
   }
 
   // Over a common denominator, every stretch begins and ends at a whole number. So the point that's
