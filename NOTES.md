@@ -1,11 +1,11 @@
 # Notes
 
 ## Open questions about the spec
-- **May a former wind caller's `move` replace their own `alarm *`?** It would lower a blind that the alarm wasn't withdrawn from, against rule 9. So it gets `not_allowed` until they withdraw there, as with a lock.
+- **Who controls a blind whose order ends, wakes or falls asleep while its lock is being saved?** Rule 12 hands control on, but rule 13 says that the blind mustn't move. So time stands still for that blind's polls until the save succeeds or fails, and for that moment they can name an order that has just ended or fallen asleep. `orders` and `full` go by the clock.
 
 ## Rules that must always hold
 1. A blind that's locked for a window cleaner never moves, whoever else asks and wherever the sun goes.
-2. The highest standing order controls a blind, and withdrawing it hands control to exactly the next highest one still standing.
+2. The highest order that's standing and awake controls a blind, and withdrawing it hands control to exactly the next highest such order.
 3. Nobody can withdraw or replace my order, or place one above their own priority.
 4. Automatic control leaves a shaded window open.
 5. Automatic control keeps direct sun off the desks, and lowers a blind no further than that takes.
@@ -15,18 +15,23 @@
 9. While `alarm *` stands, every blind in the site file is up, unless it's locked or that alarm was withdrawn from it.
 10. A lock ends only when its own caller withdraws it.
 11. A server that starts recognizes every caller in its callers file, within the limits that README.md gives.
+12. An order never controls a blind from its end on, or outside its daily hours. Control is then with exactly the next highest that's standing and awake.
+13. Time alone never ends a lock or an alarm, or moves a blind that one holds or whose lock is being saved.
+14. No resent datagram, crash or restart changes when a confirmed order ends.
 
 ## Other rules that a user would notice
 - A lock outranks the wind alarm, even in a storm, so a locked blind that's down stays down.
-- Staff outrank schedules. A schedule is a caller that places and withdraws its orders on time.
+- Staff outrank schedules.
 - Motors take no time, so a blind is at its new position at once.
 - An alarm that can't be saved gets `try_again`, like any write.
 - A caller's pace isn't limited, so any listed caller can delay the wind alarm.
 - A write's number can be at most 1,000 above its caller's last or 10^13, whichever is higher.
-- An order stands until its caller withdraws it. None expires, and removing a caller from the callers file doesn't end theirs. To clear them, list that name again with a new token, and send `withdraw *`. The name keeps its numbering, and a `stale` reply says which number to go above.
+- Removing a caller from the callers file doesn't end their orders. To clear them, list that name again with a new token, and send `withdraw *`. The name keeps its numbering, and a `stale` reply says which number to go above.
 - A name has one role, or the server won't start.
 - If the operator changes a caller's role, their standing orders keep their old priority.
 - While a cleaner's lock is being saved, its blind stops following the sun, so that it doesn't jump back when the lock is confirmed.
+- `for` counts from when a write gets its turn to be saved, so time spent waiting behind other writes isn't taken off it.
+- `in_the_past` goes by TIME as it was sent, before it's rounded up.
 - With several cleaners on one blind, it stays locked until the last of them withdraws.
 - Staff and cleaners can't order `*`. One person shouldn't move everyone's blinds, or shut the wind alarm out of the whole facade.
 - An order on `*` is taken by every blind or by none.
