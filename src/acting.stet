@@ -3,6 +3,13 @@ import ./blind { Blind }
 import ./callers { Caller }
 import ./position { Position }
 import ./protocol { Action, Refusal }
+import ./timing { Timing }
+
+// The times that one write goes by, on all of its blinds.
+pub data Times {
+  now: Moment,      // when it's accepted
+  timing: Timing?,  // what its order is given, if it's a move
+}
 
 // Whether the caller's role has this command.
 spec fn may_ask(caller: Caller, action: Action) -> Bool {
@@ -15,11 +22,12 @@ spec fn may_ask(caller: Caller, action: Action) -> Bool {
 }
 
 // Whether the caller may ask for this, and the blind has room for their order.
-pub spec fn can_take(blind: Blind, caller: Caller, action: Action) -> Bool {
+pub spec fn can_take(blind: Blind, caller: Caller, action: Action, now: Moment) -> Bool {
   if action is :withdraw { return true }
   priority = caller.priority else return false
-  is_replacement = blind.orders.get(caller.name)?.priority == priority
-  may_ask(caller, action) and (is_replacement or blind.rival_count(caller.name, priority) < 100)
+  is_replacement = blind.has_standing(caller.name, priority, now)
+  may_ask(caller, action)
+    and (is_replacement or blind.rival_count(caller.name, priority, now) < 100)
 }
 
 // Whether the caller's order is now just what they asked for, and is the blind's latest.
@@ -29,31 +37,36 @@ pub spec fn is_obeyed(
   earlier: Blind,
   later: Blind,
   automatic: Position?,
+  times: Times,
 ) -> Bool {
   order = later.orders.get(caller.name) else return action is :withdraw
   is_in_position = match action {
     :move(wanted) => order.position == wanted
     :alarm => order.position.height == 100 and order.position.slats == 0
-    :lock => automatic is some(unordered) and order.position == earlier.position(unordered)
+    :lock =>
+      automatic is some(unordered) and order.position == earlier.position(unordered, times.now)
     :withdraw => false
   }
 
   is_in_position
+    and order.timing == (if action is :move(_) { times.timing } else { none })
     and caller.priority == order.priority
     and every _, other in earlier.orders { order.turn > other.turn }
 }
 
 // `automatic` is where automatic control would have the blind now. Only a lock needs it, and a lock
 // is for one blind, so it isn't worked out for the whole facade.
-pub fn act(edit blind: Blind, caller: Caller, action: Action, automatic: Position?) fails Refusal {
+pub fn act(edit blind: Blind, caller: Caller, action: Action, automatic: Position?, times: Times)
+    fails Refusal {
   claim succeeds
-    == (can_take(old blind, caller, action) and (action is not :lock or automatic is not none))
-  claim if succeeds { is_obeyed(caller, action, old blind, blind, automatic) }
+    == (can_take(old blind, caller, action, times.now)
+      and (action is not :lock or automatic is not none))
+  claim if succeeds {
+    is_obeyed(caller, action, old blind, blind, automatic, times)
+  }
 
   // The wind never finds a blind down after an alarm, unless a cleaner is holding it.
-  claim if succeeds and action is :alarm and not (old blind).is_locked() {
-    every later: Position { blind.position(later).height == 100 }
-  }
+  claim if succeeds and action is :alarm and not (old blind).is_locked() { blind.stays_up() }
 
   // A caller changes only their own order, and it has their own priority.
   claim every other: Text {
@@ -67,7 +80,7 @@ pub fn act(edit blind: Blind, caller: Caller, action: Action, automatic: Positio
   // While anyone else has it locked, nothing that a caller asks moves the blind, now or later.
   claim every cleaner, order in (old blind).orders {
     if cleaner != caller.name and order.priority is :cleaner {
-      every later: Position { blind.position(later) == (old blind).position(later) }
+      (old blind).stays_at(order.position) and blind.stays_at(order.position)
     }
   }
 
@@ -75,11 +88,11 @@ pub fn act(edit blind: Blind, caller: Caller, action: Action, automatic: Positio
   if action is :withdraw { return blind.withdraw(caller.name) }
 
   priority = caller.priority else fail :not_allowed
-  if not blind.has_room_for(caller.name, priority) { fail :full }
+  if not blind.has_room_for(caller.name, priority, times.now) { fail :full }
   match (action, priority) {
-    (:move(wanted), :schedule | :staff) => blind.place(caller.name, priority, wanted)
+    (:move(wanted), :schedule | :staff) => blind.place(caller.name, priority, wanted, times.timing)
     (:alarm, :wind) => blind.place(caller.name, priority, position.open)
-    (:lock, :cleaner) => blind.lock(caller.name, automatic else fail :not_allowed)
+    (:lock, :cleaner) => blind.lock(caller.name, automatic else fail :not_allowed, times.now)
     else => fail :not_allowed
   }
 }

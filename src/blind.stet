@@ -2,12 +2,15 @@
 import server/store
 import ./position { Position }
 import ./priority { Priority }
+import ./timing { Timing }
 
 // Each priority has its own room, so that staff can't crowd out a cleaner or the wind alarm.
 const max_orders_per_priority = 100
 
 // `turn` counts up with each order that's placed on the blind.
-pub data Order { priority: Priority, position: Position, turn: Int }
+pub data Order { priority: Priority, position: Position, turn: Int, timing: Timing? = none }
+
+pub fn Order.stands(self, now: Moment) -> Bool { not (@timing is some(:until(end)) and end <= now) }
 
 pub fn Order.outranks(self, other: Order) -> Bool {
   claim if @priority is :cleaner and other.priority is not :cleaner { result }
@@ -19,7 +22,8 @@ pub fn Order.outranks(self, other: Order) -> Bool {
   @priority.rank > other.priority.rank
 }
 
-// Each caller has at most one order, which is kept under their name.
+// Each caller has at most one order, which is kept under their name. Nothing is saved as an order
+// ends, so `orders` may have some that no longer stand.
 pub type Blind { pub readonly orders: Map<Text, Order> = Map(), last_turn: Int = 0 }
   // No two orders tie.
   claim every _, order in @orders { order.turn <= @last_turn }
@@ -43,14 +47,24 @@ pub type Blind { pub readonly orders: Map<Text, Order> = Map(), last_turn: Int =
     if order.priority is :wind { order.position.height == 100 }
   }
 
+  // Time has no hold on a lock or an alarm.
+  claim every _, order in @orders {
+    if order.priority is :wind | :cleaner { order.timing is none }
+  }
+
 pub Blind is store.Row
 
 pub fn Blind.new() -> Blind { Blind {} }
 
-// Whether this caller has an order, and it outranks every other that's standing.
-pub spec fn Blind.is_led_by(self, caller: Text) -> Bool {
-  @orders.get(caller) is some(order)
-    and every rival, other in @orders { rival == caller or order.outranks(other) }
+// Whether this caller has a standing order, and it outranks every other that's standing.
+pub spec fn Blind.is_led_by(self, caller: Text, now: Moment) -> Bool {
+  @orders.get(caller) is some(order) and order.stands(now) and every rival, other in @orders {
+    rival == caller or not other.stands(now) or order.outranks(other)
+  }
+}
+
+pub spec fn Blind.is_automatic(self, now: Moment) -> Bool {
+  every _, order in @orders { not order.stands(now) }
 }
 
 // Whether this caller has an alarm or a lock on the blind.
@@ -59,12 +73,18 @@ pub fn Blind.is_held_by(self, caller: Str) -> Bool {
 }
 
 // Returns the caller who controls the blind, with their order, or none under automatic control.
-pub fn Blind.controller(self) -> (Text, Order)? {
-  claim (result is none) == @orders.is_empty()
-  claim if result is some((caller, order)) { @orders.get(caller) == order and @is_led_by(caller) }
+pub fn Blind.controller(self, now: Moment) -> (Text, Order)? {
+  claim (result is none) == @is_automatic(now)
+  claim if result is some((caller, order)) {
+    @orders.get(caller) == order and @is_led_by(caller, now)
+  }
+
+  // A forgotten order never keeps a blind past its end.
+  claim if result is some((_, order)) and order.timing is some(:until(end)) { now < end }
 
   var highest: (Text, Order)? = none
   for caller, order in @orders {
+    if not order.stands(now) { continue }
     if highest is some((_, best)) and best.outranks(order) { continue }
     highest = (caller, order)
   }
@@ -73,13 +93,13 @@ pub fn Blind.controller(self) -> (Text, Order)? {
 }
 
 // `automatic` is where automatic control would have the blind now.
-pub fn Blind.position(self, automatic: Position) -> Position {
-  claim if @orders.is_empty() { result == automatic }
+pub fn Blind.position(self, automatic: Position, now: Moment) -> Position {
+  claim if @is_automatic(now) { result == automatic }
   claim every caller, order in @orders {
-    if @is_led_by(caller) { result == order.position }
+    if @is_led_by(caller, now) { result == order.position }
   }
 
-  // A lock holds the blind, whatever else is standing and wherever the sun is.
+  // A lock holds the blind, whatever else is standing, at any time and wherever the sun is.
   claim every _, order in @orders {
     if order.priority is :cleaner { result == order.position }
   }
@@ -89,8 +109,21 @@ pub fn Blind.position(self, automatic: Position) -> Position {
     if @is_held_by(caller) { @is_locked() or result.height == 100 }
   }
 
-  (_, order) = @controller() else return automatic
+  (_, order) = @controller(now) else return automatic
   order.position
+}
+
+// Whether the blind has this position at every time, wherever the sun is.
+pub spec fn Blind.stays_at(self, held: Position) -> Bool {
+  every automatic: Position {
+    every at: Moment { @position(automatic, at) == held }
+  }
+}
+
+pub spec fn Blind.stays_up(self) -> Bool {
+  every automatic: Position {
+    every at: Moment { @position(automatic, at).height == 100 }
+  }
 }
 
 pub fn Blind.is_locked(self) -> Bool {
@@ -103,31 +136,46 @@ pub fn Blind.is_locked_by(self, caller: Str) -> Bool {
   @orders.get(caller)?.priority is some(:cleaner)
 }
 
-// How many other callers have an order of this priority.
-pub spec fn Blind.rival_count(self, caller: Str, priority: Priority) -> Int {
-  @orders.count((name, order) => name != caller and order.priority == priority)
+// How many other callers have a standing order of this priority.
+pub spec fn Blind.rival_count(self, caller: Str, priority: Priority, now: Moment) -> Int {
+  @orders.count(
+    (name, order) => name != caller and order.priority == priority and order.stands(now)
+  )
 }
 
-pub fn Blind.has_room_for(self, caller: Str, priority: Priority) -> Bool {
-  claim result
-    == (@orders.get(caller)?.priority == priority or @rival_count(caller, priority) < 100)
+pub fn Blind.has_standing(self, caller: Str, priority: Priority, now: Moment) -> Bool {
+  @orders.get(caller) is some(order) and order.priority == priority and order.stands(now)
+}
 
-  @orders.get(caller)?.priority == priority
-    or @orders.count((name, order) => name != caller and order.priority == priority)
-      < max_orders_per_priority
+pub fn Blind.has_room_for(self, caller: Str, priority: Priority, now: Moment) -> Bool {
+  claim result
+    == (@has_standing(caller, priority, now) or @rival_count(caller, priority, now) < 100)
+
+  @has_standing(caller, priority, now)
+    or @orders.count(
+      (name, order) => name != caller and order.priority == priority and order.stands(now)
+    ) < max_orders_per_priority
 }
 
 // Adds the caller's order, in place of any that they had.
-pub fn Blind.place(edit self, caller: Str, priority: Priority, wanted: Position) {
+pub fn Blind.place(
+  edit self,
+  caller: Str,
+  priority: Priority,
+  wanted: Position,
+  timing: Timing? = none,
+) {
   proved require every _, order in @orders {
     if priority is :cleaner and order.priority is :cleaner { order.position == wanted }
   }
 
   proved require if priority is :wind { wanted.height == 100 }
+  proved require if priority is :wind | :cleaner { timing is none }
 
   claim @orders.get(caller) is some(order)
     and order.priority == priority
     and order.position == wanted
+    and order.timing == timing
   claim every _, earlier in old @orders {
     @orders.get(caller) is some(order) and order.turn > earlier.turn
   }
@@ -137,14 +185,14 @@ pub fn Blind.place(edit self, caller: Str, priority: Priority, wanted: Position)
   }
 
   @last_turn += 1
-  @orders[caller] = Order { priority, position: wanted, turn: @last_turn }
+  @orders[caller] = Order { priority, position: wanted, turn: @last_turn, timing }
 }
 
 // Holds the blind where it is now, until every cleaner who has locked it has withdrawn.
-pub fn Blind.lock(edit self, cleaner: Str, automatic: Position) {
-  claim every later: Position { @position(later) == (old self).position(automatic) }
+pub fn Blind.lock(edit self, cleaner: Str, automatic: Position, now: Moment) {
+  claim @stays_at((old self).position(automatic, now))
 
-  @place(cleaner, :cleaner, @position(automatic))
+  @place(cleaner, :cleaner, @position(automatic, now))
 }
 
 // Removes the caller's order, if they have one.
@@ -155,12 +203,14 @@ pub fn Blind.withdraw(edit self, caller: Str) {
   }
 
   // Control goes to the order that only the withdrawn one could have outranked.
-  claim every next, order in old @orders {
-    spec is_next = next != caller and every rival, other in old @orders {
-      rival == caller or rival == next or order.outranks(other)
-    }
+  claim every now: Moment {
+    every next, order in old @orders {
+      spec is_next = next != caller and order.stands(now) and every rival, other in old @orders {
+        rival == caller or rival == next or not other.stands(now) or order.outranks(other)
+      }
 
-    is_next == (@controller() is some((controller, _)) and controller == next)
+      is_next == (@controller(now) is some((controller, _)) and controller == next)
+    }
   }
 
   _ = @orders.swap_remove(caller)

@@ -3,6 +3,7 @@ import codec
 import random
 import sha256
 import tasks
+import time
 import server/scenarios {
   checkpoint, move_clock, power_loss, set_disk_fault, start, send_sigterm, udp_connect_to,
   write_bytes, write_file,
@@ -718,6 +719,196 @@ test "a removed caller's orders stand, until their name is listed with a new tok
     expect send("operator", 1, "withdraw *") == "err stale last=7"
     expect send("operator", 8, "withdraw *") == "ok blinds=2 locked=0"
     expect send("lobby", 0, "poll east") == "ok height=20 slats=30 control=staff by=ann"
+  })
+}
+
+// ## Timed moves
+
+const open_auto = "ok height=100 slats=0 control=auto"
+const by_ann = "ok height=20 slats=30 control=staff by=ann"
+const by_bob = "ok height=70 slats=0 control=staff by=bob"
+
+fn set_clock(to: Str) {
+  move_clock((time.parse(to) else panic("not a time")) - Moment.from_ms(checkpoint().at))
+}
+
+test "a timed move ends on a whole second, and hands control to the next order" {
+  term = each("for 60", "until 2099-02-10T07:01:00.2Z", "until 2099-02-10T08:01:01+01:00")
+  with_server(() => {
+    _ = send("ann", 1, "move east 20 30")
+    set_clock("2099-02-10T07:00:00.5Z")
+    timed = "{by_bob} until=2099-02-10T07:01:01Z"
+    expect send("bob", 1, "move east 70 0 {term}") == timed
+    set_clock("2099-02-10T07:01:00.9Z")
+    expect send("lobby", 0, "poll east") == timed
+    set_clock("2099-02-10T07:01:01Z")
+    expect send("lobby", 0, "poll east") == by_ann
+    expect send("bob", 2, "move east 70 0") == by_bob
+  })
+}
+
+test "a new order replaces the old one's timing" {
+  with_server(() => {
+    _ = send("ann", 1, "move east 20 30 for 60")
+    expect send("ann", 2, "move east 20 30") == by_ann
+    _ = send("bob", 1, "move east 70 0")
+    _ = send("bob", 2, "move east 70 0 for 60")
+    move_clock(2m)
+    expect send("lobby", 0, "poll east") == by_ann
+  })
+}
+
+test "an order ends while it's outranked, its window is away and the server is down" {
+  with_server(() => {
+    _ = send("ann", 1, "move east 20 30")
+    expect send("timer", 1, "move * 0 90 for 60") == "ok blinds=2 locked=0"
+    restart_with("site.json", site_without_east())
+    expect send("lobby", 0, "poll west").contains("by=timer until=")
+    power_loss()
+    scenarios.wait(2m)
+    write_file("site.json", site_json)
+    start([])
+    expect send("ann", 2, "withdraw east") == open_auto
+    expect send("lobby", 0, "poll west") == open_auto
+  })
+}
+
+test "a timed move that's sent again is confirmed, and is never extended or revived" {
+  request = "move east 70 0 {each("for 60", "until 2099-02-10T07:01:01Z")}"
+  with_server(() => {
+    set_clock("2099-02-10T07:00:00.5Z")
+    _ = send("bob", 1, request)
+    for expected in ["{by_bob} until=2099-02-10T07:01:01Z", open_auto] {
+      power_loss()
+      start([])
+      move_clock(40s)
+      expect send("bob", 1, request) == expected
+      expect send("bob", 1, "move east 70 0 for 61") == "err stale last=1"
+    }
+  })
+}
+
+test "whatever fails, a confirmed order keeps the end that its caller was told" {
+  with_server(() => {
+    request = "move west 70 0 for 86400"
+    told = simulate(() => send("bob", 1, request))
+    move_clock(1h)
+    again = send_raw("again", "1 token-of-the-caller-bob {request}")
+    expect again.starts_with("1 {by_bob} until=")
+    if told.starts_with("ok") { expect again == "1 {told}" }
+  })
+}
+
+test "a timing that's malformed, or isn't on a move, is a bad request" {
+  with_server(() => {
+    for term in [
+      "for",
+      "for 0",
+      "for 31536001",
+      "for -1",
+      "for +5",
+      "for 1.5",
+      "for 5 5",
+      "FOR 5",
+      "until",
+      "for 5 until 2099-01-01T00:00:00Z",
+      "until 2099-01-01",
+      "until 2099-01-01T00:00:00",
+      "until 2099-02-30T00:00:00Z",
+      "until 2099-01-01T00:00:00+01",
+      "until 2099-01-01T00:00:00+0100",
+      "until 9999-12-31T23:59:59.1Z",
+      "until 9999-12-31T23:30:00-01:00",
+    ] {
+      expect send("ann", 1, "move east 20 30 {term}") == "err bad_request"
+    }
+
+    for (caller, command) in [("cleo", "lock"), ("mast", "alarm"), ("ann", "withdraw")] {
+      for term in ["for 60", "until 2099-01-01T00:00:00Z"] {
+        expect send(caller, 1, "{command} east {term}") == "err bad_request"
+      }
+    }
+
+    expect send("lobby", 0, "poll east") == open_auto
+  })
+}
+
+test "any fraction of a second rounds an end up, however small" {
+  (fraction, second) =
+    each((".000000000000", 0), (".000001", 1), (".000000000001", 1), (".9999999", 1))
+  with_server(() => {
+    expect send("ann", 1, "move east 20 30 until 2099-01-01t01:00:00{fraction}+01:00")
+      == "{by_ann} until=2099-01-01T00:00:0{second}Z"
+  })
+}
+
+test "an order can last a year, or to the end of 9999" {
+  with_server(() => {
+    last = "9999-12-31T23:59:59Z"
+    expect send("ann", 1, "move east 20 30 until {last}") == "{by_ann} until={last}"
+    set_clock("2098-06-01T00:00:00.5Z")
+    expect send("ann", 2, "move east 20 30 for 31536000") == "{by_ann} until=2099-06-01T00:00:01Z"
+  })
+}
+
+test "an end that has passed is refused, if nothing else refuses the write" {
+  with_server(() => {
+    _ = send("ann", 1, "move east 20 30")
+    set_clock("2099-02-10T07:00:00.2Z")
+    past = "0 0 until 2099-02-10T07:00:00.1Z"  // Rounded up, this would be in the future.
+    expect send("ann", 2, "move east {past}") == "err in_the_past"
+    expect send("timer", 1, "move * {past}") == "err in_the_past"
+    expect send("ann", 1, "move east {past}") == "err stale last=1"
+    expect send("ann", 2, "move north {past}") == "err no_such_blind"
+    expect send("ann", 2, "move * {past}") == "err not_allowed"
+    expect send("mast", 1, "move east {past}") == "err not_allowed"
+    set_clock("2099-02-10T06:00:00Z")
+    expect send("lobby", 0, "poll east") == by_ann and send("lobby", 0, "poll west") == open_auto
+  })
+}
+
+// Lists 100 more callers, from timer0 on, and gives each an order on the east blind.
+fn fill_east(term: fn(Int) -> Text) {
+  timers = List.filled_by(100, i => "timer{i} 1 token-of-the-caller-timer{i}\n").join("")
+  restart_with("callers", "{callers_file}\n{timers}")
+  for i in 0..100 {
+    expect send("timer{i}", 1, "move east 0 90 {term(i)}").starts_with("ok")
+  }
+}
+
+test "an order that has ended takes up no room, and keeps none for its caller" {
+  with_server(() => {
+    fill_east(i => if i == 7 { "for 60" } else { "for 600" })
+    expect send("timer", 1, "move east 5 5") == "err full"
+    expect send("timer", 1, "move * 5 5 until 2020-01-01T00:00:00Z") == "err full"
+    move_clock(61s)
+    expect send("timer", 1, "move east 5 5") == "ok height=5 slats=5 control=schedule by=timer"
+    expect send("timer7", 2, "move east 5 5") == "err full"
+  })
+}
+
+test "a lock holds a blind where a timed order had it, or where its end left it" {
+  (delay, held) = each((0s, "height=70 slats=0"), (2m, "height=20 slats=30"))
+  with_server(() => {
+    _ = send("ann", 1, "move east 20 30 for 600")
+    _ = send("bob", 1, "move east 70 0 for 60")
+    move_clock(delay)
+    expect send("cleo", 1, "lock east") == "ok {held} control=cleaner by=cleo"
+    move_clock(20m)
+    expect send("lobby", 0, "poll east") == "ok {held} control=cleaner by=cleo"
+    expect send("cleo", 2, "withdraw east") == open_auto
+  })
+}
+
+test "an order's end doesn't move a blind while its lock is being saved" {
+  with_server(() => {
+    _ = send("bob", 1, "move east 70 0 for 60")
+    set_disk_fault(:slow(2s))
+    post("cleo", 1, "lock east")
+    move_clock(2m)
+    expect position_in(send("lobby", 0, "poll east")) == "ok height=70 slats=0"
+    scenarios.wait(10s)
+    expect send("lobby", 0, "poll east") == "ok height=70 slats=0 control=cleaner by=cleo"
   })
 }
 

@@ -1,11 +1,11 @@
-// A lock takes a moment to save. The sun stands still for its blind meanwhile, or polls would show
-// the blind moving on, and then jumping back to where the lock found it.
+// A lock takes a moment to save. Time stands still for its blind meanwhile, or polls would show the
+// blind moving on with the sun or a timed order, and then jumping back to where the lock found it.
 import ./callers { Caller }
 import ./protocol { Write }
 
 pub shared port Pauses = Paused { begin, end, time_for }
 
-// The sun stays where it was `at` that time, for one blind, until this is dropped.
+// One blind stays as it was `at` that time, until this is dropped.
 pub unique type Pause { id: Int, pub readonly at: Moment } cleanup Pauses.end(id)
 
 data Entry { id: Int, blind: Text, at: Moment }
@@ -14,7 +14,7 @@ pub type Paused { entries: List<Entry> = [], last_id: Int = 0 }
 
 pub fn Paused.new() -> Paused { Paused {} }
 
-// The time whose sun this blind follows.
+// The time whose sun and orders this blind follows.
 fn Paused.time_for(self, blind: Str, now: Moment) -> Moment {
   @entries.first_where(entry => entry.blind == blind)?.at else now
 }

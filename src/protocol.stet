@@ -2,6 +2,7 @@
 // repeat, and the caller's token.
 import time
 import ./position { Height, Position, SlatAngle }
+import ./timing { Seconds, Term }
 
 pub const max_request_size = 1_024
 
@@ -20,7 +21,10 @@ pub data Envelope { number: Number, token: Str, words: List<Str> }
 pub type Target = blind(name: Text) | facade
 
 pub type Action = move(Position) | alarm | lock | withdraw
-pub data Write { number: Number, target: Target, action: Action }
+
+// Only a move has a term.
+pub data Write { number: Number, target: Target, action: Action, term: Term? = none }
+
 pub type Request = poll(Target) | sun(blind: Text, at: Moment?) | write(Write)
 
 // `last` is the number of the caller's last write.
@@ -30,6 +34,7 @@ pub type Refusal =
   | no_such_blind
   | not_allowed
   | full
+  | in_the_past
   | stale(last: Number)
   | too_far_ahead(last: Number)
 
@@ -40,6 +45,7 @@ pub fn Refusal.words(self) -> Text {
     :no_such_blind => "no_such_blind"
     :not_allowed => "not_allowed"
     :full => "full"
+    :in_the_past => "in_the_past"
     :stale(last) => "stale last={last}"
     :too_far_ahead(last) => "too_far_ahead last={last}"
   }
@@ -60,6 +66,9 @@ pub fn Envelope.request(self) -> Request? {
     ["sun", blind] => :sun(blind, none)
     ["sun", blind, at] => :sun(blind, try time.parse(at))
     ["move", target, height, slats] => @write(target, :move(try parse_position(height, slats)))
+    ["move", target, height, slats, ..] => {
+      @write(target, :move(try parse_position(height, slats)), try parse_term(@words[4..]))
+    }
     ["alarm", target] => @write(target, :alarm)
     ["lock", target] => @write(target, :lock)
     ["withdraw", target] => @write(target, :withdraw)
@@ -67,8 +76,8 @@ pub fn Envelope.request(self) -> Request? {
   }
 }
 
-fn Envelope.write(self, target: Str, action: Action) -> Request {
-  :write(Write { number: @number, target: parse_target(target), action })
+fn Envelope.write(self, target: Str, action: Action, term: Term? = none) -> Request {
+  :write(Write { number: @number, target: parse_target(target), action, term })
 }
 
 fn parse_target(word: Str) -> Target {
@@ -80,4 +89,29 @@ fn parse_position(height: Str, slats: Str) -> Position? {
     height: try Height.of(try height.parse_digits(10)),
     slats: try SlatAngle.of(try slats.parse_digits(10)),
   }
+}
+
+fn parse_term(words: [Str]) -> Term? {
+  match words {
+    ["for", seconds] => :lasting(try Seconds.of(try seconds.parse_digits(10)))
+    ["until", end] => :until(try parse_end(end))
+    else => none
+  }
+}
+
+// The library also takes an offset such as +01 or +0100, which isn't RFC 3339.
+fn parse_time(word: Str) -> Moment? {
+  if word.last_bytes(1) is not "Z" | "z" and not word.last_bytes(3).starts_with(":") { return none }
+  time.parse(word)
+}
+
+// The library drops what's finer than a microsecond, but an end has to be rounded up.
+fn parse_end(word: Str) -> Moment? {
+  var end = try parse_time(word)
+  if word.cut('.').1 is some(rest) {
+    fraction = rest[..rest.skip(0, ascii_set("0123456789"))]
+    if fraction.size > 6 and fraction.bytes[6..].any(digit => digit != '0') { end += 1us }
+  }
+
+  if timing.round_end(end) is none { none } else { end }
 }

@@ -8,7 +8,8 @@ import ./position { Position }
 import ./priority { Priority }
 import ./protocol { Action, Refusal, Write }
 import ./site { Site }
-import ./acting
+import ./terms
+import ./acting { Times }
 
 // Each `alarm *` is also kept in this row, which a window starts from until it has one of its own.
 // No window can have this name.
@@ -27,7 +28,7 @@ pub State is saved_state.Stored {
   // This runs after every change, and nothing is saved if a rule is broken.
   fn rules(before: State, after: State, edit tx: saved_state.Tx) {
     locks_hold = after.blinds.all_changes(before.blinds, (name, was, now) => {
-      now is some(later) and not moved_while_locked(was else before.blind(name), later)
+      now is some(later) and not moved_while_locked(was else before.blind(name), later, tx.now)
     })
 
     kept_locks_hold = tx.keeps_rule("a locked blind doesn't move", locks_hold)
@@ -90,10 +91,10 @@ fn State.new_action(self, before: State, caller: Str, name: Str) -> Action? {
   write.action
 }
 
-fn moved_while_locked(earlier: Blind, later: Blind) -> Bool {
+fn moved_while_locked(earlier: Blind, later: Blind, now: Moment) -> Bool {
   earlier.is_locked()
     and later.is_locked()
-    and earlier.position(position.open) != later.position(position.open)
+    and earlier.position(position.open, now) != later.position(position.open, now)
 }
 
 // A blind has no row until its first write.
@@ -148,24 +149,36 @@ spec fn State.would_end_hold(self, name: Text, caller: Caller, action: Action) -
     or (action is :move(_) and blind.is_held_by(caller.name) and @has_facade_alarm(caller.name))
 }
 
-spec fn State.can_take(self, name: Text, caller: Caller, action: Action) -> Bool {
-  acting.can_take(@blind(name), caller, action) and not @would_end_hold(name, caller, action)
+spec fn State.can_take(self, name: Text, caller: Caller, action: Action, now: Moment) -> Bool {
+  acting.can_take(@blind(name), caller, action, now) and not @would_end_hold(name, caller, action)
 }
 
-spec fn State.is_valid_write(self, facade: Site, caller: Caller, write: Write) -> Bool {
+spec fn State.is_valid_write(
+  self,
+  facade: Site,
+  caller: Caller,
+  write: Write,
+  now: Moment,
+) -> Bool {
   match write.target {
-    :blind(name) => facade.windows.has(name) and @can_take(name, caller, write.action)
+    :blind(name) => facade.windows.has(name) and @can_take(name, caller, write.action, now)
     :facade => match write.action {
       :withdraw => true
-      :alarm => caller.priority is some(:wind) and @can_all_take(facade, caller, :alarm)
-      else => @can_all_take(facade, caller, write.action)
+      :alarm => caller.priority is some(:wind) and @can_all_take(facade, caller, :alarm, now)
+      else => @can_all_take(facade, caller, write.action, now)
     }
   }
 }
 
-spec fn State.can_all_take(self, facade: Site, caller: Caller, action: Action) -> Bool {
+spec fn State.can_all_take(
+  self,
+  facade: Site,
+  caller: Caller,
+  action: Action,
+  now: Moment,
+) -> Bool {
   caller.priority is some(:schedule | :wind)
-    and every name, _ in facade.windows { @can_take(name, caller, action) }
+    and every name, _ in facade.windows { @can_take(name, caller, action, now) }
 }
 
 spec fn State.leaves_alone(self, before: State, name: Text) -> Bool {
@@ -181,12 +194,12 @@ spec fn State.spares_others(self, before: State, name: Text, caller: Caller) -> 
 }
 
 // Whether a window that's out of the site file has taken the caller's alarm, or kept their lock.
-spec fn State.keeps_alarm(self, before: State, name: Text, caller: Caller) -> Bool {
+spec fn State.keeps_alarm(self, before: State, name: Text, caller: Caller, times: Times) -> Bool {
   (earlier, later) = (before.blind(name), @blind(name))
   if earlier.is_locked_by(caller.name) {
     later.orders.get(caller.name) == earlier.orders.get(caller.name)
   } else {
-    acting.is_obeyed(caller, :alarm, earlier, later, none)
+    acting.is_obeyed(caller, :alarm, earlier, later, none, times)
   }
 }
 
@@ -205,7 +218,10 @@ pub fn State.apply(edit self, facade: Site, caller: Caller, write: Write, now: M
   // A new write is taken just when it's valid, and then every blind that it's for obeys it.
   claim if jump > 0 {
     spec is_in_reach = numbering.is_in_reach(write.number, last?.number else 0)
-    succeeds == (is_in_reach and before.is_valid_write(facade, caller, write))
+    succeeds
+      == (is_in_reach
+        and before.is_valid_write(facade, caller, write, now)
+        and terms.is_valid(write, now))
   }
 
   claim every name: Text {
@@ -216,10 +232,11 @@ pub fn State.apply(edit self, facade: Site, caller: Caller, write: Write, now: M
         none
       }
 
+      spec times = Times { now, timing: terms.timing_for(write, now) }
       if write.action is :alarm and not facade.windows.has(name) {
-        @keeps_alarm(before, name, caller)
+        @keeps_alarm(before, name, caller, times)
       } else {
-        acting.is_obeyed(caller, write.action, before.blind(name), @blind(name), automatic)
+        acting.is_obeyed(caller, write.action, before.blind(name), @blind(name), automatic, times)
       }
     }
   }
@@ -231,13 +248,11 @@ pub fn State.apply(edit self, facade: Site, caller: Caller, write: Write, now: M
     every name: Text { @spares_others(before, name, caller) }
   }
 
-  // No write moves a blind that someone else has locked, now or when the sun moves on.
+  // No write moves a blind that someone else has locked, now or as time and the sun move on.
   claim every name: Text {
     every cleaner, order in before.blind(name).orders {
       if succeeds and cleaner != caller.name and order.priority is :cleaner {
-        every later: Position {
-          @blind(name).position(later) == before.blind(name).position(later)
-        }
+        before.blind(name).stays_at(order.position) and @blind(name).stays_at(order.position)
       }
     }
   }
@@ -245,8 +260,7 @@ pub fn State.apply(edit self, facade: Site, caller: Caller, write: Write, now: M
   // After an alarm, the wind finds no blind down unless a cleaner is holding it.
   claim every name: Text {
     if succeeds and jump > 0 and write.action is :alarm and is_for(write, name, facade) {
-      @blind(name).is_locked()
-        or every later: Position { @blind(name).position(later).height == 100 }
+      @blind(name).is_locked() or @blind(name).stays_up()
     }
   }
 
@@ -258,38 +272,42 @@ pub fn State.apply(edit self, facade: Site, caller: Caller, write: Write, now: M
   }
 
   if not numbering.is_new(write, @last_writes.get(caller.name)) { return }
+  times = Times { now, timing: terms.timing_for(write, now) }
   match (write.target, write.action) {
     (:blind(name), action) => {
       automatic = facade.automatic_position(name, now)
       if @must_withdraw_first(name, caller, action) { fail :not_allowed }
-      @act_on(name, caller, action, automatic)
+      @act_on(name, caller, action, automatic, times)
     }
-    (:facade, :withdraw) => @withdraw_everywhere(caller)
+    (:facade, :withdraw) => @withdraw_everywhere(caller, times)
     (:facade, action) => {
-      @order_facade(facade, caller, action)
-      if action is :alarm { @alarm_absent_windows(facade, caller) }
+      @order_facade(facade, caller, action, times)
+      if action is :alarm { @alarm_absent_windows(facade, caller, times) }
     }
   }
 
+  // Any other reason comes before this one.
+  if write.term is some(:until(end)) and end <= now { fail :in_the_past }
   @last_writes.put(caller.name, write)
 }
 
 // This covers windows that have left the site file, so that one can't return with an old order.
-fn State.withdraw_everywhere(edit self, caller: Caller) fails Refusal {
+fn State.withdraw_everywhere(edit self, caller: Caller, times: Times) fails Refusal {
   claim succeeds and identical(@last_writes, (old self).last_writes)
   claim every name: Text { not @blind(name).orders.has(caller.name) }
   claim every name: Text { @spares_others(old self, name, caller) }
 
   for name in @blinds.all().keys() {
-    if @blind(name).orders.has(caller.name) { @act_on(name, caller, :withdraw, none) }
+    if @blind(name).orders.has(caller.name) { @act_on(name, caller, :withdraw, none, times) }
   }
 }
 
-fn State.order_facade(edit self, facade: Site, caller: Caller, action: Action) fails Refusal {
+fn State.order_facade(edit self, facade: Site, caller: Caller, action: Action, times: Times)
+    fails Refusal {
   proved require action is not :withdraw
 
   spec before = old self
-  claim succeeds == before.can_all_take(facade, caller, action)
+  claim succeeds == before.can_all_take(facade, caller, action, times.now)
   claim identical(@last_writes, before.last_writes)
   claim every name: Text {
     facade.windows.has(name) or identical(@blinds.row(name), before.blinds.row(name))
@@ -297,7 +315,7 @@ fn State.order_facade(edit self, facade: Site, caller: Caller, action: Action) f
 
   claim every name, _ in facade.windows {
     if succeeds {
-      acting.is_obeyed(caller, action, before.blind(name), @blind(name), none)
+      acting.is_obeyed(caller, action, before.blind(name), @blind(name), none, times)
         and @spares_others(before, name, caller)
     }
   }
@@ -310,28 +328,28 @@ fn State.order_facade(edit self, facade: Site, caller: Caller, action: Action) f
   for name, _ in facade.windows {
     invariant every other: Text {
       if facade.windows.has(other) and not _rest.has(other) {
-        acting.can_take(before.blind(other), caller, action)
-          and acting.is_obeyed(caller, action, before.blind(other), @blind(other), none)
+        acting.can_take(before.blind(other), caller, action, times.now)
+          and acting.is_obeyed(caller, action, before.blind(other), @blind(other), none, times)
           and @spares_others(before, other, caller)
       } else {
         identical(@blinds.row(other), before.blinds.row(other))
       }
     }
 
-    @act_on(name, caller, action, none)
+    @act_on(name, caller, action, none, times)
   }
 }
 
 // This covers the windows that have left the site file, and those that it has never had. They take
 // the alarm even if they're full, so that a window that isn't there can't keep the others down.
-fn State.alarm_absent_windows(edit self, facade: Site, caller: Caller) fails Refusal {
+fn State.alarm_absent_windows(edit self, facade: Site, caller: Caller, times: Times) fails Refusal {
   spec before = old self
   claim succeeds == (caller.priority is some(:wind))
   claim identical(@last_writes, before.last_writes)
   claim every name, _ in facade.windows { identical(@blinds.row(name), before.blinds.row(name)) }
   claim every name: Text {
     if succeeds and not facade.windows.has(name) {
-      @keeps_alarm(before, name, caller) and @spares_others(before, name, caller)
+      @keeps_alarm(before, name, caller, times) and @spares_others(before, name, caller)
     }
   }
 
@@ -342,7 +360,7 @@ fn State.alarm_absent_windows(edit self, facade: Site, caller: Caller) fails Ref
     invariant every other: Text {
       if not facade.windows.has(other) and names[..done].has(other) {
         @blinds.row(other) is not none
-          and @keeps_alarm(before, other, caller)
+          and @keeps_alarm(before, other, caller, times)
           and @spares_others(before, other, caller)
       } else if other == new_windows {
         identical(@blinds.row(other), some(before.blind(other)))
@@ -359,9 +377,15 @@ fn State.alarm_absent_windows(edit self, facade: Site, caller: Caller) fails Ref
   }
 }
 
-fn State.act_on(edit self, name: Str, caller: Caller, action: Action, automatic: Position?)
-    fails Refusal {
+fn State.act_on(
+  edit self,
+  name: Str,
+  caller: Caller,
+  action: Action,
+  automatic: Position?,
+  times: Times,
+) fails Refusal {
   var blind = @blind(name)
-  acting.act(edit blind, caller, action, automatic)
+  acting.act(edit blind, caller, action, automatic, times)
   @blinds.put(name, blind)
 }

@@ -6,7 +6,7 @@ const half_down = Position { height: 50, slats: 45 }
 fn locked_in_a_storm() -> State {
   var state = State {}, east = Blind()
   east.place("ann", :staff, half_down)
-  east.lock("cleo", position.open)
+  east.lock("cleo", position.open, Moment.epoch())
   east.place("mast", :wind, position.open)
   state.blinds.put("east", east)
   state.edit_blind(new_windows, blind => blind.place("mast", :wind, position.open))
@@ -63,7 +63,7 @@ test "not even its own cleaner can lock a blind again somewhere else" {
   expect not is_allowed(state => {
     var moved = state.blind("east")
     moved.withdraw("cleo")
-    moved.lock("cleo", position.open)
+    moved.lock("cleo", position.open, Moment.epoch())
     state.blinds.put("east", moved)
     state.record("cleo", 2, :blind("east"), :lock)
   })

@@ -3,7 +3,7 @@
 import error
 import server/rules
 import server/saved_state
-import ./blind { Blind }
+import ./blind { Blind, Order }
 import ./callers { Callers }
 import ./pause { Pauses }
 import ./position { Position }
@@ -64,10 +64,11 @@ fn carry_out(setup: Setup, envelope: Envelope) -> Text {
     :sun(name, at) => forecast(setup.facade, name, at else Clock.now())
     :write(write) => {
       paused = pause.for_write(caller, write)
-      now = paused?.at else Clock.now()
       database.change(rules.no_caller(), (state, tx) => {
         if caller.priority is some(:wind | :cleaner) { tx.allow_when_full() }
-        state.apply(setup.facade, caller, write, now)
+
+        // The clock is read here, since the write may have waited behind others.
+        state.apply(setup.facade, caller, write, paused?.at else Clock.now())
       })
 
       status(setup.facade, write.target)
@@ -78,33 +79,42 @@ fn carry_out(setup: Setup, envelope: Envelope) -> Text {
 fn status(facade: Site, target: Target) -> Text {
   match target {
     :blind(name) => {
-      automatic = facade.automatic_position(name, Pauses.time_for(name, Clock.now()))
-      blind_status(database.state().blind(name), automatic)
+      now = Pauses.time_for(name, Clock.now())
+      blind_status(database.state().blind(name), facade.automatic_position(name, now), now)
     }
     :facade => "blinds={facade.windows.size} locked={database.state().locked_count(facade)}"
   }
 }
 
-fn blind_status(blind: Blind, automatic: Position) -> Text {
-  claim if blind.orders.is_empty() {
+fn blind_status(blind: Blind, automatic: Position, now: Moment) -> Text {
+  claim if blind.is_automatic(now) {
     result == "height={automatic.height} slats={automatic.slats} control=auto"
   }
 
   claim every caller, order in blind.orders {
-    spec at = order.position
-    if blind.is_led_by(caller) {
-      result == "height={at.height} slats={at.slats} control={order.priority.name} by={caller}"
-    }
+    if blind.is_led_by(caller, now) { result == order_words(caller, order) }
   }
 
-  current = blind.position(automatic)
-  control = match blind.controller() {
-    some((caller, order)) => "{order.priority.name} by={caller}"
-    none => "auto"
+  match blind.controller(now) {
+    some((caller, order)) => order_words(caller, order)
+    none => "{position_words(automatic)} control=auto"
   }
-
-  "height={current.height} slats={current.slats} control={control}"
 }
+
+fn order_words(caller: Str, order: Order) -> Text {
+  spec at = order.position
+  spec start = "height={at.height} slats={at.slats} control={order.priority.name} by={caller}"
+  claim if order.timing is some(timing) {
+    result == "{start} {timing.words()}"
+  } else {
+    result == start
+  }
+
+  words = "{position_words(order.position)} control={order.priority.name} by={caller}"
+  if order.timing is some(timing) { "{words} {timing.words()}" } else { words }
+}
+
+fn position_words(at: Position) -> Text { "height={at.height} slats={at.slats}" }
 
 fn forecast(facade: Site, name: Str, at: Moment) -> Text {
   automatic = facade.automatic_position(name, at)
