@@ -9,6 +9,7 @@ import ./timing { Timing }
 pub data Times {
   now: Moment,      // when it's accepted
   timing: Timing?,  // what its order is given, if it's a move
+  cutoff: Moment,   // A move forgets the orders that had ended by then.
 }
 
 // Whether the caller's role has this command.
@@ -70,7 +71,7 @@ pub fn act(edit blind: Blind, caller: Caller, action: Action, automatic: Positio
 
   // A caller changes only their own order, and it has their own priority.
   claim every other: Text {
-    other == caller.name or blind.orders.get(other) == (old blind).orders.get(other)
+    other == caller.name or blind.spares(old blind, other, times.cutoff)
   }
 
   claim if succeeds and blind.orders.get(caller.name) is some(order) {
@@ -90,7 +91,11 @@ pub fn act(edit blind: Blind, caller: Caller, action: Action, automatic: Positio
   priority = caller.priority else fail :not_allowed
   if not blind.has_room_for(caller.name, priority, times.now) { fail :full }
   match (action, priority) {
-    (:move(wanted), :schedule | :staff) => blind.place(caller.name, priority, wanted, times.timing)
+    (:move(wanted), :schedule | :staff) => {
+      // Only a move takes the room that an ended order leaves, so this keeps the blind small.
+      blind.forget_ended(times.cutoff)
+      blind.place(caller.name, priority, wanted, times.timing)
+    }
     (:alarm, :wind) => blind.place(caller.name, priority, position.open)
     (:lock, :cleaner) => blind.lock(caller.name, automatic else fail :not_allowed, times.now)
     else => fail :not_allowed

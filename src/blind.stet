@@ -132,6 +132,12 @@ pub fn Blind.is_locked(self) -> Bool {
   @orders.any((_, order) => order.priority is :cleaner)
 }
 
+// Whether this caller's order is as it was, or else had ended by the cutoff and was forgotten.
+pub spec fn Blind.spares(self, earlier: Blind, caller: Text, cutoff: Moment) -> Bool {
+  @orders.get(caller) == earlier.orders.get(caller)
+    or (not @orders.has(caller) and earlier.orders.get(caller)?.stands(cutoff) == false)
+}
+
 pub fn Blind.is_locked_by(self, caller: Str) -> Bool {
   @orders.get(caller)?.priority is some(:cleaner)
 }
@@ -193,6 +199,16 @@ pub fn Blind.lock(edit self, cleaner: Str, automatic: Position, now: Moment) {
   claim @stays_at((old self).position(automatic, now))
 
   @place(cleaner, :cleaner, @position(automatic, now))
+}
+
+// Removes the orders that had ended by this time.
+pub fn Blind.forget_ended(edit self, cutoff: Moment) {
+  claim every caller: Text {
+    spec earlier = (old @orders).get(caller)
+    @orders.get(caller) == if earlier?.stands(cutoff) == true { earlier } else { none }
+  }
+
+  @orders.retain((_, order) => order.stands(cutoff))
 }
 
 // Removes the caller's order, if they have one.

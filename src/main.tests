@@ -912,6 +912,45 @@ test "an order's end doesn't move a blind while its lock is being saved" {
   })
 }
 
+test "a lock finds an ended order that polls still show, even if a move gets in ahead of it" {
+  with_server(() => {
+    _ = send("carl", 1, "lock west")
+    _ = send("bob", 1, "move east 70 0 for 60")
+    set_disk_fault(:slow(2s))
+    post("ann", 1, "move west 20 30")
+    post("carl", 1, "lock east")  // This is stale, but stops the blind while it waits for its turn.
+    move_clock(2m)
+    post("timer", 1, "move {each("east", "*")} 0 90")
+    post("cleo", 1, "lock east")
+    expect position_in(send("lobby", 0, "poll east")) == "ok height=70 slats=0"
+    scenarios.wait(20s)
+    expect send("lobby", 0, "poll east") == "ok height=70 slats=0 control=cleaner by=cleo"
+  })
+}
+
+test "an ended order stands again if the clock is set back, unless a move has since cleared it away" {
+  is_cleared = each(false, true)
+  with_server(() => {
+    _ = send("ann", 1, "move east 20 30")
+    timed = send("bob", 1, "move east 70 0 for 60")
+    move_clock(2m)
+    expect send("timer", 1, if is_cleared { "move east 0 90" } else { "poll east" }) == by_ann
+    move_clock(-2m)
+    expect send("lobby", 0, "poll east") == if is_cleared { by_ann } else { timed }
+  })
+}
+
+test "a move is timed by the clock as it's accepted, even just after that has been set back" {
+  with_server(() => {
+    set_clock("2099-02-10T07:00:30Z")
+    _ = send("ann", 1, "move east 20 30")
+    set_clock("2099-02-10T07:00:00.5Z")
+    timed = "{by_bob} until=2099-02-10T07:00:06Z"
+    expect send("bob", 1, "move east 70 0 for 5") == timed
+    expect send("timer", 1, "move east 0 90") == timed
+  })
+}
+
 // ## Mistakes in the callers file
 
 fn with_callers(contents: Str, scenario: fn(scenarios.HostProcess)) {

@@ -3,7 +3,7 @@
 import ./callers { Caller }
 import ./protocol { Write }
 
-pub shared port Pauses = Paused { begin, end, time_for }
+pub shared port Pauses = Paused { begin, end, time_for, earliest_time }
 
 // One blind stays as it was `at` that time, until this is dropped.
 pub unique type Pause { id: Int, pub readonly at: Moment } cleanup Pauses.end(id)
@@ -17,6 +17,11 @@ pub fn Paused.new() -> Paused { Paused {} }
 // The time whose sun and orders this blind follows.
 fn Paused.time_for(self, blind: Str, now: Moment) -> Moment {
   @entries.first_where(entry => entry.blind == blind)?.at else now
+}
+
+// No lock that's being saved, or is yet to come, goes by an earlier time than this.
+fn Paused.earliest_time(self, now: Moment) -> Moment {
+  min(now, @entries.min_by(entry => entry.at)?.at else now)
 }
 
 // Pauses that overlap on a blind all keep the first one's time.

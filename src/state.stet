@@ -36,7 +36,7 @@ pub State is saved_state.Stored {
 
     // Without this, a change could move a locked blind by dropping its lock.
     orders_are_own = after.blinds.all_changes(before.blinds, (name, was, now) => {
-      after.owners_asked_for(before, name, was else before.blind(name), now else Blind())
+      after.owners_asked_for(before, name, was else before.blind(name), now else Blind(), tx.now)
     })
 
     kept_orders_are_own = tx.keeps_rule("only its own caller changes an order", orders_are_own)
@@ -59,11 +59,21 @@ pub State is saved_state.Stored {
   }
 }
 
-// Whether each order that differs between two versions of a blind was asked for by its own caller.
-fn State.owners_asked_for(self, before: State, name: Str, earlier: Blind, later: Blind) -> Bool {
-  earlier.orders.all(
-    (owner, _) => later.orders.has(owner) or @new_action(before, owner, name) is some(:withdraw)
-  )
+// Whether each order that differs between two versions of a blind was asked for by its own caller,
+// or else was forgotten after its end.
+fn State.owners_asked_for(
+  self,
+  before: State,
+  name: Str,
+  earlier: Blind,
+  later: Blind,
+  now: Moment,
+) -> Bool {
+  earlier.orders.all((owner, order) => {
+    later.orders.has(owner)
+      or not order.stands(now)
+      or @new_action(before, owner, name) is some(:withdraw)
+  })
     and later.orders.all((owner, order) => {
       earlier.orders.get(owner) == order
         or @new_action(before, owner, name) is some(:move(_) | :alarm | :lock)
@@ -186,10 +196,16 @@ spec fn State.leaves_alone(self, before: State, name: Text) -> Bool {
     and identical(@blind(name), before.blind(name))
 }
 
-// Whether this blind has kept its row, and every order that isn't the caller's.
-spec fn State.spares_others(self, before: State, name: Text, caller: Caller) -> Bool {
+// Whether this blind has kept its row, and every standing order that isn't the caller's.
+spec fn State.spares_others(
+  self,
+  before: State,
+  name: Text,
+  caller: Caller,
+  cutoff: Moment,
+) -> Bool {
   (before.blinds.row(name) is none or @blinds.row(name) is not none) and every other: Text {
-    other == caller.name or @blind(name).orders.get(other) == before.blind(name).orders.get(other)
+    other == caller.name or @blind(name).spares(before.blind(name), other, cutoff)
   }
 }
 
@@ -204,8 +220,16 @@ spec fn State.keeps_alarm(self, before: State, name: Text, caller: Caller, times
 }
 
 // If this fails, its edits have to be discarded, since some blinds may have taken the order.
-pub fn State.apply(edit self, facade: Site, caller: Caller, write: Write, now: Moment)
-    fails Refusal {
+pub fn State.apply(
+  edit self,
+  facade: Site,
+  caller: Caller,
+  write: Write,
+  now: Moment,
+  cutoff: Moment,
+) fails Refusal {
+  proved require cutoff <= now
+
   spec before = old self
   spec last = before.last_writes.row(caller.name)
   spec jump = write.number - (last?.number else 0)
@@ -232,7 +256,7 @@ pub fn State.apply(edit self, facade: Site, caller: Caller, write: Write, now: M
         none
       }
 
-      spec times = Times { now, timing: terms.timing_for(write, now) }
+      spec times = Times { now, timing: terms.timing_for(write, now), cutoff }
       if write.action is :alarm and not facade.windows.has(name) {
         @keeps_alarm(before, name, caller, times)
       } else {
@@ -241,11 +265,11 @@ pub fn State.apply(edit self, facade: Site, caller: Caller, write: Write, now: M
     }
   }
 
-  // It leaves other blinds alone, and other callers' orders.
+  // It leaves other blinds alone, and other callers' orders that haven't ended.
   claim every name: Text { is_for(write, name, facade) or @leaves_alone(before, name) }
 
   claim if succeeds {
-    every name: Text { @spares_others(before, name, caller) }
+    every name: Text { @spares_others(before, name, caller, cutoff) }
   }
 
   // No write moves a blind that someone else has locked, now or as time and the sun move on.
@@ -272,7 +296,7 @@ pub fn State.apply(edit self, facade: Site, caller: Caller, write: Write, now: M
   }
 
   if not numbering.is_new(write, @last_writes.get(caller.name)) { return }
-  times = Times { now, timing: terms.timing_for(write, now) }
+  times = Times { now, timing: terms.timing_for(write, now), cutoff }
   match (write.target, write.action) {
     (:blind(name), action) => {
       automatic = facade.automatic_position(name, now)
@@ -295,7 +319,7 @@ pub fn State.apply(edit self, facade: Site, caller: Caller, write: Write, now: M
 fn State.withdraw_everywhere(edit self, caller: Caller, times: Times) fails Refusal {
   claim succeeds and identical(@last_writes, (old self).last_writes)
   claim every name: Text { not @blind(name).orders.has(caller.name) }
-  claim every name: Text { @spares_others(old self, name, caller) }
+  claim every name: Text { @spares_others(old self, name, caller, times.cutoff) }
 
   for name in @blinds.all().keys() {
     if @blind(name).orders.has(caller.name) { @act_on(name, caller, :withdraw, none, times) }
@@ -316,7 +340,7 @@ fn State.order_facade(edit self, facade: Site, caller: Caller, action: Action, t
   claim every name, _ in facade.windows {
     if succeeds {
       acting.is_obeyed(caller, action, before.blind(name), @blind(name), none, times)
-        and @spares_others(before, name, caller)
+        and @spares_others(before, name, caller, times.cutoff)
     }
   }
 
@@ -330,7 +354,7 @@ fn State.order_facade(edit self, facade: Site, caller: Caller, action: Action, t
       if facade.windows.has(other) and not _rest.has(other) {
         acting.can_take(before.blind(other), caller, action, times.now)
           and acting.is_obeyed(caller, action, before.blind(other), @blind(other), none, times)
-          and @spares_others(before, other, caller)
+          and @spares_others(before, other, caller, times.cutoff)
       } else {
         identical(@blinds.row(other), before.blinds.row(other))
       }
@@ -349,7 +373,8 @@ fn State.alarm_absent_windows(edit self, facade: Site, caller: Caller, times: Ti
   claim every name, _ in facade.windows { identical(@blinds.row(name), before.blinds.row(name)) }
   claim every name: Text {
     if succeeds and not facade.windows.has(name) {
-      @keeps_alarm(before, name, caller, times) and @spares_others(before, name, caller)
+      @keeps_alarm(before, name, caller, times)
+        and @spares_others(before, name, caller, times.cutoff)
     }
   }
 
@@ -361,7 +386,7 @@ fn State.alarm_absent_windows(edit self, facade: Site, caller: Caller, times: Ti
       if not facade.windows.has(other) and names[..done].has(other) {
         @blinds.row(other) is not none
           and @keeps_alarm(before, other, caller, times)
-          and @spares_others(before, other, caller)
+          and @spares_others(before, other, caller, times.cutoff)
       } else if other == new_windows {
         identical(@blinds.row(other), some(before.blind(other)))
       } else {

@@ -102,3 +102,19 @@ test "a caller's last write is never forgotten, or replaced by one that isn't ne
   expect not is_allowed(state => state.record("ann", each(0, 1), :facade, :withdraw))
   expect not is_allowed(state => state.last_writes.remove("ann"))
 }
+
+test "another caller's write can forget an order once it has ended, and can never change its end" {
+  (age, is_extended) = (each(-1s, 0s), each(false, true))
+  end = Moment.epoch() + 1h
+  var before = locked_in_a_storm(), tx = saved_state.fake_tx("", end + age)
+  before.edit_blind("east", blind => blind.place("bob", :staff, half_down, :until(end)))
+  var after = copy before
+  after.edit_blind("east", blind => {
+    blind.withdraw("bob")
+    if is_extended { blind.place("bob", :staff, half_down, :until(end + 1h)) }
+  })
+
+  after.record("ann", 2, :blind("east"), :move(half_down))
+  saved_state.run_rules(before, after, edit tx)
+  expect (tx.broken_rule is none) == (age == 0s and not is_extended)
+}

@@ -45,7 +45,7 @@ fn carry_out(setup: Setup, envelope: Envelope) -> Text {
   claim before Callers.identify(_, token) { token == envelope.token }
 
   // The only write that's tried is the one in the request, as the owner of the request's token.
-  claim before State.apply(_, _, writer, write, _) {
+  claim before State.apply(_, _, writer, write, _, _) {
     envelope.request() == :write(write)
       and any Callers.identify(_, _) returned known { known == writer }
   }
@@ -64,11 +64,15 @@ fn carry_out(setup: Setup, envelope: Envelope) -> Text {
     :sun(name, at) => forecast(setup.facade, name, at else Clock.now())
     :write(write) => {
       paused = pause.for_write(caller, write)
+
+      // An order that has ended is kept for as long as a lock may need its position.
+      cutoff = Pauses.earliest_time(Clock.now())
       database.change(rules.no_caller(), (state, tx) => {
         if caller.priority is some(:wind | :cleaner) { tx.allow_when_full() }
 
         // The clock is read here, since the write may have waited behind others.
-        state.apply(setup.facade, caller, write, paused?.at else Clock.now())
+        now = paused?.at else Clock.now()
+        state.apply(setup.facade, caller, write, now, min(cutoff, min(now, tx.now)))
       })
 
       status(setup.facade, write.target)
