@@ -12,6 +12,11 @@ pub data Order { priority: Priority, position: Position, turn: Int, timing: Timi
 
 pub fn Order.stands(self, now: Moment) -> Bool { not (@timing is some(:until(end)) and end <= now) }
 
+// Whether the order stands, and isn't outside its daily hours.
+pub fn Order.is_awake(self, now: Moment) -> Bool {
+  if @timing is some(:daily(hours)) { hours.has(now) } else { @stands(now) }
+}
+
 pub fn Order.outranks(self, other: Order) -> Bool {
   claim if @priority is :cleaner and other.priority is not :cleaner { result }
   claim if @priority is :wind and other.priority is :staff | :schedule { result }
@@ -56,15 +61,15 @@ pub Blind is store.Row
 
 pub fn Blind.new() -> Blind { Blind {} }
 
-// Whether this caller has a standing order, and it outranks every other that's standing.
+// Whether this caller has an order that's awake, and it outranks every other that is.
 pub spec fn Blind.is_led_by(self, caller: Text, now: Moment) -> Bool {
-  @orders.get(caller) is some(order) and order.stands(now) and every rival, other in @orders {
-    rival == caller or not other.stands(now) or order.outranks(other)
+  @orders.get(caller) is some(order) and order.is_awake(now) and every rival, other in @orders {
+    rival == caller or not other.is_awake(now) or order.outranks(other)
   }
 }
 
 pub spec fn Blind.is_automatic(self, now: Moment) -> Bool {
-  every _, order in @orders { not order.stands(now) }
+  every _, order in @orders { not order.is_awake(now) }
 }
 
 // Whether this caller has an alarm or a lock on the blind.
@@ -79,12 +84,13 @@ pub fn Blind.controller(self, now: Moment) -> (Text, Order)? {
     @orders.get(caller) == order and @is_led_by(caller, now)
   }
 
-  // A forgotten order never keeps a blind past its end.
+  // A forgotten order never keeps a blind past its end, and a daily one never has it out of hours.
   claim if result is some((_, order)) and order.timing is some(:until(end)) { now < end }
+  claim if result is some((_, order)) and order.timing is some(:daily(hours)) { hours.has(now) }
 
   var highest: (Text, Order)? = none
   for caller, order in @orders {
-    if not order.stands(now) { continue }
+    if not order.is_awake(now) { continue }
     if highest is some((_, best)) and best.outranks(order) { continue }
     highest = (caller, order)
   }
@@ -221,8 +227,8 @@ pub fn Blind.withdraw(edit self, caller: Str) {
   // Control goes to the order that only the withdrawn one could have outranked.
   claim every now: Moment {
     every next, order in old @orders {
-      spec is_next = next != caller and order.stands(now) and every rival, other in old @orders {
-        rival == caller or rival == next or not other.stands(now) or order.outranks(other)
+      spec is_next = next != caller and order.is_awake(now) and every rival, other in old @orders {
+        rival == caller or rival == next or not other.is_awake(now) or order.outranks(other)
       }
 
       is_next == (@controller(now) is some((controller, _)) and controller == next)

@@ -951,6 +951,91 @@ test "a move is timed by the clock as it's accepted, even just after that has be
   })
 }
 
+// ## Daily moves
+
+const by_timer = "ok height=0 slats=90 control=schedule by=timer"
+
+test "a daily order is awake from its first minute up to its last, day after day" {
+  (from, to) = each(("19:00", "07:00"), ("07:00", "19:00"), ("00:00", "23:59"), ("23:59", "00:00"))
+  with_server(() => {
+    awake = "{by_timer} daily={from}-{to}"
+    expect send("timer", 1, "move * 0 90 daily {from} {to}") == "ok blinds=2 locked=0"
+    for date in ["2099-02-10", "2100-07-01"] {
+      for (edge, earlier, later) in [(from, open_auto, awake[..]), (to, awake[..], open_auto)] {
+        set_clock("{date}T{edge}:00Z")
+        expect send("lobby", 0, "poll west") == later
+        move_clock(-1s)
+        expect send("lobby", 0, "poll west") == earlier
+      }
+
+      power_loss()
+      start([])
+    }
+  })
+}
+
+test "a daily order ranks by when it was placed, and not by when it woke" {
+  with_server(() => {
+    expect send("timer", 1, "move west 0 90 daily 19:00 07:00") == open_auto
+    restart_with("callers", callers_file.replace("ann   2", "ann 1"))
+    later = send("ann", 1, "move west 20 30 daily 09:00 21:00")
+    set_clock("2099-02-10T20:00:00Z")
+    expect send("lobby", 0, "poll west") == later and later.ends_with("by=ann daily=09:00-21:00")
+    move_clock(1h)
+    expect send("lobby", 0, "poll west") == "{by_timer} daily=19:00-07:00"
+    expect send("timer", 2, "withdraw west") == open_auto
+  })
+}
+
+test "daily hours are two different times, and are only for a schedule's move" {
+  with_server(() => {
+    for hours in [
+      "", "09:00", "09:00 09:00", "9:00 17:00", "09:00 24:00", "09:60 17:00", "09:00:00 17:00",
+      "+9:00 17:00", "09:00-17:00", "09:00 17:00 for 5",
+    ] {
+      expect send("timer", 1, "move east 0 90 daily {hours}") == "err bad_request"
+    }
+
+    for caller in ["lobby", "ann", "mast", "cleo"] {
+      for target in ["east", "*"] {
+        expect send(caller, 1, "move {target} 0 90 daily 09:00 17:00") == "err not_allowed"
+      }
+
+      for command in ["lock", "alarm", "withdraw"] {
+        expect send(caller, 1, "{command} east daily 09:00 17:00") == "err bad_request"
+      }
+    }
+
+    expect send("ann", 1, "move north 0 90 daily 09:00 17:00") == "err no_such_blind"
+    expect send("lobby", 0, "poll east") == open_auto
+  })
+}
+
+test "an order that's asleep still takes up room" {
+  with_server(() => {
+    fill_east(_ => "daily 19:00 07:00")
+    expect send("lobby", 0, "poll east") == open_auto
+    expect send("timer", 1, "move east 5 5") == "err full"
+    expect send("timer7", 2, "move east 5 5") == "ok height=5 slats=5 control=schedule by=timer7"
+  })
+}
+
+test "waking or falling asleep doesn't move a blind that's locked, or whose lock is being saved" {
+  (hours, held) = each(("09:01 19:00", "height=100 slats=0"), ("19:00 09:01", "height=0 slats=90"))
+  with_server(() => {
+    _ = send("timer", 1, "move west 0 90 daily {hours}")
+    set_disk_fault(:slow(2s))
+    post("cleo", 1, "lock west")
+    move_clock(2m)
+    expect position_in(send("lobby", 0, "poll west")) == "ok {held}"
+    scenarios.wait(10s)
+    for _ in 0..2 {
+      expect send("lobby", 0, "poll west") == "ok {held} control=cleaner by=cleo"
+      move_clock(12h)
+    }
+  })
+}
+
 // ## Mistakes in the callers file
 
 fn with_callers(contents: Str, scenario: fn(scenarios.HostProcess)) {

@@ -2,7 +2,7 @@
 // repeat, and the caller's token.
 import time
 import ./position { Height, Position, SlatAngle }
-import ./timing { Seconds, Term }
+import ./timing { Hours, Minute, Seconds, Term }
 
 pub const max_request_size = 1_024
 
@@ -95,8 +95,20 @@ fn parse_term(words: [Str]) -> Term? {
   match words {
     ["for", seconds] => :lasting(try Seconds.of(try seconds.parse_digits(10)))
     ["until", end] => :until(try parse_end(end))
+    ["daily", from, to] => :daily(try parse_hours(from, to))
     else => none
   }
+}
+
+fn parse_hours(first: Str, second: Str) -> Hours? {
+  (from, to) = (try parse_minute(first), try parse_minute(second))
+  if from == to { none } else { Hours { from, to } }
+}
+
+fn parse_minute(word: Str) -> Minute? {
+  if word.size != "HH:MM".size { return none }
+  clock = try time.TimeOfDay.parse(word)
+  clock.hour * 60 + clock.minute
 }
 
 // The library also takes an offset such as +01 or +0100, which isn't RFC 3339.

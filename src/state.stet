@@ -245,7 +245,7 @@ pub fn State.apply(
     succeeds
       == (is_in_reach
         and before.is_valid_write(facade, caller, write, now)
-        and terms.is_valid(write, now))
+        and terms.is_valid(caller, write, now))
   }
 
   claim every name: Text {
@@ -296,6 +296,8 @@ pub fn State.apply(
   }
 
   if not numbering.is_new(write, @last_writes.get(caller.name)) { return }
+  if write.target is :blind(name) and not facade.windows.has(name) { fail :no_such_blind }
+  if write.term is some(:daily(_)) and caller.priority is not some(:schedule) { fail :not_allowed }
   times = Times { now, timing: terms.timing_for(write, now), cutoff }
   match (write.target, write.action) {
     (:blind(name), action) => {
