@@ -951,6 +951,54 @@ test "a move is timed by the clock as it's accepted, even just after that has be
   })
 }
 
+fn site_with_staff_seconds(value: Str) -> Text {
+  site_json.replace(`"facing"`, "\"staff_seconds\": {value}, \"facing\"")
+}
+
+test "staff_seconds times only a new staff move that has no timing" {
+  with_server(() => {
+    _ = send("ann", 1, "move east 20 30")
+    restart_with("site.json", site_with_staff_seconds("60"))
+    set_clock("2099-02-10T07:00:00.2Z")
+    expect send("ann", 1, "move east 20 30") == by_ann
+    expect send("timer", 1, "move west 0 90") == by_timer
+    expect send("mast", 1, "alarm west") == "ok height=100 slats=0 control=wind by=mast"
+    expect send("cleo", 1, "lock west") == "ok height=100 slats=0 control=cleaner by=cleo"
+    expect send("bob", 1, "move east 70 0 for 600") == "{by_bob} until=2099-02-10T07:10:01Z"
+    expect send("bob", 2, "move east 70 0") == "{by_bob} until=2099-02-10T07:01:01Z"
+    move_clock(61s)
+    expect send("lobby", 0, "poll east") == by_ann
+  })
+}
+
+test "a move that's sent again keeps its end, after staff_seconds has changed or gone" {
+  with_server(() => {
+    restart_with("site.json", site_with_staff_seconds("60"))
+    timed = send("bob", 1, "move east 70 0")
+    restart_with(
+      "site.json",
+      if each(false, true) { site_with_staff_seconds("31536000") } else { site_json },
+    )
+    expect send("bob", 1, "move east 70 0") == timed
+    move_clock(61s)
+    expect send("bob", 1, "move east 70 0") == open_auto
+  })
+}
+
+test "the server doesn't start if staff_seconds is out of range" {
+  site_file = site_with_staff_seconds(each("0", "-1", "31536001", "1.5", `"60"`, "null"))
+  scenarios.run(
+    main,
+    autostart: false,
+    files: [("site.json", site_file), ("callers", callers_file)],
+    () => {
+      server = scenarios.start_command(arguments.join(" "))
+      scenarios.wait(1s)
+      expect server.exit_code() == 2 and server.stderr().contains("staff_seconds")
+    },
+  )
+}
+
 // ## Daily moves
 
 const by_timer = "ok height=0 slats=90 control=schedule by=timer"

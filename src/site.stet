@@ -7,6 +7,7 @@ import ./protocol { Refusal }
 import ./rays { Distance, Rays }
 import ./shadow { Building }
 import ./sun
+import ./timing { Seconds }
 
 const max_windows = 5_000
 
@@ -18,12 +19,15 @@ pub type Name = Text
   where 1 <= it.size <= 64 and it.bytes.all(c => name_characters.has(c)),
     "must be 1 to 64 letters, digits, dashes, underscores or dots"
 
-pub data Site is Json {
+pub data Site {
   facing: sun.Bearing,  // the way that the windows look
   windows: Map<Name, Window>,
   buildings: List<Building> = [],
   sun: sun.Table,
+  staff_seconds: Seconds? = none,  // how long a staff move lasts, if it doesn't say
 } where windows.size <= max_windows, "can have at most 5,000 windows"
+
+pub Site is Json { null_is_none = false }
 
 pub fn load(file: Path) -> Site { settings.json_file<Site>(file) }
 

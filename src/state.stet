@@ -232,6 +232,7 @@ pub fn State.apply(
 
   spec before = old self
   spec last = before.last_writes.row(caller.name)
+  spec term = terms.term_for(facade, caller, write)
   spec jump = write.number - (last?.number else 0)
 
   // A late or repeated write changes nothing, and is confirmed only if it's a copy of the last one.
@@ -245,7 +246,7 @@ pub fn State.apply(
     succeeds
       == (is_in_reach
         and before.is_valid_write(facade, caller, write, now)
-        and terms.is_valid(caller, write, now))
+        and terms.is_valid(caller, term, now))
   }
 
   claim every name: Text {
@@ -256,7 +257,7 @@ pub fn State.apply(
         none
       }
 
-      spec times = Times { now, timing: terms.timing_for(write, now), cutoff }
+      spec times = Times { now, timing: terms.timing_for(term, now), cutoff }
       if write.action is :alarm and not facade.windows.has(name) {
         @keeps_alarm(before, name, caller, times)
       } else {
@@ -298,7 +299,8 @@ pub fn State.apply(
   if not numbering.is_new(write, @last_writes.get(caller.name)) { return }
   if write.target is :blind(name) and not facade.windows.has(name) { fail :no_such_blind }
   if write.term is some(:daily(_)) and caller.priority is not some(:schedule) { fail :not_allowed }
-  times = Times { now, timing: terms.timing_for(write, now), cutoff }
+  timing = terms.timing_for(terms.term_for(facade, caller, write), now)
+  times = Times { now, timing, cutoff }
   match (write.target, write.action) {
     (:blind(name), action) => {
       automatic = facade.automatic_position(name, now)

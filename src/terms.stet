@@ -1,11 +1,27 @@
 // Which timing a write's order is given.
 import ./callers { Caller }
 import ./protocol { Refusal, Write }
-import ./timing { Timing }
+import ./site { Site }
+import ./timing { Term, Timing }
+
+// The term that the write gives, or else the site's for a staff move.
+pub fn term_for(facade: Site, caller: Caller, write: Write) -> Term? {
+  spec is_staff_move = write.action is :move(_) and caller.priority is some(:staff)
+  claim if write.term is none and is_staff_move and facade.staff_seconds is some(seconds) {
+    result == :lasting(seconds)
+  } else {
+    result == write.term
+  }
+
+  match (write.term, write.action, caller.priority) {
+    (none, :move(_), some(:staff)) => :lasting(try facade.staff_seconds)
+    else => write.term
+  }
+}
 
 // Whether any end is in the future and within the year 9999, and any daily hours are a schedule's.
-pub spec fn is_valid(caller: Caller, write: Write, now: Moment) -> Bool {
-  match write.term {
+pub spec fn is_valid(caller: Caller, term: Term?, now: Moment) -> Bool {
+  match term {
     none => true
     some(:lasting(seconds)) => timing.is_by_9999(now.micros() + seconds * 1_000_000)
     some(:until(end)) => now < end and timing.is_by_9999(end.micros())
@@ -13,9 +29,9 @@ pub spec fn is_valid(caller: Caller, write: Write, now: Moment) -> Bool {
   }
 }
 
-pub fn timing_for(write: Write, now: Moment) -> Timing? fails Refusal {
+pub fn timing_for(term: Term?, now: Moment) -> Timing? fails Refusal {
   claim if succeeds {
-    match write.term {
+    match term {
       none => result is none
       some(:lasting(seconds)) => ends_at(result, now.micros() + seconds * 1_000_000)
       some(:until(end)) => ends_at(result, end.micros())
@@ -23,7 +39,7 @@ pub fn timing_for(write: Write, now: Moment) -> Timing? fails Refusal {
     }
   }
 
-  end = match try write.term {
+  end = match try term {
     :lasting(seconds) => now + 1s * seconds
     :until(asked) => asked
     :daily(hours) => return :daily(hours)

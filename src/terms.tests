@@ -1,9 +1,7 @@
 import time
-import ./position
 
 test "a move for some seconds can't end after the year 9999" {
-  write = Write { number: 1, target: :facade, action: :move(position.open), term: :lasting(60) }
   last = time.parse("9999-12-31T23:59:59Z") else panic("not a time")
-  expect timing_for(write, last - 60s) == :until(last)
-  expect timing_for(write, last - 60s + 1us) fails :bad_request
+  expect timing_for(:lasting(60), last - 60s) == :until(last)
+  expect timing_for(:lasting(60), last - 60s + 1us) fails :bad_request
 }
