@@ -1084,6 +1084,54 @@ test "waking or falling asleep doesn't move a blind that's locked, or whose lock
   })
 }
 
+// ## Looking ahead, and under the top order
+
+test "a poll for a later time has the orders and the sun of that time, and changes nothing" {
+  with_server(() => {
+    _ = send("timer", 1, "move * 0 90 daily 19:00 07:00")
+    timed = send("ann", 5, "move east 20 30 until 2099-02-10T10:30:00Z")
+    for (at, expected) in [
+      ("2099-02-10T19:00:00Z", "{by_timer} daily=19:00-07:00"),
+      ("2099-02-10T11:30:00+01:00", "ok height=62 slats=0 control=auto"),
+      ("2099-02-10T10:29:59.9999999Z", timed),
+      ("2099-02-09T19:00:00Z", timed),
+    ] {
+      expect send("ann", each(0, 9), "poll east {at}") == expected
+    }
+
+    expect send("lobby", 0, "poll east") == timed
+    expect send("ann", 6, "withdraw west") == open_auto
+  })
+}
+
+test "a lock or an alarm holds a blind at any later time" {
+  (caller, request) = each(("cleo", "lock east"), ("mast", "alarm east"))
+  with_server(() => {
+    _ = send("ann", 1, "move east 20 30 for 60")
+    held = send(caller, 1, request)
+    expect send("lobby", 0, "poll east 9999-12-31T10:30:00Z") == held and held.ends_with(caller)
+  })
+}
+
+test "a poll for a time that has passed is refused, if nothing else refuses it" {
+  with_server(() => {
+    past = "2099-02-10T07:00:00Z"
+    set_clock(past)
+    expect send("lobby", 0, "poll east {past}") == "err in_the_past"
+    expect send("lobby", 0, "poll north {past}") == "err no_such_blind"
+    expect send("eve", 0, "poll east {past}") == "err bad_token"
+    for words in [
+      "* {past}",
+      "* 2100-01-01T00:00:00Z",
+      "east noon",
+      "east é",
+      "east {past} {past}",
+    ] {
+      expect send("lobby", 0, "poll {words}") == "err bad_request"
+    }
+  })
+}
+
 // ## Mistakes in the callers file
 
 fn with_callers(contents: Str, scenario: fn(scenarios.HostProcess)) {

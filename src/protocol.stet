@@ -25,7 +25,11 @@ pub type Action = move(Position) | alarm | lock | withdraw
 // Only a move has a term.
 pub data Write { number: Number, target: Target, action: Action, term: Term? = none }
 
-pub type Request = poll(Target) | sun(blind: Text, at: Moment?) | write(Write)
+pub type Request =
+  | poll(Target)
+  | poll_ahead(blind: Text, at: Moment)
+  | sun(blind: Text, at: Moment?)
+  | write(Write)
 
 // `last` is the number of the caller's last write.
 pub type Refusal =
@@ -63,6 +67,7 @@ pub fn open_envelope(datagram: [u8]) -> Envelope? {
 pub fn Envelope.request(self) -> Request? {
   match @words {
     ["poll", target] => :poll(parse_target(target))
+    ["poll", blind, at] if blind != "*" => :poll_ahead(blind, try parse_time(at))
     ["sun", blind] => :sun(blind, none)
     ["sun", blind, at] => :sun(blind, try time.parse(at))
     ["move", target, height, slats] => @write(target, :move(try parse_position(height, slats)))

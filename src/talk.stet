@@ -61,6 +61,11 @@ fn carry_out(setup: Setup, envelope: Envelope) -> Text {
   request = envelope.request() else fail Refusal.bad_request
   match request {
     :poll(target) => status(setup.facade, target)
+    :poll_ahead(name, at) => {
+      reply = status_at(setup.facade, name, at)
+      if at <= Clock.now() { fail Refusal.in_the_past }
+      reply
+    }
     :sun(name, at) => forecast(setup.facade, name, at else Clock.now())
     :write(write) => {
       paused = pause.for_write(caller, write)
@@ -82,12 +87,13 @@ fn carry_out(setup: Setup, envelope: Envelope) -> Text {
 
 fn status(facade: Site, target: Target) -> Text {
   match target {
-    :blind(name) => {
-      now = Pauses.time_for(name, Clock.now())
-      blind_status(database.state().blind(name), facade.automatic_position(name, now), now)
-    }
+    :blind(name) => status_at(facade, name, Pauses.time_for(name, Clock.now()))
     :facade => "blinds={facade.windows.size} locked={database.state().locked_count(facade)}"
   }
+}
+
+fn status_at(facade: Site, name: Str, at: Moment) -> Text {
+  blind_status(database.state().blind(name), facade.automatic_position(name, at), at)
 }
 
 fn blind_status(blind: Blind, automatic: Position, now: Moment) -> Text {
