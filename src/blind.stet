@@ -98,6 +98,19 @@ pub fn Blind.controller(self, now: Moment) -> (Text, Order)? {
   highest
 }
 
+// The orders that stand, asleep or awake, with their callers and from the highest down.
+pub fn Blind.ranking(self, now: Moment) -> List<MapEntry<Text, Order>> {
+  claim result.size == @orders.count((_, order) => order.stands(now))
+  claim every entry in result {
+    @orders.get(entry.key) == entry.value and entry.value.stands(now)
+  }
+
+  claim every i in 1..result.size { result[i - 1].value.outranks(result[i].value) }
+
+  standing = @orders.entry_list().filter(entry => entry.value.stands(now))
+  standing.sorted_by(entry => (entry.value.priority.rank, entry.value.turn)).reversed()
+}
+
 // `automatic` is where automatic control would have the blind now.
 pub fn Blind.position(self, automatic: Position, now: Moment) -> Position {
   claim if @is_automatic(now) { result == automatic }

@@ -1132,6 +1132,47 @@ test "a poll for a time that has passed is refused, if nothing else refuses it" 
   })
 }
 
+// `expected` has a poll's reply for each order, from the highest down.
+fn expect_orders(name: Str, expected: [Text]) {
+  count = "ok count={expected.size}"
+  for index, reply in expected {
+    expect send("lobby", 0, "orders {name} {index + 1}") == count + reply.trim_prefix("ok")
+  }
+
+  expect send("lobby", 0, "orders {name} {expected.size + 1}") == count
+}
+
+test "orders lists what stands, asleep or awake, each with its own position" {
+  with_server(() => {
+    expect send("lobby", 0, "orders east") == "ok count=0"
+    _ = send("ann", 1, "move east 20 30")
+    timed = send("bob", 1, "move east 70 0 for 60")
+    locked = send("cleo", 1, "lock east")
+    _ = send("mast", 1, "alarm *")
+    _ = send("timer", 1, "move east 0 90 daily 19:00 07:00")
+    (raised, asleep) =
+      ("ok height=100 slats=0 control=wind by=mast", "{by_timer} daily=19:00-07:00")
+    expect_orders("east", [locked, raised, timed, by_ann, asleep])
+    expect send("ann", 1, "orders east") == "ok count=5 height=70 slats=0 control=cleaner by=cleo"
+    move_clock(2m)
+    expect_orders("east", [locked, raised, by_ann, asleep])
+
+    restart_with("site.json", site_without_east())
+    expect_orders("attic", [raised])
+    expect send("lobby", 0, "orders east") == "err no_such_blind"
+  })
+}
+
+test "orders takes one blind, and any place from 1 up" {
+  with_server(() => {
+    expect send("lobby", 0, "orders east 99999999999999999999") == "ok count=0"
+    expect send("eve", 0, "orders east") == "err bad_token"
+    for words in ["", "*", "* 1", "east 0", "east -1", "east first", "east 1 1"] {
+      expect send("lobby", 0, "orders {words}") == "err bad_request"
+    }
+  })
+}
+
 // ## Mistakes in the callers file
 
 fn with_callers(contents: Str, scenario: fn(scenarios.HostProcess)) {

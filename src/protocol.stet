@@ -25,9 +25,13 @@ pub type Action = move(Position) | alarm | lock | withdraw
 // Only a move has a term.
 pub data Write { number: Number, target: Target, action: Action, term: Term? = none }
 
+// An order's place among those on its blind, where the highest is 1.
+pub type Place = Int where it >= 1
+
 pub type Request =
   | poll(Target)
   | poll_ahead(blind: Text, at: Moment)
+  | orders(blind: Text, place: Place)
   | sun(blind: Text, at: Moment?)
   | write(Write)
 
@@ -68,6 +72,9 @@ pub fn Envelope.request(self) -> Request? {
   match @words {
     ["poll", target] => :poll(parse_target(target))
     ["poll", blind, at] if blind != "*" => :poll_ahead(blind, try parse_time(at))
+    ["orders", blind] if blind != "*" => :orders(blind, 1)
+    ["orders", blind, place] if blind != "*" =>
+      :orders(blind, try Place.of(try place.parse_size_clamped()))
     ["sun", blind] => :sun(blind, none)
     ["sun", blind, at] => :sun(blind, try time.parse(at))
     ["move", target, height, slats] => @write(target, :move(try parse_position(height, slats)))

@@ -7,7 +7,7 @@ import ./blind { Blind, Order }
 import ./callers { Callers }
 import ./pause { Pauses }
 import ./position { Position }
-import ./protocol { Envelope, Refusal, Target }
+import ./protocol { Envelope, Place, Refusal, Target }
 import ./site { Site }
 import ./state { State, database }
 
@@ -66,6 +66,10 @@ fn carry_out(setup: Setup, envelope: Envelope) -> Text {
       if at <= Clock.now() { fail Refusal.in_the_past }
       reply
     }
+    :orders(name, place) => {
+      if not setup.facade.windows.has(name) { fail Refusal.no_such_blind }
+      listing(database.state().blind(name), place, Clock.now())
+    }
     :sun(name, at) => forecast(setup.facade, name, at else Clock.now())
     :write(write) => {
       paused = pause.for_write(caller, write)
@@ -109,6 +113,12 @@ fn blind_status(blind: Blind, automatic: Position, now: Moment) -> Text {
     some((caller, order)) => order_words(caller, order)
     none => "{position_words(automatic)} control=auto"
   }
+}
+
+fn listing(blind: Blind, place: Place, now: Moment) -> Text {
+  ranking = blind.ranking(now)
+  entry = ranking.get(place - 1) else return "count={ranking.size}"
+  "count={ranking.size} {order_words(entry.key, entry.value)}"
 }
 
 fn order_words(caller: Str, order: Order) -> Text {
