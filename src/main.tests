@@ -465,12 +465,17 @@ test "a blind goes on following the sun after a lock that can't be saved" {
 
 fn position_in(reply: Str) -> Text { reply.cut_text(" control=").0 }
 
-// The sun's row changes at 10:00. The clock stays some seconds clear of that, so the sun moves only
-// when the clock is set, and a poll follows each time.
+// At 10:00 the sun's row changes, and any timed order ends or wakes. The clock stays some seconds
+// clear of that, so the blind moves only when the clock is set, and a poll follows each time.
 test "a lock finds a blind where polls last showed it, whatever the clock and the disk do" {
   set_time_limit(120s)
   (seed, sync_time) = (each(0..30), each(0ms, 300ms))
+  term = each("", "for 3600", "daily 10:00 11:00")
   with_server(() => {
+    if term != "" {
+      expect send("timer", 1, "move east 5 5 {term}").starts_with("ok")
+    }
+
     move_clock(1h - 15s)
     if sync_time > 0ms { set_disk_fault(:slow(sync_time), optional: true) }
     var rng = random.new(seed), shown = send("lobby", 0, "poll east")
@@ -999,6 +1004,29 @@ test "the server doesn't start if staff_seconds is out of range" {
   )
 }
 
+test "timed moves that race their own copies, and each other, each get one end" {
+  with_server(() => {
+    callers = ["ann", "bob", "ann", "bob"]
+    replies = simulate(only: [], () => tasks.map_index(callers.size, i => {
+      send_raw("socket-{i}", "1 token-of-the-caller-{callers[i]} move west 5 5 for 600")
+    }))
+
+    standing = [1, 2].map(place => send("lobby", 0, "orders west {place}"))
+    for reply in replies { expect standing.has(reply.replace("1 ok", "ok count=2")) }
+    move_clock(601s)
+    expect send("lobby", 0, "orders west") == "ok count=0"
+  })
+}
+
+test "time spent waiting behind another write isn't taken off a move" {
+  with_server(() => {
+    _ = send("ann", 1, "move west 20 30")
+    set_disk_fault(:slow(2s))
+    post("ann", 2, "move west 20 30")
+    expect send("bob", 1, "move east 70 0 for 3").starts_with("{by_bob} until=")
+  })
+}
+
 // ## Daily moves
 
 const by_timer = "ok height=0 slats=90 control=schedule by=timer"
@@ -1411,6 +1439,117 @@ test "whatever windows come and go, and roles change, every blind agrees with th
         (shown, controller) = model.status(name)
         expect send("lobby", 0, "poll {name}") == "ok {shown} control={controller}"
       }
+    }
+  })
+}
+
+// ## A plain model of timed orders on one blind, written from the ticket
+
+// Times are in seconds. `awake_hours` lists each hour of the day in which the order is awake.
+data TimedOrder { caller: Text, role: Int, reply: Text, end: Int?, awake_hours: List<Int> }
+
+fn hours_between(from: Int, to: Int) -> List<Int> {
+  var hours: List<Int> = [from]
+  while (from + hours.size) % 24 != to { hours.push((from + hours.size) % 24) }
+  hours
+}
+
+// `placed` is in the order that it was placed.
+fn highest_first(placed: [TimedOrder]) -> List<TimedOrder> {
+  [4, 3, 2, 1].flat_map(role => placed.filter(order => order.role == role).reversed())
+}
+
+fn expected_poll(placed: [TimedOrder], at: Int) -> Text {
+  for order in highest_first(placed) {
+    if order.end is some(end) and at >= end { continue }
+    if order.awake_hours.has(at / 3_600 % 24) { return order.reply }
+  }
+
+  open_auto
+}
+
+fn stamp(seconds: Int) -> Text {
+  time.format(Moment.from_seconds(seconds)).replace(".000", "")
+}
+
+// Returns a request, and the order that it places if it's sent partway through the second `now`.
+fn draw_order(
+  edit rng: random.Rng,
+  caller: Str,
+  role: Int,
+  shown: Str,
+  now: Int,
+) -> (Text, TimedOrder) {
+  height = rng.below(101)
+  (command, words) = match role {
+    4 => ("lock west", "{position_in(shown)} control=cleaner")
+    3 => ("alarm west", "height=100 slats=0 control=wind")
+    2 => ("move west {height} 45", "height={height} slats=45 control=staff")
+    else => ("move west {height} 45", "height={height} slats=45 control=schedule")
+  }
+
+  var request: Text = command, end: Int? = none, awake_hours = hours_between(0, 0)
+  var reply = "ok {words.trim_prefix("ok ")} by={caller}"
+  seconds = [1, 2, 3_600, 90_000][rng.below(4)]
+  match (role, rng.below(4)) {
+    (1 | 2, 0) => {
+      request.add(" for {seconds}")
+      end = now + 1 + seconds
+    }
+    (1 | 2, 1) => {
+      request.add(" until {stamp(now + seconds)}")
+      end = now + seconds
+    }
+    (1, 2) => {
+      from = rng.below(24)
+      to = (from + 1 + rng.below(23)) % 24
+      request.add(" daily {from.zero_pad(2)}:00 {to.zero_pad(2)}:00")
+      reply.add(" daily={from.zero_pad(2)}:00-{to.zero_pad(2)}:00")
+      awake_hours = hours_between(from, to)
+    }
+    (2, _) => end = now + 1 + 7_200
+    else => {}
+  }
+
+  if end is some(second) { reply.add(" until={stamp(second)}") }
+  (request, TimedOrder { caller, role, reply, end, awake_hours })
+}
+
+test "a long run of timed orders, copies and power cuts agrees with the model" {
+  set_time_limit(120s)
+  seed = each(0..6)
+  with_server(() => {
+    write_file("site.json", site_with_staff_seconds("7200"))
+    restart_with("callers", callers_file.replace("vane  3", "vane 1"))
+    roles = [("timer", 1), ("vane", 1), ("ann", 2), ("bob", 2), ("mast", 3), ("cleo", 4)]
+    var rng = random.new(seed), now = 4_000_000_000, placed = List<TimedOrder>()
+    var last_writes = Map<Text, (Int, Text)>()
+    for number in 1..=150 {
+      if rng.below(25) == 0 {
+        power_loss()
+        start([])
+      }
+
+      now += [1, 1, 2, 3_600 - now % 3_600, 3_600, 20_000][rng.below(6)]
+      set_clock(time.format(Moment.from_seconds(now) + 1ms))
+      placed.retain(order => now < (order.end else Int.max_value()))
+
+      // Locks and alarms are mostly withdrawn, so that the moves get their turn.
+      (caller, role) = roles[rng.below(roles.size)]
+      is_copy = last_writes.has(caller) and rng.below(4) == 0
+      if not is_copy {
+        (request, order) = draw_order(edit rng, caller, role, expected_poll(placed, now), now)
+        withdraws = rng.below(6) < (if role > 2 { 5 } else { 1 })
+        placed.retain(it => it.caller != caller)
+        if not withdraws { placed.push(order) }
+        last_writes[caller] = (number, if withdraws { "withdraw west" } else { request })
+      }
+
+      expect send(caller, last_writes[caller].0, last_writes[caller].1)
+        == expected_poll(placed, now)
+      expect_orders("west", highest_first(placed).map(order => order.reply))
+      later = now + [1, 2, 3, 3_600, 3_601, 50_000][rng.below(6)]
+      expect send("lobby", 0, "poll west {stamp(later)}") == expected_poll(placed, later)
     }
   })
 }
