@@ -3,11 +3,13 @@
 
 The callers file always comes through a pipe, which can be read only once.
 """
+import datetime
 import json
 import os
 import pathlib
 import socket
 import subprocess
+import time
 
 PORT = int(os.environ["PORT"])
 EXAMPLE = pathlib.Path(__file__).resolve().parent.parent / "example"
@@ -15,6 +17,8 @@ SITE = json.loads((EXAMPLE / "site.json").read_text())
 CALLERS = (EXAMPLE / "callers").read_text()
 RAISED = "ok height=100 slats=0 control=wind by=mast"
 LOCKED = "ok height=0 slats=90 control=cleaner by=cleo"
+ANN = "height=40 slats=30 control=staff by=ann until=2099-02-10T12:00:00Z"
+NIGHT = "height=0 slats=90 control=schedule by=timer daily=19:00-07:00"
 
 server = None
 
@@ -25,11 +29,11 @@ def stop():
         server.wait()
 
 
-def launch(callers, new_floors, stderr=None):
+def launch(callers, new_floors, stderr=None, **settings):
     global server
     stop()
     added = {f"{floor}-west": SITE["windows"]["3-west"] for floor in new_floors}
-    pathlib.Path("site.json").write_text(json.dumps({**SITE, "windows": {**SITE["windows"], **added}}))
+    pathlib.Path("site.json").write_text(json.dumps({**SITE, **settings, "windows": {**SITE["windows"], **added}}))
     pipe, writer = os.pipe()
     with open(writer, "w") as file:
         file.write(callers)
@@ -41,8 +45,8 @@ def launch(callers, new_floors, stderr=None):
     os.close(pipe)
 
 
-def restart(callers=CALLERS, new_floors=(4, 5, 6)):
-    launch(callers, new_floors)
+def restart(callers=CALLERS, new_floors=(4, 5, 6), **settings):
+    launch(callers, new_floors, **settings)
     assert server.stdout.readline().startswith("listening"), "the server didn't start"
 
 
@@ -117,6 +121,94 @@ def every_listed_caller_can_be_heard():
     assert ask("exactly16bytes__", 0, "poll *") == "ok blinds=12 locked=0"
 
 
+def expect_poll(at, expected):
+    expect("lobby", 0, f"poll 3-west {at}", expected)
+
+
+def a_move_ends_at_its_time():
+    restart(new_floors=[])
+    expect("mast", 7, "withdraw *", "ok blinds=9 locked=0")
+    expect("cleo", 7, "withdraw *", "ok blinds=9 locked=0")
+    expect("lobby", 0, "orders 3-west", "ok count=0")
+    expect("ann", 2, "move 3-west 40 30 until 2099-02-10T13:00:00+01:00", f"ok {ANN}")
+    expect_poll("2099-02-10T12:00:00Z", "ok height=16 slats=40 control=auto")
+    expect_poll("2099-02-10T11:59:59Z", f"ok {ANN}")
+
+
+def a_daily_move_shuts_the_facade_at_night():
+    expect("timer", 1, "move * 0 90 daily 19:00 07:00", "ok blinds=9 locked=0")
+    expect_poll("2099-02-09T19:00:00Z", f"ok {ANN}")
+    for at in ("2099-02-10T19:00:00Z", "2100-01-05T06:59:59Z"):
+        expect_poll(at, f"ok {NIGHT}")
+    for at in ("2099-02-10T18:59:59Z", "2100-01-05T07:00:00Z"):
+        expect_poll(at, "ok height=100 slats=0 control=auto")
+
+
+def orders_shows_what_is_waiting():
+    bob = "height=70 slats=0 control=staff by=bob until=2099-01-01T00:00:01Z"
+    expect("bob", 1, "move 3-west 70 0 until 2099-01-01T00:00:00.2Z", f"ok {bob}")
+    for place, words in (("", f" {bob}"), (2, f" {ANN}"), (3, f" {NIGHT}"), (4, "")):
+        expect("lobby", 0, f"orders 3-west {place}", f"ok count=3{words}")
+    expect_poll("2099-01-01T00:00:01Z", f"ok {ANN}")
+
+
+def a_move_ends_while_the_server_is_down():
+    assert " by=bob until=" in ask("demo-token-for-bob", 2, "move 3-west 10 10 for 2")
+    stop()
+    time.sleep(4)
+    restart(new_floors=[])
+    expect_poll("", f"ok {ANN}")
+    expect("bob", 2, "move 3-west 10 10 for 2", f"ok {ANN}")
+    expect("lobby", 0, "orders 3-west", f"ok count=2 {ANN}")
+
+
+def a_lock_outlasts_the_move_under_it():
+    locked = "ok height=20 slats=20 control=cleaner by=cleo"
+    ask("demo-token-for-bob", 3, "move 3-west 20 20 for 3")
+    expect("cleo", 8, "lock 3-west", locked)
+    time.sleep(5)
+    expect_poll("", locked)
+    expect_poll("2099-02-10T19:00:00Z", locked)
+    expect("cleo", 9, "withdraw 3-west", f"ok {ANN}")
+
+
+def an_alarm_has_no_end():
+    expect("mast", 8, "alarm * for 60", "err bad_request")
+    expect("mast", 8, "alarm *", "ok blinds=9 locked=0")
+    expect_poll("2099-02-10T19:00:00Z", RAISED)
+    expect("mast", 9, "withdraw *", "ok blinds=9 locked=0")
+    expect_poll("2099-02-10T19:00:00Z", f"ok {NIGHT}")
+
+
+def a_bad_timing_changes_nothing():
+    for caller, number, request, reason in (
+        ("ann", 3, "move 3-west 0 0 until 2020-01-01T00:00:00Z", "in_the_past"),
+        ("ann", 3, "move 3-west 0 0 daily 09:00 17:00", "not_allowed"),
+        ("ann", 3, "move 3-west 0 0 for 0", "bad_request"),
+        ("ann", 3, "move 3-west 0 0 for 31536001", "bad_request"),
+        ("timer", 2, "move * 0 0 daily 09:00 09:00", "bad_request"),
+        ("cleo", 10, "lock 3-west for 60", "bad_request"),
+        ("lobby", 0, "orders *", "bad_request"),
+        ("lobby", 0, "orders 3-west 0", "bad_request"),
+        ("lobby", 0, "poll 3-west 2020-01-01T00:00:00Z", "in_the_past"),
+    ):
+        expect(caller, number, request, f"err {reason}")
+    expect("lobby", 0, "orders 3-west", f"ok count=2 {ANN}")
+
+
+def staff_seconds_times_only_new_moves():
+    untimed = "ok height=50 slats=0 control=staff by=bob"
+    expect("bob", 4, "move 1-east 50 0", untimed)
+    restart(new_floors=[], staff_seconds=2)
+    sent = time.time()
+    words, until = ask("demo-token-for-bob", 5, "move 3-west 50 0").split(" until=")
+    end = datetime.datetime.strptime(until, "%Y-%m-%dT%H:%M:%S%z").timestamp()
+    assert words == untimed and sent + 2 <= end < time.time() + 3, f"{words} until {until}"
+    time.sleep(4)
+    expect_poll("", f"ok {ANN}")
+    expect("lobby", 0, "poll 1-east", untimed)
+
+
 # These run in order, on one data folder.
 try:
     an_alarm_covers_new_windows_until_withdrawn()
@@ -124,5 +216,13 @@ try:
     a_returning_window_is_raised_unless_locked()
     only_a_withdrawal_ends_a_lock()
     every_listed_caller_can_be_heard()
+    a_move_ends_at_its_time()
+    a_daily_move_shuts_the_facade_at_night()
+    orders_shows_what_is_waiting()
+    a_move_ends_while_the_server_is_down()
+    a_lock_outlasts_the_move_under_it()
+    an_alarm_has_no_end()
+    a_bad_timing_changes_nothing()
+    staff_seconds_times_only_new_moves()
 finally:
     stop()
