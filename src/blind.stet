@@ -10,10 +10,20 @@ const max_orders_per_priority = 100
 // `turn` counts up with each order that's placed on the blind.
 pub data Order { priority: Priority, position: Position, turn: Int, timing: Timing? = none }
 
-pub fn Order.stands(self, now: Moment) -> Bool { not (@timing is some(:until(end)) and end <= now) }
+pub fn Order.stands(self, now: Moment) -> Bool {
+  claim if @timing is some(:until(end)) { result == (now < end) } else { result }
+
+  not (@timing is some(:until(end)) and end <= now)
+}
 
 // Whether the order stands, and isn't outside its daily hours.
 pub fn Order.is_awake(self, now: Moment) -> Bool {
+  claim result == match @timing {
+    none => true
+    some(:until(end)) => now < end
+    some(:daily(hours)) => hours.has(now)
+  }
+
   if @timing is some(:daily(hours)) { hours.has(now) } else { @stands(now) }
 }
 
@@ -90,6 +100,16 @@ pub fn Blind.controller(self, now: Moment) -> (Text, Order)? {
 
   var highest: (Text, Order)? = none
   for caller, order in @orders {
+    invariant if highest is some((leader, best)) {
+      @orders.get(leader) == best and best.is_awake(now)
+    }
+
+    invariant every rival, other in @orders {
+      if not _rest.has(rival) and other.is_awake(now) {
+        highest is some((leader, best)) and (rival == leader or best.outranks(other))
+      }
+    }
+
     if not order.is_awake(now) { continue }
     if highest is some((_, best)) and best.outranks(order) { continue }
     highest = (caller, order)
@@ -108,7 +128,13 @@ pub fn Blind.ranking(self, now: Moment) -> List<MapEntry<Text, Order>> {
   claim every i in 1..result.size { result[i - 1].value.outranks(result[i].value) }
 
   standing = @orders.entry_list().filter(entry => entry.value.stands(now))
-  standing.sorted_by(entry => (entry.value.priority.rank, entry.value.turn)).reversed()
+  spec unsorted = standing
+  rising = standing.sorted_by(entry => (entry.value.priority.rank, entry.value.turn))
+  prove @orders.entry_list().all_distinct(entry => entry.value.turn)
+  prove unsorted.all_distinct(entry => entry.value.turn)
+  proof permutation_distinct(rising, unsorted, entry => entry.value.turn)
+  prove every i in 1..rising.size { rising[i].value.outranks(rising[i - 1].value) }
+  rising.reversed()
 }
 
 // `automatic` is where automatic control would have the blind now.
@@ -151,10 +177,12 @@ pub fn Blind.is_locked(self) -> Bool {
   @orders.any((_, order) => order.priority is :cleaner)
 }
 
-// Whether this caller's order is as it was, or else had ended by the cutoff and was forgotten.
+// Whether this caller's order is as it was, or else was a move that had ended by the cutoff.
 pub spec fn Blind.spares(self, earlier: Blind, caller: Text, cutoff: Moment) -> Bool {
   @orders.get(caller) == earlier.orders.get(caller)
-    or (not @orders.has(caller) and earlier.orders.get(caller)?.stands(cutoff) == false)
+    or (not @orders.has(caller)
+      and not earlier.is_held_by(caller)
+      and earlier.orders.get(caller)?.stands(cutoff) == false)
 }
 
 pub fn Blind.is_locked_by(self, caller: Str) -> Bool {
