@@ -7,12 +7,14 @@ import datetime
 import json
 import os
 import pathlib
+import shutil
 import socket
 import subprocess
 import time
 
 PORT = int(os.environ["PORT"])
-EXAMPLE = pathlib.Path(__file__).resolve().parent.parent / "example"
+HERE = pathlib.Path(__file__).resolve().parent
+EXAMPLE = HERE.parent / "example"
 SITE = json.loads((EXAMPLE / "site.json").read_text())
 CALLERS = (EXAMPLE / "callers").read_text()
 RAISED = "ok height=100 slats=0 control=wind by=mast"
@@ -209,7 +211,18 @@ def staff_seconds_times_only_new_moves():
     expect("lobby", 0, "poll 1-east", untimed)
 
 
-# These run in order, on one data folder.
+def data_from_before_timed_moves_opens_untimed():
+    # The last version without them saved this: Ann's move, Cleo's lock and Mast's alarm on 2-east.
+    stop()
+    shutil.rmtree("data")
+    shutil.unpack_archive(HERE / "untimed-data.zip", "data")
+    restart(staff_seconds=2)
+    expect("ann", 1, "move 2-east 40 30", "ok height=40 slats=30 control=cleaner by=cleo")
+    expect("cleo", 2, "withdraw 2-east", RAISED)
+    expect("mast", 2, "withdraw 2-east", "ok height=40 slats=30 control=staff by=ann")
+
+
+# These run in order, and all but the last share one data folder.
 try:
     an_alarm_covers_new_windows_until_withdrawn()
     a_withdrawal_from_one_blind_lasts()
@@ -224,5 +237,6 @@ try:
     an_alarm_has_no_end()
     a_bad_timing_changes_nothing()
     staff_seconds_times_only_new_moves()
+    data_from_before_timed_moves_opens_untimed()
 finally:
     stop()
