@@ -56,7 +56,7 @@ def start():
     return server
 
 
-def expect(caller, number, request, expected):
+def expect(caller, number, request, expected, timing=""):
     with socket.socket(type=socket.SOCK_DGRAM) as client:
         client.settimeout(60)
         client.sendto(f"{number} token-of-the-caller-{caller} {request}".encode(), ("127.0.0.1", PORT))
@@ -64,7 +64,7 @@ def expect(caller, number, request, expected):
 
     if " by=" in expected:
         expected += DOMAIN
-    assert reply == f"{number} {expected}\n", f"{request} gave {reply}"
+    assert reply == f"{number} {expected}{timing}\n", f"{request} gave {reply}"
 
 
 def expect_oversized_datagrams_are_dropped():
@@ -77,6 +77,22 @@ def expect_oversized_datagrams_are_dropped():
         reply = client.recv(2048).decode()
 
     assert reply == "1 ok height=100 slats=0 control=auto\n", f"the first reply was {reply}"
+
+
+def expect_timed_moves_on_full_blinds(confirmed):
+    expect("timer0", 2, "move * 0 90 daily 19:00 07:00", confirmed)
+    expect("timer1", 2, "move * 1 90 until 9999-12-31T23:59:59Z", confirmed)
+    expect("timer2", 2, "move * 2 90 for 1", confirmed)
+    time.sleep(2)
+
+    # This takes the room that the ended order has left on every blind.
+    began = time.monotonic()
+    expect("timer100", 2, "move * 0 0 for 31536000", confirmed)
+    print(f"the timed move took {time.monotonic() - began:.2f} s")
+    expect("timer2", 3, "move * 2 90", "err full")
+    night = "ok count=199 height=0 slats=90 control=schedule by=timer0"
+    expect("mast", 0, "orders w7 102", night, " daily=19:00-07:00")
+    expect("mast", 0, "poll w7 9999-12-31T23:59:59Z", "ok height=100 slats=0 control=wind by=vane98")
 
 
 write_files()
@@ -112,6 +128,7 @@ try:
     expect("mast", 0, "poll w7", "ok height=100 slats=0 control=wind by=mast")
     expect("mast", 2, "withdraw *", confirmed)
     expect("mast", 0, "poll w7", "ok height=100 slats=0 control=wind by=vane98")
+    expect_timed_moves_on_full_blinds(confirmed)
 
     server.terminate()
     assert server.wait(30) == 0, "the server didn't stop cleanly"
