@@ -26,28 +26,43 @@ A request is one datagram of up to 1,024 bytes of UTF-8, `NUMBER TOKEN COMMAND â
 | Command | Who may | What it does |
 |-|-|-|
 | `poll BLIND` | anyone listed | Gives the blind's position, and who controls it |
+| `poll BLIND TIME` | anyone listed | Gives what a poll would say at a future RFC 3339 time, sun included, if nobody wrote meanwhile |
+| `orders BLIND [N]` | anyone listed | Counts the standing orders, asleep or awake, and gives the Nth highest, or the highest if N is left out |
 | `sun BLIND [TIME]` | anyone listed | Gives the sun's reach in mm with the blind up, and the automatic position, now or at an RFC 3339 time |
 | `lock BLIND` | cleaner (role 4) | Holds the blind where it is |
 | `alarm BLIND` | wind (role 3) | Raises the blind |
-| `move BLIND HEIGHT SLATS` | staff (role 2), schedule (role 1) | Sets its position |
+| `move BLIND HEIGHT SLATS [TIMING]` | staff (role 2), schedule (role 1) | Sets its position |
 | `withdraw BLIND` | anyone listed | Takes back the caller's own order, if there is one |
 
-HEIGHT is the percent of the window that's uncovered, and SLATS is from 0 degrees (level) to 90 (shut). BLIND can be `*` for the whole facade in a poll, a withdrawal, an alarm or a schedule's move. The last four commands are *writes*, and their reply is that of a poll just afterward.
+HEIGHT is the percent of the window that's uncovered, and SLATS is from 0 degrees (level) to 90 (shut). BLIND can be `*` for the whole facade in a poll with no TIME, a withdrawal, an alarm or a schedule's move. The last four commands are *writes*, and their reply is that of a poll just afterward.
 
 | A reply about | Goes on, after `NUMBER ok` |
 |-|-|
 | A blind that an order controls | `height=40 slats=30 control=staff by=ann`, where `control` is `schedule`, `staff`, `wind` or `cleaner` |
+| A blind that a timed order controls | The same, and then `until=2099-02-10T12:00:00Z` (always UTC) or `daily=19:00-07:00` |
 | A blind under automatic control | `height=62 slats=0 control=auto`, with no `by` |
+| A blind's orders | `count=3`, and then that order in a poll's words, with its own position. If N is above the count, just the count |
 | The whole facade | `blinds=9 locked=1` |
 | The sun | `reach=3000 height=62 slats=0` |
 
-The higher role controls a blind, and among equals the latest order. A caller has one order on a blind, so a new one replaces it. With none standing, control is automatic.
+The higher role controls a blind, and among equals the latest order. A caller has one order on a blind, so a new one replaces it, timing and all. With none standing and awake, control is automatic.
+
+| TIMING | The order |
+|-|-|
+| `for SECONDS` | Ends that long after it's accepted, from 1 to 31536000 |
+| `until TIME` | Ends at that RFC 3339 time |
+| `daily FROM TO` | Is awake from FROM up to, but not including, TO, which may be past midnight. They're two different times, as HH:MM in UTC. Only a schedule may |
+| None | Stands until it's withdrawn or replaced, unless it's from staff and the site file has `staff_seconds` |
+
+**From its end on, an order is gone,** as if withdrawn, even if the server was down. Ends are rounded up to a whole second, and can't be after the year 9999. Sending the write again never extends or revives it. A daily order stands until it's withdrawn or replaced. Asleep, it controls nothing, but keeps its rank and counts toward `full`. No order that ends, wakes or falls asleep moves a blind that's locked, or whose lock is being saved.
+- **Time is the server's clock.** If that's set back, an ended order may stand again until its end.
+- **Daily hours don't follow summer time.** Place the order again when the clocks change.
 
 **Only a withdrawal ends a lock.** If a cleaner's role is changed, their `move` or `alarm` for a blind that they've locked gets `not_allowed`, and so does one on `*` while that window is in the site file. Likewise, while a former wind caller's `alarm *` stands, their `move` can't replace a wind order of theirs. Either can still withdraw, and then order as their new role allows.
 
 **`alarm *` stands until its caller's `withdraw *`.** Meanwhile it also covers any window that's added to the site file, is renamed or returns, as an ordinary wind order. If the caller withdraws from one blind, it stays withdrawn there. An alarm that was saved by a version without this rule covers only the blinds that it did then, until it's placed again with a new number. A schedule's `move *` covers only the windows that are there when it's placed.
 
-**Each of a caller's writes needs a higher number than their last,** so that a late datagram can't undo a newer one. Count from 1, or use the time in milliseconds. Send one write at a time, and if no reply comes, send the same datagram again, which is safe. `poll` and `sun` take any number.
+**Each of a caller's writes needs a higher number than their last,** so that a late datagram can't undo a newer one. Count from 1, or use the time in milliseconds. Send one write at a time, and if no reply comes, send the same datagram again, which is safe. `poll`, `orders` and `sun` take any number.
 
 | Reason | Meaning |
 |-|-|
@@ -55,7 +70,8 @@ The higher role controls a blind, and among equals the latest order. A caller ha
 | `not_allowed` | The caller's role can't give that order, or they have to withdraw their lock or alarm first |
 | `stale last=N` | The number isn't above N, which is that of the caller's last write |
 | `too_far_ahead last=N` | The number is more than 1,000 above both N and 10^13 |
-| `full` | A blind already has 100 orders of that priority, and none is the caller's |
+| `full` | A blind already has 100 standing orders of that priority, and none is the caller's |
+| `in_the_past` | The TIME of a move or a poll isn't in the future, and nothing else refuses it |
 | `try_again` | Saving failed. The write may or may not stand, so send it again |
 
 Tokens travel in the clear, so keep the server on a network that you trust.
@@ -69,27 +85,31 @@ Both are read at startup. **The callers file** has a line for each caller, with 
 - `facing` is the way that the windows look, in degrees clockwise from north.
 - `windows` has up to 5,000, by name. `floor` is above the ground, and `sill` is above the floor. A desk's `distance` is from the glass, and its `height` is above the floor. List a desk under every window that can light it.
 - **Don't rename a window while it's locked.** A window is known by its name alone, so the renamed one is new and has no lock, and its blind can move with a cleaner at it.
+- `staff_seconds` is optional, and from 1 to 31536000, or the server exits with code 2. A staff `move` with no timing is taken as `for` that long. It doesn't cap a timing that's given, or change orders already placed.
 - `buildings` are boxes on the ground, square to the facade and `distance` in front of it.
 - `sun` gives the sun's azimuth and elevation in degrees, by date and time **in UTC**. Each date and each time holds until the next, and the last holds round to the first. So give each date a row for sunset, with an elevation of 0 or less.
 
 ## What's proved
 **Control**
-- The highest standing order controls a blind and sets its position, and no two orders tie. A withdrawal hands control to exactly the next highest, or to automatic control if there's none.
-- A lock keeps the position that the blind had. While someone else has it locked, no order or withdrawal moves it, and nor does the sun. That a lock finds the sun where the last poll did is only tested.
+- At any time, the highest order that's standing and awake controls a blind and sets its position, and no two orders tie. A withdrawal hands control to exactly the next highest, or to automatic control if there's none.
+- An order never controls a blind from its end on, or outside its daily hours. Locks and alarms have neither.
+- A lock keeps the position that the blind had. While someone else has it locked, no order or withdrawal moves it, and nor does the sun or time. That a lock finds the sun and the timed orders as the last poll did, and that the blind stays still while it's saved, is only tested.
 - An alarm raises every blind that it's for, unless that blind is locked. `alarm *` is for every window that any later site file may have. A blind is up or locked for as long as an alarm stands on it.
 
 **Writes,** on one blind or on `*`
-- A write is accepted just when its number is new and not too far ahead, the caller's role allows it, it wouldn't replace their own lock or `alarm *` as described above, and the blinds exist and have room. Saving it can still fail. Which reason a refusal gives is only tested.
+- A write is accepted just when its number is new and not too far ahead, the caller's role allows it, it wouldn't replace their own lock or `alarm *` as described above, any end is in the future and within the year 9999, and the blinds exist and have room. Orders that have ended take up no room, and those that are asleep do. Saving it can still fail. Which reason a refusal gives is only tested.
 - An accepted order then stands on every blind that it's for, at the caller's priority and the position asked for, except that `alarm *` leaves the caller's own lock on a window that's out of the site file. A withdrawal leaves none of the caller's orders there, and `withdraw *` covers windows that have left the site file.
-- A write leaves other blinds and other callers' orders alone. A stale or repeated one changes nothing.
+- A move gets the hours or the end that was asked for, or that `staff_seconds` gives, rounded up to a whole second. When the clock is read is only tested.
+- A write leaves other blinds alone, and other callers' orders that haven't ended. A stale or repeated one changes nothing, so it can't move an end.
 - It would take 10^15 writes to use up a caller's numbers, and leave them none to withdraw by.
 - A lock, or a standing `alarm *`, holds a blind until its own caller withdraws it from there. A former wind caller can turn their alarm into a lock.
-- No saved change moves a blind that stays locked, changes an order without a new write from that order's own caller, or takes a caller's number back. These, and the rule above, are also checked on every change as the server runs.
+- No saved change moves a blind that stays locked, changes an order that hasn't ended without a new write from that order's own caller, or takes a caller's number back. These, and the rule above, are also checked on every change as the server runs.
 
 **Replies**
 - The only write that a request can make is its own, with the name and the role that were found for its token. It's confirmed only after the store has taken it. Parsing, and reading the callers file, are only tested.
 - A stranger gets `bad_token` or no reply, whatever the server holds. That says nothing about timing.
-- The words that describe a blind give its controlling order's position, role and caller, or else the automatic position. That a reply describes the right blind at the right time is only tested, and so are the replies for `*` and `sun`.
+- The words that describe a blind give its controlling order's position, role and caller, or else the automatic position. That a reply describes the right blind at the right time is only tested, and so are the words for a timing and the replies for `*` and `sun`.
+- The list that `orders` picks from has just the standing orders, from the highest down. Picking the Nth is only tested.
 
 **Daylight,** for any direction of the rays
 - Automatic control leaves a window open if no rays reach the facade, if buildings hide the sun from its whole top edge, or if no sun would fall on a desk.
@@ -102,15 +122,16 @@ The proofs take the store's word for how it keeps rows, and that it saves nothin
 
 ## What's only tested
 - The slats, the reach and the height, from the sun's degrees on, against a separate ray tracer on 3,000 scenes.
-- Races, and that confirmed orders survive crashes and power cuts, by examples, simulation and a model.
+- Races, and that confirmed orders survive crashes and power cuts with the same ends, by examples, simulation and a model.
 - That a server that starts hears every caller in its file, on 300 drawn files.
 - Changing the site or the callers between runs, by examples and a model.
 - Dropping oversized datagrams, and keeping tokens out of the log and the saved data.
-- test/restarts.py changes the built server's files between runs, and gives it the callers through a pipe.
+- test/restarts.py changes the built server's files between runs, and gives it the callers through a pipe. It also runs timed moves on the real clock, and opens data from before there were any.
 - test/load.py loads the built server, and slow/largest.sh does so with 5,000 blinds.
 
 ## How it's built
 - **blind.stet** settles one blind's orders, by the ranks in **priority.stet**, and **acting.stet** says what each caller may do to it.
+- **timing.stet** has an order's end or daily hours, and **terms.stet** works them out for a write. Nothing runs or is saved when an order ends or wakes. Each request judges the orders by its own time, and a blind's next move clears away those that have ended.
 - **sun.stet**, **rays.stet**, **shadow.stet** and **daylight.stet** go from the time to an automatic position, for the facade in **site.stet**. The lemmas for that geometry are in src/proofs/.
-- **state.stet** saves the orders and carries out writes, which **numbering.stet** keeps in order. **pause.stet** stops the sun for a blind while its lock is being saved.
+- **state.stet** saves the orders and carries out writes, which **numbering.stet** keeps in order. **pause.stet** stops time for a blind while its lock is being saved.
 - **main.stet** receives datagrams, and **talk.stet** answers them, with **protocol.stet** and **callers.stet**.
