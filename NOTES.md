@@ -1,7 +1,7 @@
 # Notes
 
 ## Open questions about the spec
-- **Who controls a blind whose order ends, wakes or falls asleep while its lock is being saved?** Rule 12 hands control on, but rule 13 says that the blind mustn't move. So time stands still for that blind's polls until the save succeeds or fails, and for that moment they can name an order that has just ended or fallen asleep. `orders` and `full` go by the clock.
+None.
 
 ## Rules that must always hold
 1. A blind that's locked for a window cleaner never moves, whoever else asks and wherever the sun goes.
@@ -15,7 +15,7 @@
 9. While `alarm *` stands, every blind in the site file is up, unless it's locked or that alarm was withdrawn from it.
 10. A lock ends only when its own caller withdraws it.
 11. A server that starts recognizes every caller in its callers file, within the limits that README.md gives.
-12. An order never controls a blind from its end on, or outside its daily hours. Control is then with exactly the next highest that's standing and awake.
+12. An order never controls a blind from its end on, or outside its daily hours. Control is then with exactly the next highest that's standing and awake. While the blind's lock is being saved, rule 13 comes first.
 13. Time alone never ends a lock or an alarm, or moves a blind that one holds or whose lock is being saved.
 14. No resent datagram, crash or restart changes when a confirmed order ends.
 
@@ -29,7 +29,7 @@
 - Removing a caller from the callers file doesn't end their orders. To clear them, list that name again with a new token, and send `withdraw *`. The name keeps its numbering, and a `stale` reply says which number to go above.
 - A name has one role, or the server won't start.
 - If the operator changes a caller's role, their standing orders keep their old priority.
-- While a cleaner's lock is being saved, its blind stops following the sun, so that it doesn't jump back when the lock is confirmed.
+- While a cleaner's lock is being saved, time stands still for its blind's polls, so that it doesn't jump back when the lock is confirmed. For that moment it stops following the sun, and a poll can name an order that has just ended or fallen asleep. `orders` and `full` go by the clock.
 - `for` counts from when a write gets its turn to be saved, so time spent waiting behind other writes isn't taken off it.
 - `in_the_past` goes by TIME as it was sent, before it's rounded up.
 - With several cleaners on one blind, it stays locked until the last of them withdraws.
