@@ -1,7 +1,7 @@
 // How far the sun reaches into a room, and what automatic control does about it.
 part proofs/daylight
 
-import ./position { Position, SlatAngle }
+import ./position { Height, Position, SlatAngle }
 import ./rays { Between, Block, Distance, Extent, Offset, Rays, Span }
 import ./shadow { Building }
 
@@ -18,6 +18,7 @@ pub data Window {
   height: Extent,
   room_depth: Extent,
   desks: List<Desk> = [],
+  lowest: Height = 0,  // how low staff may have the blind, unless the sun needs it lower
 }
   where desks.all(desk => desk.distance + desk.depth <= room_depth),
     "has a desk beyond the back of its room"

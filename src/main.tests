@@ -990,8 +990,7 @@ test "a move that's sent again keeps its end, after staff_seconds has changed or
   })
 }
 
-test "the server doesn't start if staff_seconds is out of range" {
-  site_file = site_with_staff_seconds(each("0", "-1", "31536001", "1.5", `"60"`, "null"))
+fn expect_site_is_refused(site_file: Str, bad_field: Str) {
   scenarios.run(
     main,
     autostart: false,
@@ -999,9 +998,14 @@ test "the server doesn't start if staff_seconds is out of range" {
     () => {
       server = scenarios.start_command(arguments.join(" "))
       scenarios.wait(1s)
-      expect server.exit_code() == 2 and server.stderr().contains("staff_seconds")
+      expect server.exit_code() == 2 and server.stderr().contains(bad_field)
     },
   )
+}
+
+test "the server doesn't start if staff_seconds is out of range" {
+  site_file = site_with_staff_seconds(each("0", "-1", "31536001", "1.5", `"60"`, "null"))
+  expect_site_is_refused(site_file, "staff_seconds")
 }
 
 test "timed moves that race their own copies, and each other, each get one end" {
@@ -1199,6 +1203,28 @@ test "orders takes one blind, and any place from 1 up" {
       expect send("lobby", 0, "orders {words}") == "err bad_request"
     }
   })
+}
+
+// ## A window's lowest height
+
+// Gives both windows this value.
+fn site_with_lowest(value: Str, site_file: Str = site_json) -> Text {
+  site_file.replace(`"desks"`, "\"lowest\": {value}, \"desks\"")
+}
+
+test "lowest can be from 0 to 100, and leaves automatic control and sun as they were" {
+  with_server(() => {
+    restart_with("site.json", site_with_lowest(each("0", "80", "100")))
+    move_clock(1h)
+    expect send("lobby", 0, "poll east") == "ok height=62 slats=0 control=auto"
+    expect send("lobby", 0, "sun east") == "ok reach=3000 height=62 slats=0"
+    expect send("lobby", 0, "poll west") == open_auto
+  })
+}
+
+test "the server doesn't start with any other lowest" {
+  value = each("-1", "101", "50.5", `"60"`, "null", "true", "[60]", "99999999999999999999")
+  expect_site_is_refused(site_with_lowest(value), "lowest")
 }
 
 // ## Mistakes in the callers file
