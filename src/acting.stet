@@ -1,7 +1,7 @@
 // What one caller's action does to one blind.
 import ./blind { Blind }
 import ./callers { Caller }
-import ./position { Position }
+import ./position { Conditions }
 import ./protocol { Action, Refusal }
 import ./timing { Timing }
 
@@ -37,15 +37,14 @@ pub spec fn is_obeyed(
   action: Action,
   earlier: Blind,
   later: Blind,
-  automatic: Position?,
+  conditions: Conditions?,
   times: Times,
 ) -> Bool {
   order = later.orders.get(caller.name) else return action is :withdraw
   is_in_position = match action {
     :move(wanted) => order.position == wanted
     :alarm => order.position.height == 100 and order.position.slats == 0
-    :lock =>
-      automatic is some(unordered) and order.position == earlier.position(unordered, times.now)
+    :lock => conditions is some(current) and order.position == earlier.position(current, times.now)
     :withdraw => false
   }
 
@@ -55,15 +54,15 @@ pub spec fn is_obeyed(
     and every _, other in earlier.orders { order.turn > other.turn }
 }
 
-// `automatic` is where automatic control would have the blind now. Only a lock needs it, and a lock
-// is for one blind, so it isn't worked out for the whole facade.
-pub fn act(edit blind: Blind, caller: Caller, action: Action, automatic: Position?, times: Times)
+// Only a lock needs the blind's `conditions`, and a lock is for one blind, so they aren't worked
+// out for the whole facade.
+pub fn act(edit blind: Blind, caller: Caller, action: Action, conditions: Conditions?, times: Times)
     fails Refusal {
   claim succeeds
     == (can_take(old blind, caller, action, times.now)
-      and (action is not :lock or automatic is not none))
+      and (action is not :lock or conditions is not none))
   claim if succeeds {
-    is_obeyed(caller, action, old blind, blind, automatic, times)
+    is_obeyed(caller, action, old blind, blind, conditions, times)
   }
 
   // The wind never finds a blind down after an alarm, unless a cleaner is holding it.
@@ -97,7 +96,7 @@ pub fn act(edit blind: Blind, caller: Caller, action: Action, automatic: Positio
       blind.place(caller.name, priority, wanted, times.timing)
     }
     (:alarm, :wind) => blind.place(caller.name, priority, position.open)
-    (:lock, :cleaner) => blind.lock(caller.name, automatic else fail :not_allowed, times.now)
+    (:lock, :cleaner) => blind.lock(caller.name, conditions else fail :not_allowed, times.now)
     else => fail :not_allowed
   }
 }

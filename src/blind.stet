@@ -1,6 +1,6 @@
 // The orders that stand on one blind, and which of them controls it.
 import server/store
-import ./position { Position }
+import ./position { Conditions, Position }
 import ./priority { Priority }
 import ./timing { Timing }
 
@@ -25,6 +25,12 @@ pub fn Order.is_awake(self, now: Moment) -> Bool {
   }
 
   if @timing is some(:daily(hours)) { hours.has(now) } else { @stands(now) }
+}
+
+// Where the blind is while this order controls it. Only a staff move is limited.
+pub fn Order.position_in(self, conditions: Conditions) -> Position {
+  if @priority is not :staff { return @position }
+  Position { ..@position, height: max(@position.height, conditions.limit()) }
 }
 
 pub fn Order.outranks(self, other: Order) -> Bool {
@@ -137,11 +143,10 @@ pub fn Blind.ranking(self, now: Moment) -> List<MapEntry<Text, Order>> {
   rising.reversed()
 }
 
-// `automatic` is where automatic control would have the blind now.
-pub fn Blind.position(self, automatic: Position, now: Moment) -> Position {
-  claim if @is_automatic(now) { result == automatic }
+pub fn Blind.position(self, conditions: Conditions, now: Moment) -> Position {
+  claim if @is_automatic(now) { result == conditions.automatic }
   claim every caller, order in @orders {
-    if @is_led_by(caller, now) { result == order.position }
+    if @is_led_by(caller, now) { result == order.position_in(conditions) }
   }
 
   // A lock holds the blind, whatever else is standing, at any time and wherever the sun is.
@@ -154,20 +159,20 @@ pub fn Blind.position(self, automatic: Position, now: Moment) -> Position {
     if @is_held_by(caller) { @is_locked() or result.height == 100 }
   }
 
-  (_, order) = @controller(now) else return automatic
-  order.position
+  (_, order) = @controller(now) else return conditions.automatic
+  order.position_in(conditions)
 }
 
-// Whether the blind has this position at every time, wherever the sun is.
+// Whether the blind has this position at every time, whatever the sun and its limit are.
 pub spec fn Blind.stays_at(self, held: Position) -> Bool {
-  every automatic: Position {
-    every at: Moment { @position(automatic, at) == held }
+  every conditions: Conditions {
+    every at: Moment { @position(conditions, at) == held }
   }
 }
 
 pub spec fn Blind.stays_up(self) -> Bool {
-  every automatic: Position {
-    every at: Moment { @position(automatic, at).height == 100 }
+  every conditions: Conditions {
+    every at: Moment { @position(conditions, at).height == 100 }
   }
 }
 
@@ -242,10 +247,10 @@ pub fn Blind.place(
 }
 
 // Holds the blind where it is now, until every cleaner who has locked it has withdrawn.
-pub fn Blind.lock(edit self, cleaner: Str, automatic: Position, now: Moment) {
-  claim @stays_at((old self).position(automatic, now))
+pub fn Blind.lock(edit self, cleaner: Str, conditions: Conditions, now: Moment) {
+  claim @stays_at((old self).position(conditions, now))
 
-  @place(cleaner, :cleaner, @position(automatic, now))
+  @place(cleaner, :cleaner, @position(conditions, now))
 }
 
 // Removes the orders that had ended by this time.

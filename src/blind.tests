@@ -3,6 +3,8 @@ const now = Moment.epoch()
 
 fn at(height: position.Height) -> Position { Position { height, slats: 45 } }
 
+fn unlimited(unordered: Position) -> Conditions { Conditions { automatic: unordered, lowest: 0 } }
+
 fn Blind.controlling_caller(self, moment: Moment = now) -> Text {
   @controller(moment).map(((name, _)) => name) else "auto"
 }
@@ -13,11 +15,12 @@ test "control passes down the priorities, whichever order they were placed in" {
   blind.place("mast", :wind, position.open)
   blind.place("timer", :schedule, at(0))
   for (caller, expected) in [("mast", position.open), ("ann", at(20)), ("timer", at(0))] {
-    expect blind.controlling_caller() == caller and blind.position(automatic, now) == expected
+    expect blind.controlling_caller() == caller
+      and blind.position(unlimited(automatic), now) == expected
     blind.withdraw(caller)
   }
 
-  expect blind.controller(now) is none and blind.position(automatic, now) == automatic
+  expect blind.controller(now) is none and blind.position(unlimited(automatic), now) == automatic
 }
 
 test "among equals the latest order wins, and the one before it is next" {
@@ -53,11 +56,11 @@ test "a full priority has room for a change of mind, and doesn't crowd out the o
 
 test "a lock keeps the position that automatic control had, when the sun moves on" {
   var blind = Blind()
-  blind.lock("cleo", automatic, now)
-  blind.lock("carl", position.open, now)
-  blind.lock("cleo", at(0), now)
+  blind.lock("cleo", unlimited(automatic), now)
+  blind.lock("carl", unlimited(position.open), now)
+  blind.lock("cleo", unlimited(at(0)), now)
   blind.withdraw(each("cleo", "carl"))
-  expect blind.position(at(10), now) == automatic
+  expect blind.position(unlimited(at(10)), now) == automatic
 }
 
 test "an order controls a blind up to its end, and not at it" {

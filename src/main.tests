@@ -1227,6 +1227,110 @@ test "the server doesn't start with any other lowest" {
   expect_site_is_refused(site_with_lowest(value), "lowest")
 }
 
+// The east blind's limit is 80, but 62 from 10:00, and 30 from 11:00 until 12:00.
+fn with_limited_server(scenario: fn()) {
+  with_server(() => {
+    restart_with("site.json", site_with_lowest("80"))
+    scenario()
+  })
+}
+
+// The reply while a limit has raised Ann's `move east 40 90` to this height.
+fn raised_to(height: Int) -> Text { "ok height={height} slats=90 control=staff by=ann" }
+
+const as_asked = "ok height=40 slats=90 control=staff by=ann"
+
+test "a staff move is raised to a limit that follows the sun, and keeps its own height" {
+  with_limited_server(() => {
+    expect send("ann", 1, "move east 40 90") == raised_to(80)
+    for (hour, expected) in [(10, raised_to(62)), (11, as_asked), (12, raised_to(80))] {
+      expect send("lobby", 0, "poll east 2099-02-10T{hour}:00:00Z") == expected
+      move_clock(1h)
+      expect send("lobby", 0, "poll east") == expected
+      expect send("ann", 1, "move east 40 90") == expected
+      expect_orders("east", [as_asked])
+    }
+  })
+}
+
+test "a limit raises only staff, and still does when control comes back to them" {
+  with_limited_server(() => {
+    _ = send("ann", 1, "move east 40 90")
+    expect send("timer", 1, "move east 0 90") == raised_to(80)
+    expect send("mast", 1, "alarm east") == "ok height=100 slats=0 control=wind by=mast"
+    expect send("mast", 2, "withdraw east") == raised_to(80)
+    expect send("ann", 2, "withdraw east") == by_timer
+  })
+}
+
+test "a standing move follows a new lowest, by the role that its caller had" {
+  with_server(() => {
+    _ = send("ann", 1, "move east 40 90")
+    _ = send("timer", 1, "move * 0 90")
+    restart_with("callers", callers_file.replace("ann   2", "ann 1").replace("timer 1", "timer 2"))
+    for lowest in [80, 100, 41] {
+      restart_with("site.json", site_with_lowest("{lowest}"))
+      expect send("lobby", 0, "poll east") == raised_to(lowest)
+      expect send("lobby", 0, "poll west") == by_timer
+    }
+
+    restart_with("site.json", site_json)
+    expect send("lobby", 0, "poll east") == as_asked
+  })
+}
+
+test "a lock holds a blind where its limit had it, whatever the limit does next" {
+  with_limited_server(() => {
+    locked = "ok height=62 slats=90 control=cleaner by=cleo"
+    _ = send("ann", 1, "move east 40 90")
+    move_clock(1h)
+    expect send("cleo", 1, "lock east") == locked
+    expect_orders("east", [locked, as_asked])
+    for _ in 0..2 {
+      move_clock(1h)
+      expect send("lobby", 0, "poll east") == locked
+    }
+
+    for index, site_file in [site_json, site_with_lowest("100")] {
+      restart_with("site.json", site_file)
+      expect send("lobby", 0, "poll east") == locked
+      expect send("cleo", 2 + index, "lock east") == locked
+    }
+
+    expect send("cleo", 4, "withdraw east") == raised_to(100)
+  })
+}
+
+test "a limit that falls or rises doesn't move a blind while its lock is being saved" {
+  (delay, held) = each((0h, 80), (1h, 62))
+  with_limited_server(() => {
+    _ = send("ann", 1, "move east 40 90")
+    move_clock(delay)
+    set_disk_fault(:slow(2s))
+    post("cleo", 1, "lock east")
+    move_clock(2h)
+    expect send("lobby", 0, "poll east") == raised_to(held)
+    scenarios.wait(10s)
+    expect send("lobby", 0, "poll east") == "ok height={held} slats=90 control=cleaner by=cleo"
+  })
+}
+
+test "a lock that races staff moves never holds a blind below its limit" {
+  with_limited_server(() => {
+    (told, _, _) = simulate(
+      only: [],
+      () => tasks.all(
+        () => send("cleo", 1, "lock east"),
+        () => send("ann", 1, "move east 40 90"),
+        () => send("bob", 1, "move east 0 45"),
+      ),
+    )
+    expect position_in(told) is "ok height=100 slats=0" | "ok height=80 slats=90"
+      | "ok height=80 slats=45"
+    expect told.ends_with("control=cleaner by=cleo") and send("lobby", 0, "poll east") == told
+  })
+}
+
 // ## Mistakes in the callers file
 
 fn with_callers(contents: Str, scenario: fn(scenarios.HostProcess)) {

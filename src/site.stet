@@ -2,7 +2,7 @@
 import json { Json }
 import settings
 import ./daylight { Window }
-import ./position { Position }
+import ./position { Conditions, Position }
 import ./protocol { Refusal }
 import ./rays { Distance, Rays }
 import ./shadow { Building }
@@ -67,4 +67,8 @@ pub fn Site.automatic_position(self, name: Str, now: Moment) -> Position fails R
   }
 
   @window(name).automatic_position(@buildings, @rays_at(now))
+}
+
+pub fn Site.conditions(self, name: Str, now: Moment) -> Conditions fails Refusal {
+  Conditions { automatic: @automatic_position(name, now), lowest: @window(name).lowest }
 }

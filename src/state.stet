@@ -4,7 +4,7 @@ import server/store
 import ./blind { Blind }
 import ./callers { Caller }
 import ./numbering
-import ./position { Position }
+import ./position { Conditions }
 import ./priority { Priority }
 import ./protocol { Action, Refusal, Write }
 import ./site { Site }
@@ -102,9 +102,10 @@ fn State.new_action(self, before: State, caller: Str, name: Str) -> Action? {
 }
 
 fn moved_while_locked(earlier: Blind, later: Blind, now: Moment) -> Bool {
+  conditions = Conditions { automatic: position.open, lowest: 0 }  // A lock ignores these.
   earlier.is_locked()
     and later.is_locked()
-    and earlier.position(position.open, now) != later.position(position.open, now)
+    and earlier.position(conditions, now) != later.position(conditions, now)
 }
 
 // A blind has no row until its first write.
@@ -251,8 +252,8 @@ pub fn State.apply(
 
   claim every name: Text {
     if succeeds and jump > 0 and is_for(write, name, facade) {
-      spec automatic = if write.action is :lock {
-        some(facade.automatic_position(name, now))
+      spec conditions = if write.action is :lock {
+        some(facade.conditions(name, now))
       } else {
         none
       }
@@ -261,7 +262,7 @@ pub fn State.apply(
       if write.action is :alarm and not facade.windows.has(name) {
         @keeps_alarm(before, name, caller, times)
       } else {
-        acting.is_obeyed(caller, write.action, before.blind(name), @blind(name), automatic, times)
+        acting.is_obeyed(caller, write.action, before.blind(name), @blind(name), conditions, times)
       }
     }
   }
@@ -303,9 +304,9 @@ pub fn State.apply(
   times = Times { now, timing, cutoff }
   match (write.target, write.action) {
     (:blind(name), action) => {
-      automatic = facade.automatic_position(name, now)
+      conditions = facade.conditions(name, now)
       if @must_withdraw_first(name, caller, action) { fail :not_allowed }
-      @act_on(name, caller, action, automatic, times)
+      @act_on(name, caller, action, conditions, times)
     }
     (:facade, :withdraw) => @withdraw_everywhere(caller, times)
     (:facade, action) => {
@@ -411,10 +412,10 @@ fn State.act_on(
   name: Str,
   caller: Caller,
   action: Action,
-  automatic: Position?,
+  conditions: Conditions?,
   times: Times,
 ) fails Refusal {
   var blind = @blind(name)
-  acting.act(edit blind, caller, action, automatic, times)
+  acting.act(edit blind, caller, action, conditions, times)
   @blinds.put(name, blind)
 }

@@ -1,12 +1,13 @@
 // These tests break each rule in `State.rules` on purpose, which no write does.
 
-const half_down = Position { height: 50, slats: 45 }
+const half_down = position.Position { height: 50, slats: 45 }
+const in_shade = Conditions { automatic: position.open, lowest: 0 }
 
 // Cleo has locked the east blind over Ann's order, in a storm. Each has made one write.
 fn locked_in_a_storm() -> State {
   var state = State {}, east = Blind()
   east.place("ann", :staff, half_down)
-  east.lock("cleo", position.open, Moment.epoch())
+  east.lock("cleo", in_shade, Moment.epoch())
   east.place("mast", :wind, position.open)
   state.blinds.put("east", east)
   state.edit_blind(new_windows, blind => blind.place("mast", :wind, position.open))
@@ -63,7 +64,7 @@ test "not even its own cleaner can lock a blind again somewhere else" {
   expect not is_allowed(state => {
     var moved = state.blind("east")
     moved.withdraw("cleo")
-    moved.lock("cleo", position.open, Moment.epoch())
+    moved.lock("cleo", in_shade, Moment.epoch())
     state.blinds.put("east", moved)
     state.record("cleo", 2, :blind("east"), :lock)
   })

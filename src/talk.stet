@@ -6,7 +6,7 @@ import server/saved_state
 import ./blind { Blind, Order }
 import ./callers { Callers }
 import ./pause { Pauses }
-import ./position { Position }
+import ./position { Conditions, Position }
 import ./protocol { Envelope, Place, Refusal, Target }
 import ./site { Site }
 import ./state { State, database }
@@ -97,32 +97,34 @@ fn status(facade: Site, target: Target) -> Text {
 }
 
 fn status_at(facade: Site, name: Str, at: Moment) -> Text {
-  blind_status(database.state().blind(name), facade.automatic_position(name, at), at)
+  blind_status(database.state().blind(name), facade.conditions(name, at), at)
 }
 
-fn blind_status(blind: Blind, automatic: Position, now: Moment) -> Text {
+fn blind_status(blind: Blind, conditions: Conditions, now: Moment) -> Text {
+  spec automatic = conditions.automatic
   claim if blind.is_automatic(now) {
     result == "height={automatic.height} slats={automatic.slats} control=auto"
   }
 
   claim every caller, order in blind.orders {
-    if blind.is_led_by(caller, now) { result == order_words(caller, order) }
+    if blind.is_led_by(caller, now) {
+      result == order_words(caller, order, blind.position(conditions, now))
+    }
   }
 
   match blind.controller(now) {
-    some((caller, order)) => order_words(caller, order)
-    none => "{position_words(automatic)} control=auto"
+    some((caller, order)) => order_words(caller, order, order.position_in(conditions))
+    none => "{position_words(conditions.automatic)} control=auto"
   }
 }
 
 fn listing(blind: Blind, place: Place, now: Moment) -> Text {
   ranking = blind.ranking(now)
   entry = ranking.get(place - 1) else return "count={ranking.size}"
-  "count={ranking.size} {order_words(entry.key, entry.value)}"
+  "count={ranking.size} {order_words(entry.key, entry.value, entry.value.position)}"
 }
 
-fn order_words(caller: Str, order: Order) -> Text {
-  spec at = order.position
+fn order_words(caller: Str, order: Order, at: Position) -> Text {
   spec start = "height={at.height} slats={at.slats} control={order.priority.name} by={caller}"
   claim if order.timing is some(timing) {
     result == "{start} {timing.words()}"
@@ -130,7 +132,7 @@ fn order_words(caller: Str, order: Order) -> Text {
     result == start
   }
 
-  words = "{position_words(order.position)} control={order.priority.name} by={caller}"
+  words = "{position_words(at)} control={order.priority.name} by={caller}"
   if order.timing is some(timing) { "{words} {timing.words()}" } else { words }
 }
 
