@@ -1236,7 +1236,7 @@ fn with_limited_server(scenario: fn()) {
 }
 
 // The reply while a limit has raised Ann's `move east 40 90` to this height.
-fn raised_to(height: Int) -> Text { "ok height={height} slats=90 control=staff by=ann" }
+fn raised_to(height: Int) -> Text { "ok height={height} slats=90 control=staff by=ann asked=40" }
 
 const as_asked = "ok height=40 slats=90 control=staff by=ann"
 
@@ -1250,6 +1250,17 @@ test "a staff move is raised to a limit that follows the sun, and keeps its own 
       expect send("ann", 1, "move east 40 90") == expected
       expect_orders("east", [as_asked])
     }
+  })
+}
+
+test "a reply ends with the height that was asked for, just when the limit has raised it" {
+  (asked, height, ending) =
+    each((0, 80, " asked=0"), (79, 80, " asked=79"), (80, 80, ""), (81, 81, ""))
+  with_limited_server(() => {
+    end = "2099-02-10T07:00:00Z"
+    expect send("ann", 1, "move east {asked} 30 until {end}")
+      == "ok height={height} slats=30 control=staff by=ann until={end}{ending}"
+    expect send("lobby", 0, "poll east {end}") == open_auto
   })
 }
 

@@ -102,18 +102,29 @@ fn status_at(facade: Site, name: Str, at: Moment) -> Text {
 
 fn blind_status(blind: Blind, conditions: Conditions, now: Moment) -> Text {
   spec automatic = conditions.automatic
+  spec actual = blind.position(conditions, now)
   claim if blind.is_automatic(now) {
     result == "height={automatic.height} slats={automatic.slats} control=auto"
   }
 
   claim every caller, order in blind.orders {
     if blind.is_led_by(caller, now) {
-      result == order_words(caller, order, blind.position(conditions, now))
+      spec words = order_words(caller, order, actual)
+      spec asked = order.position.height
+      result == if actual.height == asked { words } else { "{words} asked={asked}" }
     }
   }
 
   match blind.controller(now) {
-    some((caller, order)) => order_words(caller, order, order.position_in(conditions))
+    some((caller, order)) => {
+      at = order.position_in(conditions)
+      words = order_words(caller, order, at)
+      if at.height > order.position.height {
+        "{words} asked={order.position.height}"
+      } else {
+        words
+      }
+    }
     none => "{position_words(conditions.automatic)} control=auto"
   }
 }
