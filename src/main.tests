@@ -465,15 +465,17 @@ test "a blind goes on following the sun after a lock that can't be saved" {
 
 fn position_in(reply: Str) -> Text { reply.cut_text(" control=").0 }
 
-// At 10:00 the sun's row changes, and any timed order ends or wakes. The clock stays some seconds
-// clear of that, so the blind moves only when the clock is set, and a poll follows each time.
+// At 10:00 the sun's row changes, any timed order ends or wakes, and the limit on Bob's move falls.
+// The clock stays some seconds clear of that, so the blind moves only when the clock is set, and a
+// poll follows each time.
 test "a lock finds a blind where polls last showed it, whatever the clock and the disk do" {
   set_time_limit(120s)
   (seed, sync_time) = (each(0..30), each(0ms, 300ms))
-  term = each("", "for 3600", "daily 10:00 11:00")
+  (mover, term) = each(("", ""), ("timer", "for 3600"), ("timer", "daily 10:00 11:00"), ("bob", ""))
   with_server(() => {
-    if term != "" {
-      expect send("timer", 1, "move east 5 5 {term}").starts_with("ok")
+    if mover == "bob" { restart_with("site.json", site_with_lowest("80")) }
+    if mover != "" {
+      expect send(mover, 1, "move east 5 5 {term}").starts_with("ok")
     }
 
     move_clock(1h - 15s)
@@ -1584,10 +1586,33 @@ test "whatever windows come and go, and roles change, every blind agrees with th
   })
 }
 
-// ## A plain model of timed orders on one blind, written from the ticket
+// ## A plain model of timed orders and limits on one blind, written from the tickets
 
 // Times are in seconds. `awake_hours` lists each hour of the day in which the order is awake.
-data TimedOrder { caller: Text, role: Int, reply: Text, end: Int?, awake_hours: List<Int> }
+data TimedOrder {
+  caller: Text,
+  role: Int,
+  height: Int,
+  reply: Text,
+  end: Int?,
+  awake_hours: List<Int>,
+}
+
+data ModelWindow { name: Text, lowest: Int? }
+
+// Returns the height and the slats.
+fn ModelWindow.automatic(self, hour: Int) -> (Int, Int) {
+  match hour {
+    10 if @name == "east" => (62, 0)
+    11 if @name == "east" => (30, 31)
+    else => (100, 0)
+  }
+}
+
+fn ModelWindow.site_file(self) -> Text {
+  unlimited = site_with_staff_seconds("7200")
+  if @lowest is some(lowest) { site_with_lowest("{lowest}", unlimited) } else { unlimited }
+}
 
 fn hours_between(from: Int, to: Int) -> List<Int> {
   var hours: List<Int> = [from]
@@ -1600,13 +1625,20 @@ fn highest_first(placed: [TimedOrder]) -> List<TimedOrder> {
   [4, 3, 2, 1].flat_map(role => placed.filter(order => order.role == role).reversed())
 }
 
-fn expected_poll(placed: [TimedOrder], at: Int) -> Text {
+fn expected_poll(window: ModelWindow, placed: [TimedOrder], at: Int) -> Text {
+  hour = at / 3_600 % 24
+  (automatic_height, automatic_slats) = window.automatic(hour)
   for order in highest_first(placed) {
     if order.end is some(end) and at >= end { continue }
-    if order.awake_hours.has(at / 3_600 % 24) { return order.reply }
+    if not order.awake_hours.has(hour) { continue }
+    lowest = window.lowest else return order.reply
+    limit = min(lowest, automatic_height)
+    if order.role != 2 or order.height >= limit { return order.reply }
+    raised = order.reply.replace("height={order.height}", "height={limit}")
+    return "{raised} asked={order.height}"
   }
 
-  open_auto
+  "ok height={automatic_height} slats={automatic_slats} control=auto"
 }
 
 fn stamp(seconds: Int) -> Text {
@@ -1616,6 +1648,7 @@ fn stamp(seconds: Int) -> Text {
 // Returns a request, and the order that it places if it's sent partway through the second `now`.
 fn draw_order(
   edit rng: random.Rng,
+  name: Str,
   caller: Str,
   role: Int,
   shown: Str,
@@ -1623,10 +1656,10 @@ fn draw_order(
 ) -> (Text, TimedOrder) {
   height = rng.below(101)
   (command, words) = match role {
-    4 => ("lock west", "{position_in(shown)} control=cleaner")
-    3 => ("alarm west", "height=100 slats=0 control=wind")
-    2 => ("move west {height} 45", "height={height} slats=45 control=staff")
-    else => ("move west {height} 45", "height={height} slats=45 control=schedule")
+    4 => ("lock {name}", "{position_in(shown)} control=cleaner")
+    3 => ("alarm {name}", "height=100 slats=0 control=wind")
+    2 => ("move {name} {height} 45", "height={height} slats=45 control=staff")
+    else => ("move {name} {height} 45", "height={height} slats=45 control=schedule")
   }
 
   var request: Text = command, end: Int? = none, awake_hours = hours_between(0, 0)
@@ -1653,14 +1686,16 @@ fn draw_order(
   }
 
   if end is some(second) { reply.add(" until={stamp(second)}") }
-  (request, TimedOrder { caller, role, reply, end, awake_hours })
+  (request, TimedOrder { caller, role, height, reply, end, awake_hours })
 }
 
 test "a long run of timed orders, copies and power cuts agrees with the model" {
   set_time_limit(120s)
-  seed = each(0..6)
+  (seed, has_limits) = (each(0..6), each(false, true))
+  name = if has_limits { "east" } else { "west" }
   with_server(() => {
-    write_file("site.json", site_with_staff_seconds("7200"))
+    var window = ModelWindow { name, lowest: if has_limits { 80 } else { none } }
+    write_file("site.json", window.site_file())
     restart_with("callers", callers_file.replace("vane  3", "vane 1"))
     roles = [("timer", 1), ("vane", 1), ("ann", 2), ("bob", 2), ("mast", 3), ("cleo", 4)]
     var rng = random.new(seed), now = 4_000_000_000, placed = List<TimedOrder>()
@@ -1668,6 +1703,11 @@ test "a long run of timed orders, copies and power cuts agrees with the model" {
     for number in 1..=150 {
       if rng.below(25) == 0 {
         power_loss()
+        if has_limits {
+          window.lowest = if rng.below(5) == 0 { none } else { rng.below(101) }
+          write_file("site.json", window.site_file())
+        }
+
         start([])
       }
 
@@ -1679,18 +1719,19 @@ test "a long run of timed orders, copies and power cuts agrees with the model" {
       (caller, role) = roles[rng.below(roles.size)]
       is_copy = last_writes.has(caller) and rng.below(4) == 0
       if not is_copy {
-        (request, order) = draw_order(edit rng, caller, role, expected_poll(placed, now), now)
+        shown = expected_poll(window, placed, now)
+        (request, order) = draw_order(edit rng, name, caller, role, shown, now)
         withdraws = rng.below(6) < (if role > 2 { 5 } else { 1 })
         placed.retain(it => it.caller != caller)
         if not withdraws { placed.push(order) }
-        last_writes[caller] = (number, if withdraws { "withdraw west" } else { request })
+        last_writes[caller] = (number, if withdraws { "withdraw {name}" } else { request })
       }
 
       expect send(caller, last_writes[caller].0, last_writes[caller].1)
-        == expected_poll(placed, now)
-      expect_orders("west", highest_first(placed).map(order => order.reply))
+        == expected_poll(window, placed, now)
+      expect_orders(name, highest_first(placed).map(order => order.reply))
       later = now + [1, 2, 3, 3_600, 3_601, 50_000][rng.below(6)]
-      expect send("lobby", 0, "poll west {stamp(later)}") == expected_poll(placed, later)
+      expect send("lobby", 0, "poll {name} {stamp(later)}") == expected_poll(window, placed, later)
     }
   })
 }
