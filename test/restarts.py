@@ -21,6 +21,8 @@ RAISED = "ok height=100 slats=0 control=wind by=mast"
 LOCKED = "ok height=0 slats=90 control=cleaner by=cleo"
 ANN = "height=40 slats=30 control=staff by=ann until=2099-02-10T12:00:00Z"
 NIGHT = "height=0 slats=90 control=schedule by=timer daily=19:00-07:00"
+NOON = "2098-02-10T12:00:00Z"
+DUSK = "2098-02-10T19:00:00Z"
 
 server = None
 
@@ -31,11 +33,11 @@ def stop():
         server.wait()
 
 
-def launch(callers, new_floors, stderr=None, **settings):
+def launch(callers, new_floors, stderr=None, windows=SITE["windows"], **settings):
     global server
     stop()
     added = {f"{floor}-west": SITE["windows"]["3-west"] for floor in new_floors}
-    pathlib.Path("site.json").write_text(json.dumps({**SITE, **settings, "windows": {**SITE["windows"], **added}}))
+    pathlib.Path("site.json").write_text(json.dumps({**SITE, **settings, "windows": {**windows, **added}}))
     pipe, writer = os.pipe()
     with open(writer, "w") as file:
         file.write(callers)
@@ -211,6 +213,65 @@ def staff_seconds_times_only_new_moves():
     expect("lobby", 0, "poll 1-east", untimed)
 
 
+def limited_windows(**hall):
+    west = SITE["windows"]["3-west"]
+    return {**SITE["windows"], "3-west": {**west, "lowest": 60}, "hall": {**west, "desks": [], **hall}}
+
+
+def a_limit_covers_standing_moves():
+    restart(new_floors=[], windows=limited_windows(lowest=60))
+    expect_poll(DUSK, "ok height=60 slats=30 control=staff by=ann until=2099-02-10T12:00:00Z asked=40")
+    expect_poll(NOON, f"ok {ANN}")
+    expect("lobby", 0, "orders 3-west", f"ok count=2 {ANN}")
+    expect("lobby", 0, f"poll 1-east {DUSK}", "ok height=50 slats=0 control=staff by=bob")
+
+
+def a_limit_follows_the_sun():
+    ask("demo-token-for-bob", 6, "move 3-west 0 90")
+    expect_poll(NOON, "ok height=16 slats=90 control=staff by=bob asked=0")
+    expect_poll(DUSK, "ok height=60 slats=90 control=staff by=bob asked=0")
+    expect("lobby", 0, f"sun 3-west {NOON}", "ok reach=5990 height=16 slats=40")
+
+
+def a_raised_move_keeps_its_own_height():
+    raised = "ok height=60 slats=10 control=staff by=ann asked=59"
+    expect("ann", 3, "move hall 60 10", "ok height=60 slats=10 control=staff by=ann")
+    expect("ann", 4, "move hall 59 10", raised)
+    expect("lobby", 0, "poll hall", raised)
+    expect("ann", 4, "move hall 59 10", raised)
+    expect("lobby", 0, "orders hall", "ok count=1 height=59 slats=10 control=staff by=ann")
+
+
+def a_schedule_is_not_limited():
+    expect("timer", 2, "move hall 5 90", "ok height=60 slats=10 control=staff by=ann asked=59")
+    expect("ann", 5, "withdraw hall", "ok height=5 slats=90 control=schedule by=timer")
+
+
+def a_raised_move_comes_back_after_an_alarm():
+    raised = "ok height=60 slats=45 control=staff by=ann asked=20"
+    expect("ann", 6, "move hall 20 45", raised)
+    expect("mast", 10, "alarm hall", RAISED)
+    expect("mast", 11, "withdraw hall", raised)
+
+
+def a_standing_move_follows_a_new_lowest():
+    restart(CALLERS.replace("ann   2", "ann 1"), new_floors=[], windows=limited_windows(lowest=100))
+    expect("lobby", 0, "poll hall", "ok height=100 slats=45 control=staff by=ann asked=20")
+    restart(new_floors=[], windows=limited_windows())
+    expect("lobby", 0, "poll hall", "ok height=20 slats=45 control=staff by=ann")
+
+
+def lowest_is_from_0_to_100():
+    for lowest in (-1, 101, 50.5, "60", None):
+        launch(CALLERS, [], stderr=subprocess.PIPE, windows=limited_windows(lowest=lowest))
+        output, log = server.communicate(timeout=60)
+        assert server.returncode == 2 and output == "", f"the server didn't refuse {lowest}"
+        assert "lowest" in log, log
+
+    restart(new_floors=[], windows=limited_windows(lowest=0))
+    expect("ann", 7, "move hall 0 90", "ok height=0 slats=90 control=staff by=ann")
+
+
 def data_from_before_timed_moves_opens_untimed():
     # The last version without them saved this: Ann's move, Cleo's lock and Mast's alarm on 2-east.
     stop()
@@ -237,6 +298,13 @@ try:
     an_alarm_has_no_end()
     a_bad_timing_changes_nothing()
     staff_seconds_times_only_new_moves()
+    a_limit_covers_standing_moves()
+    a_limit_follows_the_sun()
+    a_raised_move_keeps_its_own_height()
+    a_schedule_is_not_limited()
+    a_raised_move_comes_back_after_an_alarm()
+    a_standing_move_follows_a_new_lowest()
+    lowest_is_from_0_to_100()
     data_from_before_timed_moves_opens_untimed()
 finally:
     stop()
