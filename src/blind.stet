@@ -146,7 +146,15 @@ pub fn Blind.ranking(self, now: Moment) -> List<MapEntry<Text, Order>> {
 pub fn Blind.position(self, conditions: Conditions, now: Moment) -> Position {
   claim if @is_automatic(now) { result == conditions.automatic }
   claim every caller, order in @orders {
-    if @is_led_by(caller, now) { result == order.position_in(conditions) }
+    if @is_led_by(caller, now) and order.priority is not :staff { result == order.position }
+  }
+
+  // Under a staff move, it's never below its limit, and is no higher than one of the two needs.
+  spec limit = min(conditions.lowest, conditions.automatic.height)
+  claim every caller, order in @orders {
+    if @is_led_by(caller, now) and order.priority is :staff {
+      result.height == max(order.position.height, limit) and result.slats == order.position.slats
+    }
   }
 
   // A lock holds the blind, whatever else is standing, at any time and wherever the sun is.

@@ -1,6 +1,7 @@
 // The site file, in which the operator describes the facade, its neighbors and the sun.
 import json { Json }
 import settings
+import ./blind { Order }
 import ./daylight { Window }
 import ./position { Conditions, Position }
 import ./protocol { Refusal }
@@ -70,5 +71,26 @@ pub fn Site.automatic_position(self, name: Str, now: Moment) -> Position fails R
 }
 
 pub fn Site.conditions(self, name: Str, now: Moment) -> Conditions fails Refusal {
+  claim succeeds == @windows.has(name)
+  claim if succeeds and @windows.get(name) is some(window) {
+    result.lowest == window.lowest and result.automatic == @automatic_position(name, now)
+  }
+
+  // A limit never lifts a blind so far that sun gets under it to a desk.
+  claim every order: Order {
+    if succeeds and @windows.get(name) is some(window) {
+      spec height = order.position_in(result).height
+      height == order.position.height or not window.glares_under(height, @buildings, @rays_at(now))
+    }
+  }
+
+  // Once no sun would fall on a desk, staff can't keep the room darker than `lowest`.
+  claim every order: Order {
+    if succeeds and order.priority is :staff and @windows.get(name) is some(window) {
+      window.glares_under(100, @buildings, @rays_at(now))
+        or order.position_in(result).height >= window.lowest
+    }
+  }
+
   Conditions { automatic: @automatic_position(name, now), lowest: @window(name).lowest }
 }
