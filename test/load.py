@@ -25,7 +25,7 @@ def window(index):
         for distance in (1500, 3000, 4500)
     ]
     floor = index // 100 * 4000
-    return dict(left=left, width=2000, floor=floor, sill=1000, height=2000, room_depth=6000, desks=desks)
+    return dict(left=left, width=2000, floor=floor, sill=1000, height=2000, room_depth=6000, desks=desks, lowest=80)
 
 
 def write_files():
@@ -44,6 +44,7 @@ def write_files():
 
     roles = {f"timer{index}": 1 for index in range(ORDERS_PER_PRIORITY + 1)}
     roles.update({f"vane{index}": 3 for index in range(ORDERS_PER_PRIORITY - 1)})
+    roles.update({f"worker{index}": 2 for index in range(ORDERS_PER_PRIORITY)})
     roles.update(mast=3, cleo=4)
     with open("callers", "w") as file:
         file.writelines(f"{name}{DOMAIN} {role} token-of-the-caller-{name}\n" for name, role in roles.items())
@@ -56,7 +57,7 @@ def start():
     return server
 
 
-def expect(caller, number, request, expected, timing=""):
+def expect(caller, number, request, expected, ending=""):
     with socket.socket(type=socket.SOCK_DGRAM) as client:
         client.settimeout(60)
         client.sendto(f"{number} token-of-the-caller-{caller} {request}".encode(), ("127.0.0.1", PORT))
@@ -64,7 +65,7 @@ def expect(caller, number, request, expected, timing=""):
 
     if " by=" in expected:
         expected += DOMAIN
-    assert reply == f"{number} {expected}{timing}\n", f"{request} gave {reply}"
+    assert reply == f"{number} {expected}{ending}\n", f"{request} gave {reply}"
 
 
 def expect_oversized_datagrams_are_dropped():
@@ -77,6 +78,18 @@ def expect_oversized_datagrams_are_dropped():
         reply = client.recv(2048).decode()
 
     assert reply == "1 ok height=100 slats=0 control=auto\n", f"the first reply was {reply}"
+
+
+def expect_limit_on_full_blind(blind, limit, number):
+    raised = f"ok height={limit} slats=90"
+    for index in range(ORDERS_PER_PRIORITY):
+        worker = f"worker{index}"
+        expect(worker, number, f"move {blind} 0 90", f"{raised} control=staff by={worker}", " asked=0")
+
+    expect("mast", 0, f"poll {blind} 9999-12-31T23:59:59Z", f"{raised} control=staff by=worker99", " asked=0")
+    expect("mast", 0, f"orders {blind}", "ok count=200 height=0 slats=90 control=staff by=worker99")
+    expect("cleo", number, f"lock {blind}", f"{raised} control=cleaner by=cleo")
+    expect("cleo", number + 1, f"withdraw {blind}", f"{raised} control=staff by=worker99", " asked=0")
 
 
 def expect_timed_moves_on_full_blinds(confirmed):
@@ -113,6 +126,9 @@ try:
     expect("timer99", 2, "withdraw w0", "ok height=98 slats=90 control=schedule by=timer98")
     expect("timer100", 2, "move * 0 0", "err full")
     expect("mast", 0, "poll w0", "ok height=98 slats=90 control=schedule by=timer98")
+
+    expect_limit_on_full_blind("w8", limit=80, number=2)
+    expect_limit_on_full_blind("w598", limit=62, number=4)
 
     for index in range(ORDERS_PER_PRIORITY - 1):
         expect(f"vane{index}", 1, "alarm *", confirmed)
