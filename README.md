@@ -40,8 +40,9 @@ HEIGHT is the percent of the window that's uncovered, and SLATS is from 0 degree
 |-|-|
 | A blind that an order controls | `height=40 slats=30 control=staff by=ann`, where `control` is `schedule`, `staff`, `wind` or `cleaner` |
 | A blind that a timed order controls | The same, and then `until=2099-02-10T12:00:00Z` (always UTC) or `daily=19:00-07:00` |
+| A blind whose limit has raised a staff move | The same with the raised height, and last of all `asked=20`, the height that the move asked for |
 | A blind under automatic control | `height=62 slats=0 control=auto`, with no `by` |
-| A blind's orders | `count=3`, and then that order in a poll's words, with its own position. If N is above the count, just the count |
+| A blind's orders | `count=3`, and then that order in a poll's words, with its own position and no `asked`. If N is above the count, just the count |
 | The whole facade | `blinds=9 locked=1` |
 | The sun | `reach=3000 height=62 slats=0` |
 
@@ -57,6 +58,11 @@ The higher role controls a blind, and among equals the latest order. A caller ha
 **From its end on, an order is gone,** as if withdrawn, even if the server was down. Ends are rounded up to a whole second, and can't be after the year 9999. Sending the write again never extends or revives it. A daily order stands until it's withdrawn or replaced. Asleep, it controls nothing, but keeps its rank and counts toward `full`. No order that ends, wakes or falls asleep moves a blind that's locked, or whose lock is being saved.
 - **Time is the server's clock.** If that's set back, an ended order may stand again until its end.
 - **Daily hours don't follow summer time.** Place the order again when the clocks change.
+
+**Staff can't have a blind below its limit,** if the site file gives its window a `lowest`. The limit is `lowest`, or the automatic height at that moment if that's lower, so that nobody is left with sun on their desk. A lower `move` is still accepted, and stands, ranks and ends as usual. While it's in control, the blind is at the height asked for or the limit, whichever is higher, with the slats as asked. So with a `lowest` of 60, `move 3-west 0 90` gives a height of 16 at noon in February, and 60 at dusk, without another write.
+- The limit covers every move that was placed as staff, whatever its caller's role is now. If `lowest` is added, changed or taken out, standing moves follow that from the restart on.
+- Schedules aren't limited, so the facade still shuts at night.
+- A lock holds a blind where its limit had raised it to, and its reply has no `asked`. A limit never moves a blind that's locked, and stands still while a lock is being saved.
 
 **Only a withdrawal ends a lock.** If a cleaner's role is changed, their `move` or `alarm` for a blind that they've locked gets `not_allowed`, and so does one on `*` while that window is in the site file. Likewise, while a former wind caller's `alarm *` stands, their `move` can't replace a wind order of theirs. Either can still withdraw, and then order as their new role allows.
 
@@ -84,6 +90,7 @@ Both are read at startup. **The callers file** has a line for each caller, with 
 **The site file** is JSON, as in example/site.json. Lengths are whole millimeters. Every `left` is measured along the facade from one point of your choosing, to the right as you look out.
 - `facing` is the way that the windows look, in degrees clockwise from north.
 - `windows` has up to 5,000, by name. `floor` is above the ground, and `sill` is above the floor. A desk's `distance` is from the glass, and its `height` is above the floor. List a desk under every window that can light it.
+- A window's `lowest` is optional, and sets its limit for staff. It's a whole number from 0 to 100, measured as HEIGHT is, or the server exits with code 2.
 - **Don't rename a window while it's locked.** A window is known by its name alone, so the renamed one is new and has no lock, and its blind can move with a cleaner at it.
 - `staff_seconds` is optional, and from 1 to 31536000, or the server exits with code 2. A staff `move` with no timing is taken as `for` that long. It doesn't cap a timing that's given, or change orders already placed.
 - `buildings` are boxes on the ground, square to the facade and `distance` in front of it.
@@ -91,10 +98,15 @@ Both are read at startup. **The callers file** has a line for each caller, with 
 
 ## What's proved
 **Control**
-- At any time, the highest order that's standing and awake controls a blind and sets its position, and no two orders tie. A withdrawal hands control to exactly the next highest, or to automatic control if there's none.
+- At any time, the highest order that's standing and awake controls a blind and sets its position, subject to a staff move's limit, and no two orders tie. A withdrawal hands control to exactly the next highest, or to automatic control if there's none.
 - An order never controls a blind from its end on, or outside its daily hours. Locks and alarms have neither.
-- A lock keeps the position that the blind had. While someone else has it locked, no order or withdrawal moves it, and nor does the sun or time. That a lock finds the sun and the timed orders as the last poll did, and that the blind stays still while it's saved, is only tested.
+- A lock keeps the position that the blind had, even one that a limit had raised. While someone else has it locked, no order or withdrawal moves it, and nor does the sun, time or a limit. That a lock finds the sun, the limit and the timed orders as the last poll did, and that the blind stays still while it's saved, is only tested.
 - An alarm raises every blind that it's for, unless that blind is locked. `alarm *` is for every window that any later site file may have. A blind is up or locked for as long as an alarm stands on it.
+
+**Limits**
+- While a staff move controls a blind, its height is the one asked for or the limit, whichever is higher, and its slats are as asked. No other order is limited, and nor is automatic control.
+- A limit never raises a blind so far that sun gets under it to a desk. When no sun would fall on a desk, a staff move never has the blind below `lowest`.
+- A limit never changes the height that a standing move asked for. That `orders` shows that height, and reading `lowest` from the site file, are only tested.
 
 **Writes,** on one blind or on `*`
 - A write is accepted just when its number is new and not too far ahead, the caller's role allows it, it wouldn't replace their own lock or `alarm *` as described above, any end is in the future and within the year 9999, and the blinds exist and have room. Orders that have ended take up no room, and those that are asleep do. Saving it can still fail. Which reason a refusal gives is only tested.
@@ -108,7 +120,7 @@ Both are read at startup. **The callers file** has a line for each caller, with 
 **Replies**
 - The only write that a request can make is its own, with the name and the role that were found for its token. It's confirmed only after the store has taken it. Parsing, and reading the callers file, are only tested.
 - A stranger gets `bad_token` or no reply, whatever the server holds. That says nothing about timing.
-- The words that describe a blind give its controlling order's position, role and caller, or else the automatic position. That a reply describes the right blind at the right time is only tested, and so are the words for a timing and the replies for `*` and `sun`.
+- The words that describe a blind give its position after any limit, with its controlling order's role and caller, or else the automatic position. They end with `asked` just when a limit has raised the move. That a reply describes the right blind at the right time is only tested, and so are the words for a timing and the replies for `*` and `sun`.
 - The list that `orders` picks from has just the standing orders, from the highest down. Picking the Nth is only tested.
 
 **Daylight,** for any direction of the rays
@@ -124,13 +136,14 @@ The proofs take the store's word for how it keeps rows, and that it saves nothin
 - The slats, the reach and the height, from the sun's degrees on, against a separate ray tracer on 3,000 scenes.
 - Races, and that confirmed orders survive crashes and power cuts with the same ends, by examples, simulation and a model.
 - That a server that starts hears every caller in its file, on 300 drawn files.
-- Changing the site or the callers between runs, by examples and a model.
+- Changing the site, a window's `lowest` or the callers between runs, by examples and a model.
 - Dropping oversized datagrams, and keeping tokens out of the log and the saved data.
-- test/restarts.py changes the built server's files between runs, and gives it the callers through a pipe. It also runs timed moves on the real clock, and opens data from before there were any.
+- test/restarts.py changes the built server's files between runs, and gives it the callers through a pipe. It also runs timed moves and limits on the real clock, and opens data from before there were any.
 - test/load.py loads the built server, and slow/largest.sh does so with 5,000 blinds.
 
 ## How it's built
 - **blind.stet** settles one blind's orders, by the ranks in **priority.stet**, and **acting.stet** says what each caller may do to it.
+- **position.stet** has a blind's limit. It's applied whenever a position is worked out, and a move is saved as it was asked for.
 - **timing.stet** has an order's end or daily hours, and **terms.stet** works them out for a write. Nothing runs or is saved when an order ends or wakes. Each request judges the orders by its own time, and a blind's next move clears away those that have ended.
 - **sun.stet**, **rays.stet**, **shadow.stet** and **daylight.stet** go from the time to an automatic position, for the facade in **site.stet**. The lemmas for that geometry are in src/proofs/.
 - **state.stet** saves the orders and carries out writes, which **numbering.stet** keeps in order. **pause.stet** stops time for a blind while its lock is being saved.
