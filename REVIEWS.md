@@ -19,3 +19,21 @@ The spec doesn't settle these, so the review left them unchanged. The owner has 
 - **With a full or failing disk, the wind alarm gets `try_again`,** and no blind goes up. The alternative is to obey an alarm that isn't saved, which a restart would forget.
 - **Any listed caller can delay the alarm.** A burst of 200 `withdraw *` from role 0 held it up for 0.3 s on 5,000 blinds, and for about 4 s when each had 100 orders. The alternative is a limit on each caller's pace.
 - **Some mistakes in the callers file don't stop the server.** A token under 16 bytes is logged as easy to guess, and then never answered. A name that begins with `key:`, or the token B above, gets `bad_token`. So try each token once, above all the wind sensor's. The alternative is a reader of our own for that file, in place of the library's.
+
+## 2027-01-07: a second review, after timed moves and `lowest`
+**Tried on the built server:** 16,000 random writes against a separate model, with timings, limits, kills, and changing roles and windows, and all agreed; the edges of times, timings and numbers; odd callers files and site files; data that's cut short, linked, or replaced while in use; 1,000 desks with 20,000 buildings; 5,000 blinds with 200 orders each; and repeated locks among other callers' writes. A clock that's set back was tried only by the project's own test.
+
+### Bugs
+1. **Locks that are refused as `stale` keep an ended order in control, and stop the sun for their blind.** It takes a busy server, and lasted as long as the traffic did.
+   - **Input:** the site has 5,000 copies of the example's `3-west`, named `w0` to `w4999`, with `"lowest": 60`. Twenty schedules each send `move * 70 0`. Cleo sends `1 lock w0` and `2 withdraw w0`, and Ann sends `move w0 80 90 for 2`. Then, for 30 s, six of the schedules repeat their move with a new number as soon as it's confirmed, while Cleo's old `1 lock w0` is sent again every 0.2 s. That datagram's answer is `err stale last=2`.
+   - **Right answer:** from Ann's end on, `poll w0` gives `height=70 slats=0 control=schedule`, by rule 12. Its exception is for a lock that's being saved, and this one never can be. README.md said that a stale write "changes nothing, so it can't move an end".
+   - **What it did:** at 22:07:12, 26 s after the end, the poll still gave `height=80 slats=90 control=staff by=ann until=2027-01-07T22:06:46Z`, while `orders w0` showed that her order was gone. It came right once the traffic stopped.
+   - **The same with a limit,** against rule 15: under Ann's `move w0 0 90`, a new sun row lowered the limit to 16, and the blind stayed at 60 for 7 s, with sun on the desk.
+   - The order ended on time without the stale locks, and with only two schedules busy, or none.
+
+### For the owner to decide
+- **A forgotten staff move leaves a limited blind open all night.** With a `lowest` of 60, Ann's standing move to height 0 outranks the schedule's `move * 0 90 daily 19:00 07:00`. A poll for 23:00 gave `height=60 … asked=0`, though both asked for 0. That follows the rules, but the facade doesn't "still shut at night" there. `staff_seconds` helps only for moves with no timing.
+- **A former wind caller's lock uses up their alarm.** Mast sent `alarm *`, became a cleaner, and locked and withdrew from `1-east`. It fell to Ann's height of 0 while the alarm still held the others. The alternative is to have that withdrawal end only the lock.
+- **Replacing the data folder under a running server can lose a confirmed lock.** Just after a write, the folder was swapped for a copy. A lock sent at once got `ok`, nothing was logged, and it was gone after a restart. With a wait of 0.3 s or more it got `try_again`. So stop the server before moving its data.
+- **A very crowded facade is slow to restart after a crash,** and no alarm is heard meanwhile. With 100 schedules and 100 alarms on each of 5,000 blinds it took 22 s, or 69 s with names of 255 bytes, against 0.4 s after a clean stop. With the 100 schedules alone it took 1 s.
+- **Three gaps that README.md names are as it says.** A locked window that was renamed lost its lock with no warning, and `alarm *` took control of it. A wind caller listed by the hash of a short token was never answered. An ended order stood again when the clock was set back.
