@@ -97,22 +97,28 @@ Both are read at startup. **The callers file** has a line for each caller, with 
 - `sun` gives the sun's azimuth and elevation in degrees, by date and time **in UTC**. Each date and each time holds until the next, and the last holds round to the first. So give each date a row for sunset, with an elevation of 0 or less.
 
 ## What's proved
+These rules are proved for any given time. **Which time a request goes by is only tested.** Time stands still for a blind's polls while a cleaner's `lock` for it awaits an answer, even one that's then refused. So on a busy server, a poll can show an order that has ended, or an earlier sun and limit. REVIEWS.md has that bug.
+
 **Control**
 - At any time, the highest order that's standing and awake controls a blind and sets its position, subject to a staff move's limit, and no two orders tie. A withdrawal hands control to exactly the next highest, or to automatic control if there's none.
 - An order never controls a blind from its end on, or outside its daily hours. Locks and alarms have neither.
-- A lock keeps the position that the blind had, even one that a limit had raised. While someone else has it locked, no order or withdrawal moves it, and nor does the sun, time or a limit. That a lock finds the sun, the limit and the timed orders as the last poll did, and that the blind stays still while it's saved, is only tested.
+- A lock keeps the position that the blind had, even one that a limit had raised. While someone else has it locked, no order or withdrawal moves it, and nor does the sun, time or a limit. It's only tested that this is the position that polls last showed, and that the blind stays still while the lock is saved.
 - An alarm raises every blind that it's for, unless that blind is locked. `alarm *` is for every window that any later site file may have. A blind is up or locked for as long as an alarm stands on it.
 
 **Limits**
 - While a staff move controls a blind, its height is the one asked for or the limit, whichever is higher, and its slats are as asked. No other order is limited, and nor is automatic control.
-- A limit never raises a blind so far that sun gets under it to a desk. When no sun would fall on a desk, a staff move never has the blind below `lowest`.
+- A limit never raises a blind so far that sun gets under it to a desk. Sun can still come between the slats, if the move leaves them open. When no sun would fall on a desk, a staff move never has the blind below `lowest`.
 - A limit never changes the height that a standing move asked for. That `orders` shows that height, and reading `lowest` from the site file, are only tested.
 
 **Writes,** on one blind or on `*`
-- A write is accepted just when its number is new and not too far ahead, the caller's role allows it, it wouldn't replace their own lock or `alarm *` as described above, any end is in the future and within the year 9999, and the blinds exist and have room. Orders that have ended take up no room, and those that are asleep do. Saving it can still fail. Which reason a refusal gives is only tested.
+- A write is accepted just when all of these hold. Saving it can still fail, and which reason a refusal gives is only tested.
+  - Its number is new, and not too far ahead.
+  - The caller's role allows it, and they don't have to withdraw their own lock or `alarm *` first.
+  - Any end is in the future, and within the year 9999.
+  - The blinds exist and have room. Orders that have ended take up no room, and those that are asleep do.
 - An accepted order then stands on every blind that it's for, at the caller's priority and the position asked for, except that `alarm *` leaves the caller's own lock on a window that's out of the site file. A withdrawal leaves none of the caller's orders there, and `withdraw *` covers windows that have left the site file.
-- A move gets the hours or the end that was asked for, or that `staff_seconds` gives, rounded up to a whole second. When the clock is read is only tested.
-- A write leaves other blinds alone, and other callers' orders that haven't ended. A stale or repeated one changes nothing, so it can't move an end.
+- A move gets the hours or the end that was asked for, or that `staff_seconds` gives, rounded up to a whole second.
+- A write leaves other blinds alone, and other callers' orders that haven't ended. A stale or repeated one changes nothing, so it can't move an end. That's proved of the saved orders, and not of what polls show.
 - It would take 10^15 writes to use up a caller's numbers, and leave them none to withdraw by.
 - A lock, or a standing `alarm *`, holds a blind until its own caller withdraws it from there. A former wind caller can turn their alarm into a lock.
 - No saved change moves a blind that stays locked, changes an order that hasn't ended without a new write from that order's own caller, or takes a caller's number back. These, and the rule above, are also checked on every change as the server runs.
@@ -120,12 +126,12 @@ Both are read at startup. **The callers file** has a line for each caller, with 
 **Replies**
 - The only write that a request can make is its own, with the name and the role that were found for its token. It's confirmed only after the store has taken it. Parsing, and reading the callers file, are only tested.
 - A stranger gets `bad_token` or no reply, whatever the server holds. That says nothing about timing.
-- The words that describe a blind give its position after any limit, with its controlling order's role and caller, or else the automatic position. They end with `asked` just when a limit has raised the move. That a reply describes the right blind at the right time is only tested, and so are the words for a timing and the replies for `*` and `sun`.
+- The words that describe a blind give its position after any limit, with its controlling order's role and caller, or else the automatic position. They end with `asked` just when a limit has raised the move. That a reply describes the right blind is only tested, and so are the words for a timing and the replies for `*` and `sun`.
 - The list that `orders` picks from has just the standing orders, from the highest down. Picking the Nth is only tested.
 
 **Daylight,** for any direction of the rays
 - Automatic control leaves a window open if no rays reach the facade, if buildings hide the sun from its whole top edge, or if no sun would fall on a desk.
-- No direct sun passes under the blind onto a desk, and some would if a lowered blind were 1% higher.
+- Under automatic control, no direct sun passes under the blind onto a desk that's listed for its window, and some would if a lowered blind were 1% higher.
 - The reach is 0 just when the window is shaded. Otherwise it's where the ray through the top of the glass lands, or the back wall.
 - These follow rays to the desks and the buildings, for each square millimeter of glass. One that's partly in shadow counts as in shadow, so a sliver of sun under a millimeter across may get by.
 - The sun table's date or time that's in force is the latest one that has begun, or else the last. Turning the clock into a date and a time, turning degrees into rays, and the slats' angle are only tested.
