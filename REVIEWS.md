@@ -37,3 +37,22 @@ The spec doesn't settle these, so the review left them unchanged. The owner has 
 - **Replacing the data folder under a running server can lose a confirmed lock.** Just after a write, the folder was swapped for a copy. A lock sent at once got `ok`, nothing was logged, and it was gone after a restart. With a wait of 0.3 s or more it got `try_again`. So stop the server before moving its data.
 - **A very crowded facade is slow to restart after a crash,** and no alarm is heard meanwhile. With 100 schedules and 100 alarms on each of 5,000 blinds it took 22 s, or 69 s with names of 255 bytes, against 0.4 s after a clean stop. With the 100 schedules alone it took 1 s.
 - **Three gaps that README.md names are as it says.** A locked window that was renamed lost its lock with no warning, and `alarm *` took control of it. A wind caller listed by the hash of a short token was never answered. An ended order stood again when the clock was set back.
+
+## 2027-01-07: a third review, where the second didn't look
+**Tried on the built server:** memory limits from 32 to 512 MB; a limit on file size that's then lifted; 60 kills and stops while nine callers locked, moved and alarmed at once, which lost none of 34,000 confirmed writes and moved no locked blind; 2,000 writes on `*` in a row, watching memory and disk; each data file missing or empty, a copy made while running, and a data folder that holds other files; data from two earlier versions, and going back to them; a process that's suspended past an order's end; IPv6, a port in use and callers who vanish; leap seconds and times before 1970; hashes, repeated tokens and invisible characters in the callers file; the slats at each whole elevation up to 59; and an open-plan floor facing a city, through the year. The code hasn't changed since the second review, so its bug is still open.
+
+### Bugs
+1. **With little memory, staff orders shut out the wind alarm, even after they've ended.** It takes a very crowded facade in a small container.
+   - **Input:** set `STET_MEMORY=64M`, on 5,000 copies of the example's `3-west`, named `w0` to `w4999`. Timer sends `1 move * 0 90`. Staff callers then take turns to send `move wN 10 0 until T` for every blind, with one T about five minutes ahead, until one gets `try_again`. That was the 64th. After T, `orders w0` gives `count=1`. Mast then sends `1 alarm *`.
+   - **Right answer:** `ok blinds=5000 locked=0`, with every blind up. README.md says that an ended order is gone, as if withdrawn, so only Timer's is left. Even an alarm that can't be saved should get `try_again`, by NOTES.md.
+   - **What it did:** none of 30 tries in a minute got any reply, and `poll w0` still gave `height=0 slats=90 control=schedule by=timer`. It was the same after a restart, though Ann's `move w3 0 0` then got `ok`. Restarted with no memory limit, it took the alarm at once.
+   - **With orders that still stand, it begins before any write is refused.** With untimed moves, and an `alarm *` and `withdraw *` after every fifth caller, the alarm went unanswered from 10 orders on each blind at 32 MB, 20 at 64 MB and 45 at 128 MB. A restart cured the last two. At 256 MB it worked with all 100. The log says `task stopped: Memory`.
+2. **The slats can tilt one degree more than they need to.** This is slight, and lets no sun in.
+   - **Input:** in the example's site, change the azimuth for `02-01` at `12:00` to 180, straight in front, and leave its elevation at 25. Ask `sun 3-west 2027-02-10T12:00:00Z`.
+   - **Right answer:** `slats=40`. NOTES.md says that they tilt just enough to stop direct sun, which is 90 degrees less twice the elevation.
+   - **What it did:** `slats=41`. With the sun straight in front, 29 of the whole elevations from 1 to 44 gave one degree too many.
+
+### For the owner to decide
+- **A renamed caller's withdrawal says `ok`, and ends nothing.** Mast sent `alarm *`, and was then listed as `roof` with the same token. Its `withdraw *` gave `ok blinds=9 locked=0`, the usual reply, while polls still gave `control=wind by=mast`. Changing `cleo` to `Cleo` likewise left her lock, which kept that blind down under an alarm. That follows NOTES.md on removed callers, but README.md warns only against renaming a window.
+- **Three kinds of damage to the callers file still start a server that won't hear the wind sensor.** Mast got `bad_token` when the file was cut off 17 bytes into its token, when a no-break space followed the token, and when the example's lines ended in CR alone, which leaves no callers at all. Only the second was logged. The alternative is to refuse a file that has no callers, no final line break or such a space.
+- **A date with no sunset row keeps its blinds down all night,** as README.md warns, and nothing is logged. Without the example's `17:00` row for `02-01`, `3-west` polled as `height=1 slats=70 control=auto` for 23:00 and 06:30. The alternative is a warning at startup.
