@@ -36,6 +36,10 @@ test "the blind comes down to the ray that meets the desk's nearer edge" {
   expect office.automatic_position([], sun_at(180.0, 7.25)) == Position { height: 0, slats: 76 }
 }
 
+test "the slats tilt no further than it takes, when that's a whole degree" {
+  expect office.automatic_position([], sun_at(180.0, 25.0)).slats == 40
+}
+
 test "sun that falls short of the desk, beside it or over it is let in" {
   light = each(sun_at(180.0, 60.0), sun_at(240.0, 20.0), sun_at(180.0, 5.0))
   expect office.reach([], light) > 0

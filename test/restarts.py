@@ -272,6 +272,19 @@ def lowest_is_from_0_to_100():
     expect("ann", 7, "move hall 0 90", "ok height=0 slats=90 control=staff by=ann")
 
 
+def the_slats_tilt_the_least_whole_degree():
+    for azimuth, elevation, words in (
+        (180, 25, "reach=6000 height=16 slats=40"),
+        (180, 24.9, "reach=6000 height=16 slats=41"),
+        (180, 30, "reach=4850 height=22 slats=30"),
+        (180, 44, "reach=2900 height=42 slats=2"),
+        (184, 25, "reach=5990 height=16 slats=40"),
+    ):
+        day = {**SITE["sun"]["02-01"], "12:00": {"azimuth": azimuth, "elevation": elevation}}
+        restart(new_floors=[], windows=limited_windows(lowest=0), sun={**SITE["sun"], "02-01": day})
+        expect("lobby", 0, f"sun 3-west {NOON}", f"ok {words}")
+
+
 def data_from_before_timed_moves_opens_untimed():
     # The last version without them saved this: Ann's move, Cleo's lock and Mast's alarm on 2-east.
     stop()
@@ -305,6 +318,7 @@ try:
     a_raised_move_comes_back_after_an_alarm()
     a_standing_move_follows_a_new_lowest()
     lowest_is_from_0_to_100()
+    the_slats_tilt_the_least_whole_degree()
     data_from_before_timed_moves_opens_untimed()
 finally:
     stop()
