@@ -40,6 +40,26 @@ test "the slats tilt no further than it takes, when that's a whole degree" {
   expect office.automatic_position([], sun_at(180.0, 25.0)).slats == 40
 }
 
+// Sun from the front reaches a desk in this room from just above the horizon to past 70 degrees.
+const atrium = Window {
+  ..office,
+  sill: 750,
+  height: 10_000,
+  desks: [Desk { ..desk, left: -50_000, width: 100_000 }],
+}
+
+// The elevations are in millionths of a degree, on every half degree and just either side of it.
+test "with the sun straight in front, the tilt is 90 less twice its elevation, rounded up" {
+  (azimuth, facing) = each((180.0, 180.0), (360.0, 0.0), (0.0, 360.0), (97.3, 97.3))
+  for halves in 1..=140 {
+    for millionths in [-1, 0, 1].map(offset => halves * 500_000 + offset) {
+      light = rays.toward(Direction { azimuth, elevation: F64(millionths) / 1e6 }, facing)
+      expect atrium.automatic_position([], light).slats
+        == max((90_000_000 - 2 * millionths).ceil_div(1_000_000), 0)
+    }
+  }
+}
+
 test "sun that falls short of the desk, beside it or over it is let in" {
   light = each(sun_at(180.0, 60.0), sun_at(240.0, 20.0), sun_at(180.0, 5.0))
   expect office.reach([], light) > 0

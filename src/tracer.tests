@@ -60,6 +60,14 @@ fn Scene.meets_a_desk(self, x: F64, z: F64, padding: Vector) -> Bool {
   })
 }
 
+// Whether a ray that grazes one slat's outer edge comes down on the slat below. Both are 1 wide and
+// 1 apart. The allowance is only for this sum's own rounding.
+fn Scene.is_stopped_by_slats(self, degrees: Int) -> Bool {
+  step = @to_sun()
+  tilt = F64(degrees).to_radians()
+  tilt.sin() + tilt.cos() * step[2] / step[1] >= 1.0 - 1e-12
+}
+
 fn Scene.blind_edge(self, percent: Int) -> F64 {
   F64(@window.sill) + F64(@window.height * percent) / 100.0
 }
@@ -123,11 +131,7 @@ fn Scene.check_desks_are_shaded(self, chosen: Position) {
     }
   }
 
-  // A ray that grazes one slat's outer edge comes down on the slat below. Both are 1 wide and 1
-  // apart.
-  step = @to_sun()
-  tilt = F64(chosen.slats).to_radians()
-  expect chosen.height == 100 or tilt.sin() + tilt.cos() * step[2] / step[1] >= 0.9999
+  expect chosen.height == 100 or @is_stopped_by_slats(chosen.slats)
 }
 
 fn Scene.check_lowering_was_needed(self, chosen: Position) {
@@ -138,9 +142,7 @@ fn Scene.check_lowering_was_needed(self, chosen: Position) {
     z => columns.any(x => @meets_a_desk(x, z, [margin; 3]) and @is_lit(x, z, -margin))
   )
 
-  step = @to_sun()
-  less_tilt = F64(chosen.slats - 1).to_radians()
-  expect chosen.slats == 0 or less_tilt.sin() + less_tilt.cos() * step[2] / step[1] < 1.0001
+  expect chosen.slats == 0 or not @is_stopped_by_slats(chosen.slats - 1)
 }
 
 fn Scene.check_reach(self, reach: Int) {
@@ -180,4 +182,22 @@ test "automatic control agrees with a ray tracer" {
 
   // The scenes have to try each outcome often, or the checks above show little.
   expect min(lowered, min(in_shadow, harmless)) >= 300
+}
+
+// A sun table has round angles, which random scenes never do.
+test "from every whole azimuth and elevation, the slats tilt the least that stops the sun" {
+  set_time_limit(120s)
+  desks: List<Desk> = [
+    Desk { left: -500_000, width: 1_000_000, distance: 0, depth: 900, height: 0 },
+  ]
+  window = Window { left: 0, width: 900, floor: 0, sill: 0, height: 900, room_depth: 900, desks }
+  for azimuth in 91..=269 {
+    for elevation in 1..=89 {
+      direction = Direction { azimuth: F64(azimuth), elevation: F64(elevation) }
+      scene = Scene { facing: 180.0, sun: direction, window, buildings: [] }
+      chosen = window.automatic_position([], rays.toward(direction, scene.facing))
+      expect chosen.height < 100 and scene.is_stopped_by_slats(chosen.slats)
+      expect chosen.slats == 0 or not scene.is_stopped_by_slats(chosen.slats - 1)
+    }
+  }
 }
