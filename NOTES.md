@@ -43,5 +43,5 @@ None.
 - A window that leaves the site file keeps its orders, in case it returns. Meanwhile only `withdraw *` can clear them.
 - A write that's refused doesn't use up its number. So a late copy of it can still be carried out, until a write with that number or a higher one is accepted.
 - Sun that misses the desks is let in, so a window with no desks stays open. Desks don't shade each other, and nor do walls, frames or clouds.
-- A lowered blind's slats tilt just enough to stop direct sun, taking them to be as wide as they are far apart. They stay level if the sun is high enough.
+- A lowered blind's tilt is the least whole degree that stops direct sun, taking the slats to be as wide as they are far apart. With the sun straight in front, that's 90 less twice the elevation, rounded up, and never below 0.
 - The reach is measured straight in from the glass, and ends at the room's back wall.

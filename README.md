@@ -139,7 +139,7 @@ These rules are proved for any given time. **Which time a request goes by is onl
 The proofs take the store's word for how it keeps rows, and that it saves nothing of a change that's refused. They don't rule out a panic, which would end that one request.
 
 ## What's only tested
-- The slats, the reach and the height, from the sun's degrees on, against a separate ray tracer on 3,000 scenes.
+- The slats, the reach and the height, from the sun's degrees on, against a separate ray tracer on 3,000 scenes, and the slats for every whole azimuth and elevation too.
 - Races, and that confirmed orders survive crashes and power cuts with the same ends, by examples, simulation and a model.
 - That a server that starts hears every caller in its file, on 300 drawn files.
 - Changing the site, a window's `lowest` or the callers between runs, by examples and a model.

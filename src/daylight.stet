@@ -1,7 +1,7 @@
 // How far the sun reaches into a room, and what automatic control does about it.
 part proofs/daylight
 
-import ./position { Height, Position, SlatAngle }
+import ./position { Height, Position }
 import ./rays { Between, Block, Distance, Extent, Offset, Rays, Span }
 import ./shadow { Building }
 
@@ -102,7 +102,7 @@ pub fn Window.automatic_position(self, buildings: [Building], sun: Rays?) -> Pos
   light = @sunlight(buildings, sun) else return position.open
   for percent in 0..100 {
     if @lights_a_desk(@band(percent), buildings, light) {
-      return Position { height: percent, slats: cutoff_angle(light) }
+      return Position { height: percent, slats: light.cutoff }
     }
   }
 
@@ -169,12 +169,4 @@ fn Window.strip_toward(self, desk: Desk, band: Span, light: Rays) -> Span? {
     from: max(desk.left + drift.from, @left),
     to: min(desk.left + desk.width + drift.to, @left + @width),
   }
-}
-
-// The least tilt at which each slat's shadow reaches the next, if they're as wide as they are far
-// apart. The profile is how high the sun looks from the side of the window.
-fn cutoff_angle(light: Rays) -> SlatAngle {
-  profile = F64(light.up).atan2(F64(light.out)).to_degrees()
-  if profile >= 45.0 { return 0 }
-  (90.0 - 2.0 * profile).ceil().to_int(0, 90) else panic("the profile is from 0 to 45 degrees")
 }
