@@ -1346,7 +1346,7 @@ test "a lock that races staff moves never holds a blind below its limit" {
 
 // ## Mistakes in the callers file
 
-fn with_callers(contents: Str, scenario: fn(scenarios.HostProcess)) {
+fn with_callers(contents: [u8], scenario: fn(scenarios.HostProcess)) {
   scenarios.run(
     main,
     autostart: false,
@@ -1375,6 +1375,27 @@ test "the server doesn't start with a caller who could never be heard, and says 
     expect server.exit_code() == 2 and server.stdout().is_empty()
     expect server.stderr().contains("line 11 of the callers file has a {reason}")
     expect not server.stderr().contains(token) and not server.stderr().contains("token-of-the")
+  })
+}
+
+test "the server doesn't start with a callers file that only looks right, and says why" {
+  (before, after) = ("# callers\nmast 3 ", "\nann 2 token-of-the-caller-ann\n")
+  token = "token-of-the-caller-mast"
+  unprintable = "line 2 of the callers file has a token with something other than printable ASCII"
+  (contents, reason) = each(
+    (concat([before, token, "\u{a0}", after]), unprintable),
+    (concat([before, token, "\u{200b}", after]), unprintable),
+    (concat([before, "\u{a0}", token, after]), unprintable),
+    (concat([before, token, [0xa0], after]), unprintable),  // That's how Latin-1 has it.
+    (concat([before, token, after]).replace("\n", "\r"), "line 1 of the callers file has a CR"),
+    (concat([before, token, "\r"]), "line 2 of the callers file has a CR"),
+    (concat(["# callers\n"]), "the callers file lists no callers"),
+    (concat([""]), "the callers file lists no callers"),
+  )
+
+  with_callers(contents, server => {
+    expect server.exit_code() == 2 and server.stdout().is_empty()
+    expect server.stderr().contains(reason) and not server.stderr().contains("token-of-the")
   })
 }
 

@@ -4,6 +4,7 @@
 The callers file always comes through a pipe, which can be read only once.
 """
 import datetime
+import hashlib
 import json
 import os
 import pathlib
@@ -39,7 +40,7 @@ def launch(callers, new_floors, stderr=None, windows=SITE["windows"], **settings
     added = {f"{floor}-west": SITE["windows"]["3-west"] for floor in new_floors}
     pathlib.Path("site.json").write_text(json.dumps({**SITE, **settings, "windows": {**windows, **added}}))
     pipe, writer = os.pipe()
-    with open(writer, "w") as file:
+    with open(writer, "w", encoding="utf-8") as file:
         file.write(callers)
 
     arguments = ["--listen", f"127.0.0.1:{PORT}", "--site", "site.json", "--callers", f"/dev/fd/{pipe}"]
@@ -285,6 +286,35 @@ def the_slats_tilt_the_least_whole_degree():
         expect("lobby", 0, f"sun 3-west {NOON}", f"ok {words}")
 
 
+def a_callers_file_that_only_looks_right_is_refused():
+    mast = "demo-token-for-mast"
+    for callers, reason in (
+        (CALLERS.replace(mast, f"{mast}\u00a0"), "line 6 "),
+        (CALLERS.replace(mast, f"{mast}\u200b"), "line 6 "),
+        (CALLERS.replace(mast, f"\u00a0{mast}"), "line 6 "),
+        (CALLERS.replace("\n", "\r"), "line 1 "),
+        (CALLERS.splitlines(keepends=True)[0], "no callers"),
+    ):
+        launch(callers, [], stderr=subprocess.PIPE, windows=limited_windows(lowest=0))
+        output, log = server.communicate(timeout=60)
+        assert server.returncode == 2 and output == "", f"the server didn't refuse {callers!r}"
+        assert reason in log and "demo-token" not in log, log
+
+
+def an_unusual_callers_file_is_heard():
+    token = "a-long-enough-töken"
+    for callers in (
+        CALLERS.replace("\n", "\r\n"),
+        CALLERS.rstrip("\n"),
+        f"{CALLERS}# café\n",
+        f"{CALLERS}zoë 2 sha256:{hashlib.sha256(token.encode()).hexdigest()}\n",
+    ):
+        restart(callers, new_floors=[], windows=limited_windows(lowest=0))
+        expect("mast", 0, "poll *", "ok blinds=10 locked=0")
+
+    assert ask(token, 0, "poll *") == "ok blinds=10 locked=0"
+
+
 def data_from_before_timed_moves_opens_untimed():
     # The last version without them saved this: Ann's move, Cleo's lock and Mast's alarm on 2-east.
     stop()
@@ -319,6 +349,8 @@ try:
     a_standing_move_follows_a_new_lowest()
     lowest_is_from_0_to_100()
     the_slats_tilt_the_least_whole_degree()
+    a_callers_file_that_only_looks_right_is_refused()
+    an_unusual_callers_file_is_heard()
     data_from_before_timed_moves_opens_untimed()
 finally:
     stop()
