@@ -1417,7 +1417,7 @@ fn is_heard(name: Str, role: Int, token: Str) -> Bool {
 
 test "a server starts just when README.md allows its callers file, and then hears every caller" {
   set_time_limit(120s)
-  var rng = random.new(each(0..300)), contents: Text = ["", "\u{feff}"][rng.below(2)]
+  var rng = random.new(each(0..400)), contents: Text = ["", "\u{feff}"][rng.below(2)]
   var listed = List<(Text, Int, Text)>(), is_good = true
   for index in 0..=rng.below(3) {
     prefix = ["", "", "", "key", "KEY:", "device:", "a#", "zoë", "key:", "visitor:"][rng.below(10)]
@@ -1434,6 +1434,7 @@ test "a server starts just when README.md allows its callers file, and then hear
     contents.add(["\n", "\r\n", " \n"][rng.below(3)])
     listed.push((name, role, token))
     if prefix is "key:" | "visitor:" or role > 4 or size < 16 or size > 1_015 { is_good = false }
+    if not written.is_ascii() { is_good = false }
   }
 
   with_callers(contents, server => {
@@ -1443,6 +1444,23 @@ test "a server starts just when README.md allows its callers file, and then hear
 
     expect server.exit_code() == if is_good { none } else { some(2) }
     expect listed.all(((_, _, token)) => not server.stderr().contains(token))
+  })
+}
+
+// The callers send their tokens as a person would read them in the file.
+test "wherever something invisible is pasted, a server that starts hears every caller" {
+  set_time_limit(120s)
+  hash = codec.hex(sha256.sha256("token-of-the-caller-ann"))
+  file = "#| callers|\n|ma|st| 3| |token-of-the|-caller-mast|\n|ann 2 |sha256:|{hash}|\n"
+  invisible = "\u{0}\u{b}\u{c}\r\u{1b}\u{7f}\u{85}\u{a0}\u{ad}\u{200b}\u{2028}\u{3000}\u{feff}"
+  var pieces: List<Text> = file.split('|').map(piece => "{piece}")
+  pieces.insert(each(0..=pieces.size), "{each(invisible.char_list())}")
+  with_callers(pieces.join("").replace("\n", each("\n", "\r\n", "\r")), server => {
+    if server.exit_code() is some(code) {
+      expect code == 2 and not server.stderr().contains("token-of-the")
+    } else {
+      for caller in ["mast", "ann"] { expect send(caller, 0, "poll *") == "ok blinds=2 locked=0" }
+    }
   })
 }
 
