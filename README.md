@@ -84,8 +84,10 @@ Tokens travel in the clear, so keep the server on a network that you trust.
 
 ## The files
 Both are read at startup. **The callers file** has a line for each caller, with a name, a role and a random token of at least 16 bytes. Role 0 can't place orders. The file may be a pipe.
-- The server refuses to start, with exit code 2, if any line has a token under 16 bytes, a name that begins with `key:` or `visitor:`, or a role above 4. The same goes for a token over 1,015 bytes, which fits in no request. One near that size fits only the shortest. The message gives the line's number and what's wrong.
-- A token may be given as `sha256:` and its hash in hex. **A hash can't be measured,** so it's always accepted, and if its token is too short or too long, that caller is never answered. Try such a token once.
+- The server refuses to start, with exit code 2, if any line has a token under 16 bytes, a name that begins with `key:` or `visitor:`, or a role above 4. The same goes for a token over 1,015 bytes, which fits in no request. One near that size fits only the shortest.
+- It also refuses if the file lists no callers, has a CR that no LF follows, or has a token with anything but printable ASCII. The message gives what's wrong and any line's number, and never a token.
+- **A file that's cut short can't always be told from a whole one.** The callers after the cut aren't heard, and nor is one whose token is cut after its 16th byte. So after copying the file, try the last line's token.
+- A token may be given as `sha256:` and its hash in hex, even one that isn't printable ASCII. **A hash can't be measured,** so it's always accepted, and if its token is too short or too long, has a space in it or isn't UTF-8, that caller is never heard. Try such a token once.
 
 **The site file** is JSON, as in example/site.json. Lengths are whole millimeters. Every `left` is measured along the facade from one point of your choosing, to the right as you look out.
 - `facing` is the way that the windows look, in degrees clockwise from north.
@@ -141,7 +143,7 @@ The proofs take the store's word for how it keeps rows, and that it saves nothin
 ## What's only tested
 - The slats, the reach and the height, from the sun's degrees on, against a separate ray tracer on 3,000 scenes, and the slats for every whole azimuth and elevation too.
 - Races, and that confirmed orders survive crashes and power cuts with the same ends, by examples, simulation and a model.
-- That a server that starts hears every caller in its file, on 300 drawn files.
+- That a server that starts hears every caller in its file, on 400 drawn files, and on files with invisible characters pasted in.
 - Changing the site, a window's `lowest` or the callers between runs, by examples and a model.
 - Dropping oversized datagrams, and keeping tokens out of the log and the saved data.
 - test/restarts.py changes the built server's files between runs, and gives it the callers through a pipe. It also runs timed moves and limits on the real clock, and opens data from before there were any.

@@ -38,6 +38,9 @@ AlreadyRead is Fs {
 
 // Why this line's caller could never be heard. A line that's malformed is left to the library.
 fn fault_in(line: Str) -> LogLine? {
+  // An editor may show this as a line break, so even a comment could be hiding a caller.
+  if line.has('\r') { return "a CR that no LF follows" }
+
   [name, role, token] = line.words().list() else return none
   if name.starts_with("#") { return none }
   if reserved_prefixes.first_where(it => name.starts_with(it)) is some(prefix) {
@@ -48,24 +51,37 @@ fn fault_in(line: Str) -> LogLine? {
     return "a role above 4"
   }
 
-  // A `sha256:` hash always passes these, whatever the size of its token.
+  // A `sha256:` hash always passes these, whatever its token is.
+  if not token.bytes.all(byte => byte is '!'..='~') {
+    return "a token with something other than printable ASCII"
+  }
+
   if token.size < protocol.min_token_size { return "a token under 16 bytes" }
   if token.size > protocol.max_token_size { return "a token that's too long to fit in a request" }
   none
 }
 
 pub fn load(file: Path) -> Callers {
-  contents = io.read_text(file) catch e {
-    fail config.exit_error(2, "can't read the callers file {e}")
-  }
+  bytes = io.read(file) catch e { fail config.exit_error(2, "can't read the callers file {e}") }
 
   // No word of the line is shown, since a token may be in the wrong column.
-  for index, line in contents.lines() {
+  for index, line in bytes.utf8_lossy().lines() {
     fault = fault_in(line) else continue
     fail config.exit_error(2, "line {index + 1} of the callers file has {fault}")
   }
 
-  tokens = with Fs = AlreadyRead { contents } { config.tokens_from_file(file) }
+  contents = bytes.utf8() else fail config.exit_error(2, "the callers file isn't UTF-8 text")
+
+  // The library would answer an empty file with advice to add a comment, which isn't enough here.
+  tokens = if contents.is_empty() {
+    config.empty_tokens()
+  } else {
+    with Fs = AlreadyRead { contents } { config.tokens_from_file(file) }
+  }
+
+  if tokens.names().is_empty() {
+    fail config.exit_error(2, "the callers file lists no callers")
+  }
 
   // Orders are kept by name, so with two roles a cleaner's other orders would replace their locks.
   var role_counts = Map<Text, Int>()
