@@ -919,6 +919,22 @@ test "an order's end doesn't move a blind while its lock is being saved" {
   })
 }
 
+test "a lock with a bad number doesn't keep an ended order in control" {
+  (number, reason) = each((1, "stale"), (99_999_999_999_999_999, "too_far_ahead"))
+  with_server(() => {
+    _ = send("cleo", 1, "lock east")
+    _ = send("cleo", 2, "withdraw east")
+    _ = send("ann", 1, "move east 20 30")
+    _ = send("bob", 1, "move east 70 0 for 60")
+    set_disk_fault(:slow(2s))
+    post("timer", 1, "move * 0 90")
+    post("cleo", number, "lock east")
+    move_clock(2m)
+    expect send("lobby", 0, "poll east") == by_ann
+    expect send("cleo", number, "lock east") == "err {reason} last=2"
+  })
+}
+
 test "a lock finds an ended order that polls still show, even if a move gets in ahead of it" {
   with_server(() => {
     _ = send("carl", 1, "lock west")

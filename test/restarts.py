@@ -315,6 +315,17 @@ def an_unusual_callers_file_is_heard():
     assert ask(token, 0, "poll *") == "ok blinds=10 locked=0"
 
 
+def a_lock_with_a_bad_number_is_refused():
+    restart(new_floors=[], windows=limited_windows(lowest=0))
+    by_ann = "ok height=0 slats=90 control=staff by=ann"
+    expect("cleo", 1, "lock hall", "err stale last=9")
+    expect("cleo", 99999999999999999, "lock hall", "err too_far_ahead last=9")
+    expect("lobby", 0, "poll hall", by_ann)
+    for _ in range(2):
+        expect("cleo", 10, "lock hall", LOCKED)
+    expect("cleo", 11, "withdraw hall", by_ann)
+
+
 def data_from_before_timed_moves_opens_untimed():
     # The last version without them saved this: Ann's move, Cleo's lock and Mast's alarm on 2-east.
     stop()
@@ -351,6 +362,7 @@ try:
     the_slats_tilt_the_least_whole_degree()
     a_callers_file_that_only_looks_right_is_refused()
     an_unusual_callers_file_is_heard()
+    a_lock_with_a_bad_number_is_refused()
     data_from_before_timed_moves_opens_untimed()
 finally:
     stop()

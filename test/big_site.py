@@ -1,0 +1,58 @@
+"""What the scripts share that run the built server on copies of the example's 3-west."""
+import json
+import os
+import pathlib
+import shutil
+import socket
+import subprocess
+
+PORT = int(os.environ["PORT"])
+SITE = json.loads((pathlib.Path(__file__).resolve().parent.parent / "example/site.json").read_text())
+SCHEDULES = [f"timer{index}" for index in range(100)]
+STAFF = [f"worker{index}" for index in range(100)]
+ROLES = dict(lobby=0, timer=1, ann=2, mast=3, cleo=4) | dict.fromkeys(SCHEDULES, 1) | dict.fromkeys(STAFF, 2)
+
+
+class Server:
+    """Begins with no data, and is killed at the end of its `with`."""
+
+    def __init__(self, windows=5000):
+        shutil.rmtree("data", ignore_errors=True)
+        self.numbers = dict.fromkeys(ROLES, 0)
+        self.confirmed = f"ok blinds={windows} locked=0"
+        site = {**SITE, "windows": {f"w{index}": SITE["windows"]["3-west"] for index in range(windows)}}
+        pathlib.Path("site.json").write_text(json.dumps(site))
+        with open("callers", "w") as file:
+            file.writelines(f"{name} {role} token-of-the-caller-{name}\n" for name, role in ROLES.items())
+
+    def __enter__(self):
+        self.start()
+        return self
+
+    def __exit__(self, *_):
+        self.kill()
+
+    def start(self):
+        arguments = ["--listen", f"127.0.0.1:{PORT}", "--site", "site.json", "--callers", "callers"]
+        self.process = subprocess.Popen([os.environ["PROGRAM"], *arguments], stdout=subprocess.PIPE)
+        assert self.process.stdout.readline().startswith(b"listening"), "the server didn't start"
+
+    def kill(self):
+        self.process.kill()
+        self.process.wait()
+
+    def ask(self, caller, request):
+        """Sends the request once, with the caller's next number."""
+        self.numbers[caller] += 1
+        with socket.socket(type=socket.SOCK_DGRAM) as client:
+            client.settimeout(30)
+            post(client, caller, self.numbers[caller], request)
+            return client.recv(2048).decode().split(" ", 1)[1].rstrip("\n")
+
+    def expect(self, caller, request, expected):
+        reply = self.ask(caller, request)
+        assert reply == expected, f"{caller}'s {request} gave {reply}"
+
+
+def post(client, caller, number, request):
+    client.sendto(f"{number} token-of-the-caller-{caller} {request}".encode(), ("127.0.0.1", PORT))
