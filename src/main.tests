@@ -507,6 +507,35 @@ test "a lock finds a blind where polls last showed it, whatever the clock and th
   })
 }
 
+// At 10:00 the sun's row changes, any timed order ends or wakes, and the limit on Bob's move falls.
+test "however busy the server is, no lock with a bad number changes what polls show" {
+  set_time_limit(120s)
+  (mover, term) = each(("", ""), ("timer", "for 60"), ("timer", "daily 10:00 11:00"), ("bob", ""))
+  last = each(5, 10_000_000_000_000)
+  limit = 10_000_000_001_000
+  number = each(0, last - 1, last, limit + 1, Int.max_value())
+  with_limited_server(() => {
+    _ = send("cleo", last, "lock west")
+    if mover != "" {
+      expect send(mover, 1, "move east 5 5 {term}").starts_with("ok")
+    }
+
+    foretold = send("lobby", 0, "poll east {time.format(Moment.from_ms(checkpoint().at) + 1h)}")
+    expect foretold != send("lobby", 0, "poll east")
+
+    // Once this is saved, a number just over the limit would no longer be too far ahead.
+    set_disk_fault(:slow(2s))
+    post("cleo", limit, "withdraw west")
+    post("cleo", number, "lock east")
+    move_clock(1h)
+    for _ in 0..8 {
+      expect send("lobby", 0, "poll east") == foretold
+      post("cleo", min(number, last), "lock east")
+      scenarios.wait(1s)
+    }
+  })
+}
+
 test "a caller can ask how far the sun reaches, now or at any time" {
   with_server(() => {
     _ = send("ann", 1, "move east 0 90")
