@@ -20,6 +20,7 @@ None.
 14. No resent datagram, crash or restart changes when a confirmed order ends.
 15. While a staff move controls a blind, the blind is never below its limit, and is no higher than the move or the limit needs. The limit is its window's `lowest`, or the automatic height if that's lower.
 16. A limit never changes the height that a standing move asked for.
+17. A lock that arrives with a bad number changes nothing that a poll shows.
 
 ## Other rules that a user would notice
 - A lock outranks the wind alarm, even in a storm, so a locked blind that's down stays down.
@@ -32,6 +33,7 @@ None.
 - A name has one role, or the server won't start.
 - If the operator changes a caller's role, their standing orders keep their old priority.
 - While a cleaner's lock is being saved, time stands still for its blind's polls, so that it doesn't jump back when the lock is confirmed. For that moment it stops following the sun, and a poll can name an order that has just ended or fallen asleep. `orders` and `full` go by the clock.
+- A lock's number is judged as it arrives, against its caller's last write that has been saved. A bad one is refused at once. One that's good then counts as being saved until its answer, even if a write that was sent just before it makes it stale.
 - A blind's limit stands still with the sun while its lock is being saved, since rule 13 comes before rule 15.
 - A lock holds a blind where its limit had raised it to, and keeps that height if the limit or `lowest` then changes. Its reply has no `asked`.
 - `for` counts from when a write gets its turn to be saved, so time spent waiting behind other writes isn't taken off it.

@@ -99,7 +99,7 @@ Both are read at startup. **The callers file** has a line for each caller, with 
 - `sun` gives the sun's azimuth and elevation in degrees, by date and time **in UTC**. Each date and each time holds until the next, and the last holds round to the first. So give each date a row for sunset, with an elevation of 0 or less.
 
 ## What's proved
-These rules are proved for any given time. **Which time a request goes by is only tested.** Time stands still for a blind's polls while a cleaner's `lock` for it awaits an answer, even one that's then refused. So on a busy server, a poll can show an order that has ended, or an earlier sun and limit. REVIEWS.md has that bug.
+These rules are proved for any given time. **Which time a request goes by is only tested.** Time stands still for a blind's polls while a cleaner's `lock` for it is being saved. It's proved that a lock doesn't stop time if its number is stale or too far ahead, though looking up the caller's last number for that is only tested.
 
 **Control**
 - At any time, the highest order that's standing and awake controls a blind and sets its position, subject to a staff move's limit, and no two orders tie. A withdrawal hands control to exactly the next highest, or to automatic control if there's none.
@@ -147,7 +147,7 @@ The proofs take the store's word for how it keeps rows, and that it saves nothin
 - Changing the site, a window's `lowest` or the callers between runs, by examples and a model.
 - Dropping oversized datagrams, and keeping tokens out of the log and the saved data.
 - test/restarts.py changes the built server's files between runs, and gives it the callers through a pipe. It also runs timed moves and limits on the real clock, and opens data from before there were any.
-- test/load.py loads the built server, and slow/largest.sh does so with 5,000 blinds.
+- test/load.py loads the built server, and slow/largest.sh does so with 5,000 blinds. slow/refused_locks.py sends it locks with bad numbers while it's busy.
 
 ## How it's built
 - **blind.stet** settles one blind's orders, by the ranks in **priority.stet**, and **acting.stet** says what each caller may do to it.

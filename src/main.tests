@@ -969,8 +969,8 @@ test "a lock finds an ended order that polls still show, even if a move gets in 
     _ = send("carl", 1, "lock west")
     _ = send("bob", 1, "move east 70 0 for 60")
     set_disk_fault(:slow(2s))
-    post("ann", 1, "move west 20 30")
-    post("carl", 1, "lock east")  // This is stale, but stops the blind while it waits for its turn.
+    post("carl", 3, "withdraw west")
+    post("carl", 2, "lock east")  // This will be stale by its turn, but stops the blind until then.
     move_clock(2m)
     post("timer", 1, "move {each("east", "*")} 0 90")
     post("cleo", 1, "lock east")

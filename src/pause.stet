@@ -1,7 +1,9 @@
 // A lock takes a moment to save. Time stands still for its blind meanwhile, or polls would show the
 // blind moving on with the sun or a timed order, and then jumping back to where the lock found it.
 import ./callers { Caller }
+import ./numbering
 import ./protocol { Write }
+import ./site { Site }
 
 pub shared port Pauses = Paused { begin, end, time_for, earliest_time }
 
@@ -34,9 +36,20 @@ fn Paused.begin(edit self, blind: Str, now: Moment) -> Pause {
 
 fn Paused.end(edit self, id: Int) { @entries.retain(entry => entry.id != id) }
 
-// Only a cleaner's lock begins a pause, so nobody else can hold a blind by asking for one.
-pub fn for_write(caller: Caller, write: Write) -> Pause? {
+// Only a cleaner's new lock on a real window begins a pause, so nobody can hold a blind by
+// repeating a request that's refused. `last` is the caller's last write that has been saved.
+pub fn for_write(facade: Site, caller: Caller, write: Write, last: Write?) -> Pause? {
+  spec last_number = last?.number else 0
+  spec is_new = last_number < write.number and numbering.is_in_reach(write.number, last_number)
+  spec is_lock = write.action is :lock and caller.priority is some(:cleaner)
+  claim if not is_new { Pauses.begin never called }
+  claim (succeeds and result is not none)
+    == (is_lock and is_new and write.target is :blind(name) and facade.windows.has(name))
+
   :blind(name) = write.target else return none
   if write.action is not :lock or caller.priority is not some(:cleaner) { return none }
+
+  // A bad number is refused here. By its turn it could be good, and the lock would have no pause.
+  if not numbering.is_new(write, last) or not facade.windows.has(name) { return none }
   Pauses.begin(name, Clock.now())
 }

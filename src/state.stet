@@ -118,6 +118,8 @@ pub fn State.blind(self, name: Str) -> Blind {
   @blinds.get(name) else @blinds.get(new_windows) else Blind()
 }
 
+pub fn State.last_write(self, caller: Caller) -> Write? { @last_writes.get(caller.name) }
+
 // Whether this caller's `alarm *` is standing.
 fn State.has_facade_alarm(self, caller: Str) -> Bool {
   @blinds.read(new_windows, blind => blind.orders.has(caller)) == true
@@ -297,7 +299,7 @@ pub fn State.apply(
     }
   }
 
-  if not numbering.is_new(write, @last_writes.get(caller.name)) { return }
+  if not numbering.is_new(write, @last_write(caller)) { return }
   if write.target is :blind(name) and not facade.windows.has(name) { fail :no_such_blind }
   if write.term is some(:daily(_)) and caller.priority is not some(:schedule) { fail :not_allowed }
   timing = terms.timing_for(terms.term_for(facade, caller, write), now)

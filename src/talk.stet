@@ -72,7 +72,7 @@ fn carry_out(setup: Setup, envelope: Envelope) -> Text {
     }
     :sun(name, at) => forecast(setup.facade, name, at else Clock.now())
     :write(write) => {
-      paused = pause.for_write(caller, write)
+      paused = pause.for_write(setup.facade, caller, write, database.state().last_write(caller))
 
       // An order that has ended is kept for as long as a lock may need its position.
       cutoff = Pauses.earliest_time(Clock.now())
