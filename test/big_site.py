@@ -16,8 +16,9 @@ ROLES = dict(lobby=0, timer=1, ann=2, mast=3, cleo=4) | dict.fromkeys(SCHEDULES,
 class Server:
     """Begins with no data, and is killed at the end of its `with`."""
 
-    def __init__(self, windows=5000):
+    def __init__(self, memory=None, windows=5000):
         shutil.rmtree("data", ignore_errors=True)
+        self.environment = {**os.environ, "STET_MEMORY": memory} if memory else None
         self.numbers = dict.fromkeys(ROLES, 0)
         self.confirmed = f"ok blinds={windows} locked=0"
         site = {**SITE, "windows": {f"w{index}": SITE["windows"]["3-west"] for index in range(windows)}}
@@ -34,12 +35,16 @@ class Server:
 
     def start(self):
         arguments = ["--listen", f"127.0.0.1:{PORT}", "--site", "site.json", "--callers", "callers"]
-        self.process = subprocess.Popen([os.environ["PROGRAM"], *arguments], stdout=subprocess.PIPE)
+        self.process = subprocess.Popen([os.environ["PROGRAM"], *arguments], stdout=subprocess.PIPE, env=self.environment)
         assert self.process.stdout.readline().startswith(b"listening"), "the server didn't start"
 
     def kill(self):
         self.process.kill()
         self.process.wait()
+
+    def restart(self):
+        self.kill()
+        self.start()
 
     def ask(self, caller, request):
         """Sends the request once, with the caller's next number."""
@@ -52,6 +57,15 @@ class Server:
     def expect(self, caller, request, expected):
         reply = self.ask(caller, request)
         assert reply == expected, f"{caller}'s {request} gave {reply}"
+
+    def has_room_for(self, caller, request):
+        reply = self.ask(caller, request)
+        assert reply.startswith("ok ") or reply == "err try_again", f"{caller}'s {request} gave {reply}"
+        return reply != "err try_again"
+
+    def expect_alarm_is_carried_out(self):
+        self.expect("mast", "alarm *", self.confirmed)
+        self.expect("mast", "withdraw *", self.confirmed)
 
 
 def post(client, caller, number, request):
