@@ -10,21 +10,24 @@ PORT = int(os.environ["PORT"])
 SITE = json.loads((pathlib.Path(__file__).resolve().parent.parent / "example/site.json").read_text())
 SCHEDULES = [f"timer{index}" for index in range(100)]
 STAFF = [f"worker{index}" for index in range(100)]
-ROLES = dict(lobby=0, timer=1, ann=2, mast=3, cleo=4) | dict.fromkeys(SCHEDULES, 1) | dict.fromkeys(STAFF, 2)
+VANES = [f"vane{index}" for index in range(99)]
+CLEANERS = [f"cleaner{index}" for index in range(99)]
+ROLES = dict(lobby=0, timer=1, ann=2, mast=3, cleo=4)
+for role, names in enumerate((SCHEDULES, STAFF, VANES, CLEANERS), start=1):
+    ROLES.update(dict.fromkeys(names, role))
 
 
 class Server:
     """Begins with no data, and is killed at the end of its `with`."""
 
-    def __init__(self, memory=None, windows=5000):
+    def __init__(self, memory=None, windows=5000, name_size=0):
         shutil.rmtree("data", ignore_errors=True)
         self.environment = {**os.environ, "STET_MEMORY": memory} if memory else None
         self.numbers = dict.fromkeys(ROLES, 0)
         self.confirmed = f"ok blinds={windows} locked=0"
         site = {**SITE, "windows": {f"w{index}": SITE["windows"]["3-west"] for index in range(windows)}}
         pathlib.Path("site.json").write_text(json.dumps(site))
-        with open("callers", "w") as file:
-            file.writelines(f"{name} {role} token-of-the-caller-{name}\n" for name, role in ROLES.items())
+        self.list_callers(name_size)
 
     def __enter__(self):
         self.start()
@@ -32,6 +35,11 @@ class Server:
 
     def __exit__(self, *_):
         self.kill()
+
+    def list_callers(self, name_size):
+        with open("callers", "w") as file:
+            for name, role in ROLES.items():
+                file.write(f"{name.ljust(name_size, '.')} {role} token-of-the-caller-{name}\n")
 
     def start(self):
         arguments = ["--listen", f"127.0.0.1:{PORT}", "--site", "site.json", "--callers", "callers"]
