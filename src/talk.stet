@@ -1,6 +1,7 @@
 // Answers one datagram. An order is confirmed only once it's on disk, and a poll sees only what's
 // on disk.
 import error
+import tasks
 import server/rules
 import server/saved_state
 import ./blind { Blind, Order }
@@ -30,11 +31,11 @@ pub fn answer(setup: Setup, datagram: [u8]) -> Text? {
   details = carry_out(setup, envelope) catch e {
     match e {
       Refusal(refusal) => return "{envelope.number} err {refusal.words()}\n"
-      error.Error(failure) => {
-        Log.line("can't save an order: {failure}")
-        return "{envelope.number} err try_again\n"
-      }
+      error.Error(failure) => Log.line("can't save an order: {failure}")
+      tasks.StopReport(stop) => Log.line("can't save an order: {stop}")
     }
+
+    return "{envelope.number} err try_again\n"
   }
 
   "{envelope.number} ok {details}\n"
@@ -76,13 +77,15 @@ fn carry_out(setup: Setup, envelope: Envelope) -> Text {
 
       // An order that has ended is kept for as long as a lock may need its position.
       cutoff = Pauses.earliest_time(Clock.now())
-      database.change(rules.no_caller(), (state, tx) => {
+
+      // A change that runs out of memory is stopped, and its caller still needs an answer.
+      tasks.isolated(() => database.change(rules.no_caller(), (state, tx) => {
         if caller.priority is some(:wind | :cleaner) { tx.allow_when_full() }
 
         // The clock is read here, since the write may have waited behind others.
         now = paused?.at else Clock.now()
         state.apply(setup.facade, caller, write, now, min(cutoff, min(now, tx.now)))
-      })
+      }))
 
       status(setup.facade, write.target)
     }
