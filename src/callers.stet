@@ -9,6 +9,9 @@ import ./protocol
 
 const onlooker_role = 0
 
+// The library refuses a file with a longer one.
+pub const max_name_size = 255
+
 // The library keeps these for its own callers, and never signs in a listed name that has one.
 const reserved_prefixes: List<Text> = ["key:", "visitor:"]
 
@@ -96,6 +99,13 @@ pub fn load(file: Path) -> Callers {
   }
 
   Callers { tokens }
+}
+
+pub fn Callers.count(self) -> Size { @tokens.names().size }
+
+// The size of the longest name that has this priority, or 0 if there's none.
+pub fn Callers.longest_name(self, priority: Priority) -> Size {
+  @tokens.names_with(priority.rank).map(name => name.size).max() else 0
 }
 
 // Guesses aren't slowed down, since the protocol only takes tokens that are too long to guess.

@@ -3,6 +3,7 @@
 // A UDP server that plays a facade of motorized blinds. README.md has the protocol.
 import cli
 import net
+import runtime
 import serving
 import system
 import tasks
@@ -10,6 +11,7 @@ import server/saved_state
 import ./callers
 import ./pause { Paused, Pauses }
 import ./protocol
+import ./room { Room }
 import ./site
 import ./state { database }
 import ./talk { Setup }
@@ -65,16 +67,18 @@ fn serve_until_stopped(address: net.Address, setup: Setup) -> u8 {
 
 // The exit code is 2 for a bad option or file, 3 if the data is in use, 4 if it's damaged, and 1
 // for any other failure.
-fn main() -> u8 {
+fn main() -> u8 { run(runtime.read(:memory_limit) else system.no_limit) }
+
+fn run(memory_limit: Int) -> u8 {
   system.private_file_modes()
   options = cli.read<Options>("blinds")
-  setup = Setup {
-    facade: site.load(options.site.path()),
-    callers: callers.load(options.callers.path()),
-  }
+  facade = site.load(options.site.path())
+  listed = callers.load(options.callers.path())
 
   data: Path = options.data?.path() else "data"
   with saved_state.Store = database.open_in(data, store_options), Pauses = Paused() {
+    room = Room(memory_limit, facade, listed, database.state().row_names(facade))
+    setup = Setup { facade, callers: listed, room }
     database.upkeep().run(() => serve_until_stopped(options.listen, setup))
   }
 }

@@ -1389,6 +1389,68 @@ test "a lock that races staff moves never holds a blind below its limit" {
   })
 }
 
+// ## Little memory. Nothing runs out in a simulation, so test/memory.py and slow/ test the estimates.
+
+// There are 100 more schedules, from timer0 on, and memory for some dozens of orders.
+fn with_little_memory(scenario: fn()) {
+  timers = List.filled_by(100, i => "timer{i} 1 token-of-the-caller-timer{i}\n").join("")
+  scenarios.run(
+    () => run(memory_limit: 12 << 20),
+    settings: arguments,
+    files: [("site.json", site_json), ("callers", "{callers_file}\n{timers}")],
+    scenario,
+  )
+}
+
+// Has the schedules send this in turn. Returns how many did before one was refused.
+fn fill_memory(request: Str) -> Int {
+  for i in 0..100 {
+    reply = send("timer{i}", 1, request)
+    if reply == "err try_again" and i > 0 { return i }
+    expect reply.starts_with("ok")
+  }
+
+  panic("the memory never filled")
+}
+
+test "a move that there's no room for changes nothing, until a withdrawal gives room back" {
+  with_little_memory(() => {
+    count = fill_memory("move * 0 90")
+    latest = "height=0 slats=90 control=schedule by=timer{count - 1}"
+    for name in ["east", "west"] {
+      expect send("lobby", 0, "orders {name}") == "ok count={count} {latest}"
+    }
+
+    expect send("timer1", 2, "move * 5 5") == "ok blinds=2 locked=0"  // This takes no more room.
+    expect send("timer{count}", 1, "move * 0 90") == "err try_again"
+    expect send("timer0", 2, "withdraw *") == "ok blinds=2 locked=0"
+    expect send("timer{count}", 1, "move * 0 90") == "ok blinds=2 locked=0"
+  })
+}
+
+test "moves that race for the last room leave enough for an alarm, and a lock on every blind" {
+  with_little_memory(() => {
+    replies = simulate(only: [], () => tasks.map_index(40, i => send("timer{i}", 1, "move * 0 90")))
+    count = replies.count(reply => reply == "ok blinds=2 locked=0")
+    expect 0 < count < 40 and replies.count(reply => reply == "err try_again") == 40 - count
+    expect send("lobby", 0, "orders west").starts_with("ok count={count} ")
+
+    expect send("mast", 1, "alarm *") == "ok blinds=2 locked=0"
+    for number, name in ["east", "west"] {
+      expect send("cleo", number + 1, "lock {name}")
+        == "ok height=100 slats=0 control=cleaner by=cleo"
+    }
+  })
+}
+
+test "a move that there's no room for is still refused for any other reason first" {
+  with_little_memory(() => {
+    _ = fill_memory("move east 0 90")
+    expect send("ann", 1, "move * 0 90") == "err not_allowed"
+    expect send("timer", 1, "move * 0 90 until 2020-01-01T00:00:00Z") == "err in_the_past"
+  })
+}
+
 // ## Mistakes in the callers file
 
 fn with_callers(contents: [u8], scenario: fn(scenarios.HostProcess)) {

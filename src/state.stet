@@ -7,6 +7,7 @@ import ./numbering
 import ./position { Conditions }
 import ./priority { Priority }
 import ./protocol { Action, Refusal, Write }
+import ./room { Usage }
 import ./site { Site }
 import ./terms
 import ./acting { Times }
@@ -15,8 +16,19 @@ import ./acting { Times }
 // No window can have this name.
 const new_windows = "*"
 
+// `cost` adds up the memory that the orders need, under "alarms" and "others".
+data BlindIndexes { cost: store.Index<Text> }
+
+BlindIndexes is store.Indexes<Text, Blind> {
+  fn add_keys(edit self, _name: Text, blind: Blind) {
+    usage = room.usage_of(blind)
+    if usage.alarms > 0 { @cost.add_amount("alarms", usage.alarms) }
+    if usage.others > 0 { @cost.add_amount("others", usage.others) }
+  }
+}
+
 pub type State {
-  blinds: store.Table<Text, Blind> = store.Table(),
+  blinds: store.Table<Text, Blind, store.InMemory, BlindIndexes> = store.Table(),
   last_writes: store.Table<Text, Write> = store.Table(),  // by the caller's name
 }
 
@@ -144,6 +156,21 @@ fn State.must_withdraw_first(self, name: Str, caller: Caller, action: Action) ->
 
 pub fn State.locked_count(self, facade: Site) -> Int {
   facade.windows.count((name, _) => @blinds.read(name, blind => blind.is_locked()) == true)
+}
+
+pub fn State.usage(self) -> Usage {
+  Usage {
+    alarms: @blinds.sum_by(it => it.cost, "alarms"),
+    others: @blinds.sum_by(it => it.cost, "others"),
+  }
+}
+
+// The rows that an `alarm *` writes, which are all that any write to this site can.
+pub fn State.row_names(self, facade: Site) -> List<Text> {
+  var names = Set.of(@blinds.all().keys())
+  names.add(new_windows)
+  for name, _ in facade.windows { names.add(name) }
+  names.keys()
 }
 
 // Whether a write is for this blind. Only `move *` is limited to the windows in the site file.

@@ -9,11 +9,12 @@ import ./callers { Callers }
 import ./pause { Pauses }
 import ./position { Conditions, Position }
 import ./protocol { Envelope, Place, Refusal, Target }
+import ./room { Room }
 import ./site { Site }
 import ./state { State, database }
 
 // What the operator gave the server, which doesn't change while it runs.
-pub data Setup { facade: Site, callers: Callers }
+pub data Setup { facade: Site, callers: Callers, room: Room }
 
 // Returns the reply, or none if the datagram is to be ignored.
 pub fn answer(setup: Setup, datagram: [u8]) -> Text? {
@@ -84,7 +85,11 @@ fn carry_out(setup: Setup, envelope: Envelope) -> Text {
 
         // The clock is read here, since the write may have waited behind others.
         now = paused?.at else Clock.now()
+        before = state.usage()
         state.apply(setup.facade, caller, write, now, min(cutoff, min(now, tx.now)))
+        if not setup.room.allows(write.action, before, state.usage()) {
+          fail error.new(507, "the memory that's left is kept for the wind alarm")
+        }
       }))
 
       status(setup.facade, write.target)
