@@ -261,6 +261,11 @@ pub fn Blind.lock(edit self, cleaner: Str, conditions: Conditions, now: Moment) 
   @place(cleaner, :cleaner, @position(conditions, now))
 }
 
+// When the first of its orders ends or has ended, if any has an end.
+pub fn Blind.first_end(self) -> Moment? {
+  @orders.filter_map((_, order) => if order.timing is some(:until(end)) { end } else { none }).min()
+}
+
 // Removes the orders that had ended by this time.
 pub fn Blind.forget_ended(edit self, cutoff: Moment) {
   claim every caller: Text {

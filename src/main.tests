@@ -1428,6 +1428,32 @@ test "a move that there's no room for changes nothing, until a withdrawal gives 
   })
 }
 
+test "orders give their room back when they end, even to another blind" {
+  with_little_memory(() => {
+    _ = send("ann", 1, "move east 20 30 for 600")
+    _ = fill_memory("move east 0 90 for 60")
+    expect send("bob", 1, "move west 70 0") == "err try_again"
+    move_clock(2m)
+    expect send("bob", 1, "move west 70 0") == by_bob
+    expect send("lobby", 0, "orders east").starts_with("ok count=1 height=20 slats=30 ")
+  })
+}
+
+test "a lock finds an ended order that polls still show, even if a move needs its room" {
+  with_little_memory(() => {
+    _ = send("bob", 1, "move east 70 0 for 60")
+    _ = fill_memory("move west 0 90")
+    set_disk_fault(:slow(2s))
+    post("carl", 3, "withdraw west")
+    post("carl", 2, "lock east")  // This will be stale by its turn, but stops the blind until then.
+    move_clock(2m)
+    post("ann", 1, "move west 20 30")
+    post("cleo", 1, "lock east")
+    scenarios.wait(20s)
+    expect send("lobby", 0, "poll east") == "ok height=70 slats=0 control=cleaner by=cleo"
+  })
+}
+
 test "moves that race for the last room leave enough for an alarm, and a lock on every blind" {
   with_little_memory(() => {
     replies = simulate(only: [], () => tasks.map_index(40, i => send("timer{i}", 1, "move * 0 90")))

@@ -17,13 +17,14 @@ import ./acting { Times }
 const new_windows = "*"
 
 // `cost` adds up the memory that the orders need, under "alarms" and "others".
-data BlindIndexes { cost: store.Index<Text> }
+data BlindIndexes { cost: store.Index<Text>, first_end: store.Index<Moment> }
 
 BlindIndexes is store.Indexes<Text, Blind> {
   fn add_keys(edit self, _name: Text, blind: Blind) {
     usage = room.usage_of(blind)
     if usage.alarms > 0 { @cost.add_amount("alarms", usage.alarms) }
     if usage.others > 0 { @cost.add_amount("others", usage.others) }
+    if blind.first_end() is some(end) { @first_end.add(end) }
   }
 }
 
@@ -163,6 +164,17 @@ pub fn State.usage(self) -> Usage {
     alarms: @blinds.sum_by(it => it.cost, "alarms"),
     others: @blinds.sum_by(it => it.cost, "others"),
   }
+}
+
+// Forgets the orders that had ended by the cutoff, on up to this many blinds. Returns whether there
+// were any.
+pub fn State.forget_ended(edit self, cutoff: Moment, max_blinds: Size = Size.largest()) -> Bool {
+  names = @blinds.all_by(it => it.first_end).through(cutoff).limit(max_blinds).keys()
+  for name in names {
+    _ = @blinds.update(name, blind => blind.forget_ended(cutoff))
+  }
+
+  not names.is_empty()
 }
 
 // The rows that an `alarm *` writes, which are all that any write to this site can.

@@ -85,8 +85,13 @@ fn carry_out(setup: Setup, envelope: Envelope) -> Text {
 
         // The clock is read here, since the write may have waited behind others.
         now = paused?.at else Clock.now()
+        ended_by = min(cutoff, min(now, tx.now))
         before = state.usage()
-        state.apply(setup.facade, caller, write, now, min(cutoff, min(now, tx.now)))
+        state.apply(setup.facade, caller, write, now, ended_by)
+        if setup.room.allows(write.action, before, state.usage()) { return }
+
+        // Orders that have ended give their room back, whichever blinds they're on.
+        _ = state.forget_ended(ended_by)
         if not setup.room.allows(write.action, before, state.usage()) {
           fail error.new(507, "the memory that's left is kept for the wind alarm")
         }
