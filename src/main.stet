@@ -7,6 +7,8 @@ import runtime
 import serving
 import system
 import tasks
+import server/config
+import server/rules
 import server/saved_state
 import ./callers
 import ./pause { Paused, Pauses }
@@ -16,8 +18,9 @@ import ./site
 import ./state { database }
 import ./talk { Setup }
 
-// Nothing changes the saved orders without going through the checks in `carry_out`.
-claim never uses saved_state.Database.change except [talk.carry_out]
+// Nothing changes the saved orders without going through the checks in `carry_out`, but for
+// forgetting those that have ended.
+claim never uses saved_state.Database.change except [talk.carry_out, make_room]
 
 data Options is cli.Cli {
   listen: net.Address,  // where callers send their datagrams
@@ -54,7 +57,27 @@ fn serve(socket: net.Socket, setup: Setup) -> Bool {
   tasks.is_canceled()
 }
 
+// Fails unless there's room for an alarm. The data may have been saved with more memory than this
+// run has, so ended orders are forgotten a few blinds at a time.
+fn make_room(room: Room) {
+  while not room.holds(database.state().usage()) {
+    was_any_ended = database.change(rules.no_caller(), (state, tx) => {
+      tx.allow_when_full()
+      state.forget_ended(min(Clock.now(), tx.now), max_blinds: 10)
+    })
+
+    if not was_any_ended {
+      megabytes = room.needed(database.state().usage()).ceil_div(1 << 20)
+      fail config.exit_error(
+        2,
+        "memory is too small for the wind alarm: this site and data need STET_MEMORY={megabytes}M",
+      )
+    }
+  }
+}
+
 fn serve_until_stopped(address: net.Address, setup: Setup) -> u8 {
+  make_room(setup.room)
   _serving = serving.begin()
   socket = net.listen_udp(address.host, address.port)
   Console.line("listening on {address}")
@@ -65,8 +88,8 @@ fn serve_until_stopped(address: net.Address, setup: Setup) -> u8 {
   1
 }
 
-// The exit code is 2 for a bad option or file, 3 if the data is in use, 4 if it's damaged, and 1
-// for any other failure.
+// The exit code is 2 for a bad option or file or too little memory, 3 if the data is in use, 4 if
+// it's damaged, and 1 for any other failure.
 fn main() -> u8 { run(runtime.read(:memory_limit) else system.no_limit) }
 
 fn run(memory_limit: Int) -> u8 {

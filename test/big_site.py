@@ -22,7 +22,7 @@ class Server:
 
     def __init__(self, memory=None, windows=5000, name_size=0):
         shutil.rmtree("data", ignore_errors=True)
-        self.environment = {**os.environ, "STET_MEMORY": memory} if memory else None
+        self.memory = memory
         self.numbers = dict.fromkeys(ROLES, 0)
         self.confirmed = f"ok blinds={windows} locked=0"
         site = {**SITE, "windows": {f"w{index}": SITE["windows"]["3-west"] for index in range(windows)}}
@@ -41,10 +41,16 @@ class Server:
             for name, role in ROLES.items():
                 file.write(f"{name.ljust(name_size, '.')} {role} token-of-the-caller-{name}\n")
 
-    def start(self):
+    def launch(self, stderr=None):
         arguments = ["--listen", f"127.0.0.1:{PORT}", "--site", "site.json", "--callers", "callers"]
-        self.process = subprocess.Popen([os.environ["PROGRAM"], *arguments], stdout=subprocess.PIPE, env=self.environment)
-        assert self.process.stdout.readline().startswith(b"listening"), "the server didn't start"
+        environment = {**os.environ, "STET_MEMORY": self.memory} if self.memory else None
+        self.process = subprocess.Popen(
+            [os.environ["PROGRAM"], *arguments], stdout=subprocess.PIPE, stderr=stderr, env=environment, text=True
+        )
+
+    def start(self):
+        self.launch()
+        assert self.process.stdout.readline().startswith("listening"), "the server didn't start"
 
     def kill(self):
         self.process.kill()

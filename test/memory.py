@@ -1,5 +1,9 @@
 #!/usr/bin/env python3
 """Runs the built server on 5,000 blinds with little memory."""
+import re
+import subprocess
+import time
+
 from big_site import SCHEDULES, Server
 
 RAISED = "ok height=100 slats=0 control=wind by=mast"
@@ -21,5 +25,36 @@ def schedules_leave_room_for_the_alarm(memory, least_moves):
         server.expect("mast", "alarm *", server.confirmed)
 
 
+def too_little_memory_is_refused_with_how_much_is_needed(moves, memory):
+    with Server() as server:
+        for schedule in SCHEDULES[:moves]:
+            server.expect(schedule, "move * 10 0", server.confirmed)
+        server.kill()
+        server.memory = memory
+        server.launch(stderr=subprocess.PIPE)
+        output, log = server.process.communicate(timeout=60)
+        assert server.process.returncode == 2 and output == "" and "memory is too small" in log, log
+
+        server.memory = re.search("need STET_MEMORY=([0-9]+M)", log)[1]
+        server.start()
+        server.expect_alarm_is_carried_out()
+
+
+def ended_orders_give_their_room_back_at_startup():
+    with Server() as server:
+        server.expect("timer", "move * 0 90", server.confirmed)
+        for schedule in SCHEDULES[:30]:
+            server.expect(schedule, "move * 10 0 for 15", server.confirmed)
+        server.kill()
+        time.sleep(16)
+        server.memory = "64M"
+        server.start()
+        server.expect_alarm_is_carried_out()
+        server.expect("lobby", "poll w4999", "ok height=0 slats=90 control=schedule by=timer")
+
+
 schedules_leave_room_for_the_alarm("64M", least_moves=5)
 schedules_leave_room_for_the_alarm("32M", least_moves=0)
+too_little_memory_is_refused_with_how_much_is_needed(moves=0, memory="24M")
+too_little_memory_is_refused_with_how_much_is_needed(moves=20, memory="64M")
+ended_orders_give_their_room_back_at_startup()
