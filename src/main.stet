@@ -4,6 +4,7 @@
 import cli
 import net
 import runtime
+import semaphore { Semaphore }
 import serving
 import system
 import tasks
@@ -16,7 +17,7 @@ import ./protocol
 import ./room { Room }
 import ./site
 import ./state { database }
-import ./talk { Setup }
+import ./talk { Saving, Setup }
 
 // Nothing changes the saved orders without going through the checks in `carry_out`, but for
 // forgetting those that have ended.
@@ -102,6 +103,8 @@ fn run(memory_limit: Int) -> u8 {
   with saved_state.Store = database.open_in(data, store_options), Pauses = Paused() {
     room = Room(memory_limit, facade, listed, database.state().row_names(facade))
     setup = Setup { facade, callers: listed, room }
-    database.upkeep().run(() => serve_until_stopped(options.listen, setup))
+    with Saving = Semaphore(setup.room.writes_at_once()) {
+      database.upkeep().run(() => serve_until_stopped(options.listen, setup))
+    }
   }
 }

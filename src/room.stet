@@ -16,6 +16,9 @@ const base_cost = 11 << 20
 const min_callers = 1_000
 const caller_cost = 1_000
 
+// One write can be saved at a time for each this much of the limit.
+const write_share = 4 << 20
+
 const name_byte_cost = 10
 const shape_cost = 100  // a desk or a building
 const sun_row_cost = 200
@@ -62,6 +65,9 @@ pub fn Room.new(limit: Int, facade: Site, listed: Callers, rows: [Text]) -> Room
     locks: facade.windows.size * order_cost(listed.longest_name(:cleaner)),
   }
 }
+
+// Each write that's being saved holds its own version of its rows, so the rest wait for their turn.
+pub fn Room.writes_at_once(self) -> Size { max(@limit / write_share, 1) }
 
 // The least memory limit for these orders. Alarms can use the room that's kept for one.
 pub fn Room.needed(self, usage: Usage) -> Int { @fixed + usage.others + max(usage.alarms, @alarm) }

@@ -1,8 +1,9 @@
 #!/usr/bin/env python3
-"""Runs the built server on 5,000 blinds with little memory."""
+"""Runs the built server with little memory, mostly on 5,000 blinds."""
 import re
 import subprocess
 import time
+from concurrent.futures import ThreadPoolExecutor
 
 from big_site import SCHEDULES, Server
 
@@ -53,8 +54,18 @@ def ended_orders_give_their_room_back_at_startup():
         server.expect("lobby", "poll w4999", "ok height=0 slats=90 control=schedule by=timer")
 
 
+def writes_that_arrive_together_leave_room_for_the_alarm():
+    with Server("16M", windows=10, name_size=255) as server, ThreadPoolExecutor(len(SCHEDULES)) as pool:
+        for _ in range(10):
+            moves = [pool.submit(server.expect, it, "move * 10 0", server.confirmed) for it in SCHEDULES]
+            server.expect_alarm_is_carried_out()
+            for move in moves:
+                move.result()
+
+
 schedules_leave_room_for_the_alarm("64M", least_moves=5)
 schedules_leave_room_for_the_alarm("32M", least_moves=0)
 too_little_memory_is_refused_with_how_much_is_needed(moves=0, memory="24M")
 too_little_memory_is_refused_with_how_much_is_needed(moves=20, memory="64M")
 ended_orders_give_their_room_back_at_startup()
+writes_that_arrive_together_leave_room_for_the_alarm()
