@@ -12,6 +12,7 @@ from concurrent.futures import ThreadPoolExecutor
 sys.path.append(str(pathlib.Path(__file__).resolve().parent.parent / "test"))
 from big_site import CLEANERS, SCHEDULES, STAFF, VANES, Server
 
+SIZES = ((100, 16), (500, 24), (1500, 32), (5000, 40), (5000, 64), (5000, 128), (5000, 256))
 TIMINGS = ("", "for 86400", "until 2099-01-01T00:00:00Z")
 
 
@@ -32,7 +33,7 @@ def expect_alarms_among_moves(server, timing):
 
 def check(seed):
     rng = random.Random(seed)
-    windows, megabytes = rng.choice(((100, 16), (500, 24), (1500, 32), (5000, 40), (5000, 64), (5000, 128)))
+    windows, megabytes = SIZES[seed % len(SIZES)]
     name_size, timing = rng.choice((0, 0, 40, 255)), rng.choice(TIMINGS)
     blinds = [f"w{index}" for index in range(windows)]
     print(f"seed {seed}: {windows} blinds, {megabytes} MB, names of {name_size}", flush=True)
@@ -60,5 +61,5 @@ def check(seed):
         server.expect_alarm_is_carried_out()
 
 
-for seed in sys.argv[1:] or range(12):
+for seed in sys.argv[1:] or range(14):
     check(int(seed))

@@ -1,9 +1,9 @@
 // How much memory the orders need, and whether there's room for more. A write on `*` rewrites every
 // row, so the server holds several versions of each order at once, along with their log lines.
 //
-// Each cost is an estimate of that peak in bytes. They were measured on the built server, with a
-// third or more to spare, and slow/any_memory.py tests them. They don't go by the memory that's in
-// use, so data that fitted once fits at every later start.
+// Each cost is an estimate of that peak in bytes. They were measured on the built server, with
+// some to spare, and slow/any_memory.py tests them. They don't go by the memory that's in use, so
+// data that fitted once fits at every later start.
 import ./blind { Blind }
 import ./callers { Callers }
 import ./protocol { Action }
