@@ -169,6 +169,18 @@ pub fn State.usage(self) -> Usage {
 // Forgets the orders that had ended by the cutoff, on up to this many blinds. Returns whether there
 // were any.
 pub fn State.forget_ended(edit self, cutoff: Moment, max_blinds: Size = Size.largest()) -> Bool {
+  spec before = old self
+  claim identical(@last_writes, before.last_writes)
+  claim every name: Text { (@blinds.row(name) is none) == (before.blinds.row(name) is none) }
+
+  // Making room costs nobody an order that still stands.
+  claim every name: Text, caller: Text { @blind(name).spares(before.blind(name), caller, cutoff) }
+  claim every name: Text, caller: Text {
+    if before.blind(name).is_held_by(caller) {
+      @blind(name).orders.get(caller) == before.blind(name).orders.get(caller)
+    }
+  }
+
   names = @blinds.all_by(it => it.first_end).through(cutoff).limit(max_blinds).keys()
   for name in names {
     _ = @blinds.update(name, blind => blind.forget_ended(cutoff))
