@@ -21,12 +21,16 @@ None.
 15. While a staff move controls a blind, the blind is never below its limit, and is no higher than the move or the limit needs. The limit is its window's `lowest`, or the automatic height if that's lower.
 16. A limit never changes the height that a standing move asked for.
 17. A lock that arrives with a bad number changes nothing that a poll shows.
+18. No confirmed move can keep the wind alarm from being carried out.
+19. The server always restarts on data that it wrote with the same site and memory, within the limit on callers that README.md gives.
 
 ## Other rules that a user would notice
 - A lock outranks the wind alarm, even in a storm, so a locked blind that's down stays down.
 - Staff outrank schedules.
 - Motors take no time, so a blind is at its new position at once.
 - An alarm that can't be saved gets `try_again`, like any write.
+- Memory goes by an estimate with some to spare, so a move can be refused while some is still free. Any other reason to refuse it comes first.
+- With little memory, fewer writes are saved at once, and the rest wait in the order that they came.
 - A caller's pace isn't limited, so any listed caller can delay the wind alarm.
 - A write's number can be at most 1,000 above its caller's last or 10^13, whichever is higher.
 - Removing a caller from the callers file doesn't end their orders. To clear them, list that name again with a new token, and send `withdraw *`. The name keeps its numbering, and a `stale` reply says which number to go above.

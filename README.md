@@ -78,7 +78,7 @@ The higher role controls a blind, and among equals the latest order. A caller ha
 | `too_far_ahead last=N` | The number is more than 1,000 above both N and 10^13 |
 | `full` | A blind already has 100 standing orders of that priority, and none is the caller's |
 | `in_the_past` | The TIME of a move or a poll isn't in the future, and nothing else refuses it |
-| `try_again` | Saving failed. The write may or may not stand, so send it again |
+| `try_again` | Saving failed, or memory has no room for the order. The write may or may not stand, so send it again |
 
 Tokens travel in the clear, so keep the server on a network that you trust.
 
@@ -98,6 +98,28 @@ Both are read at startup. **The callers file** has a line for each caller, with 
 - `buildings` are boxes on the ground, square to the facade and `distance` in front of it.
 - `sun` gives the sun's azimuth and elevation in degrees, by date and time **in UTC**. Each date and each time holds until the next, and the last holds round to the first. So give each date a row for sunset, with an elevation of 0 or less.
 
+## Memory
+The server's memory limit is `STET_MEMORY`, as in `STET_MEMORY=512M`, or else the container's or the machine's. **It keeps room for one `alarm *` and its `withdraw *`, whatever moves it has confirmed.**
+- A move gets `try_again`, and changes nothing, unless it leaves room for that alarm and for a lock on every blind. Ended and withdrawn orders give their room back, and a move that only replaces its caller's order needs no more.
+- Locks and further alarms use the room that moves have left, and get `try_again` when that's gone. Locks never take the first alarm's room.
+- If there's no room for an alarm with this site and data, the server exits with code 2, and says how much it needs. It always restarts on data that it wrote with the same site and memory, unless the callers file has grown and has over 1,000 callers.
+
+To have nothing refused for memory, add these up. They allow for the copies that a write on `*` makes.
+
+| For | Bytes |
+|-|-|
+| The server, with up to 1,000 callers | 12,600,000, and 1,000 for each further caller |
+| Each window, including any that has left the site file after a write | 5,000, and 10 for each byte of its name and of the longest cleaner's name |
+| Each desk or building | 100 |
+| Each row of the sun table | 200 |
+| Each standing order, on each blind that it's for | 900, and 10 for each byte of its caller's name |
+
+So the example runs in 16M, which is the least that can be set. With 5,000 windows and callers' names of up to 10 bytes:
+
+| `STET_MEMORY` | 32M | 64M | 128M | 256M | 512M | 2G |
+|-|-|-|-|-|-|-|
+| Moves on every blind | None, but it takes an alarm | 5 | 19 | 46 | 99 | All that `full` allows, with every lock and alarm too |
+
 ## What's proved
 These rules are proved for any given time. **Which time a request goes by is only tested.** Time stands still for a blind's polls while a cleaner's `lock` for it is being saved. It's proved that a lock doesn't stop time if its number is stale or too far ahead, though looking up the caller's last number for that is only tested.
 
@@ -113,7 +135,7 @@ These rules are proved for any given time. **Which time a request goes by is onl
 - A limit never changes the height that a standing move asked for. That `orders` shows that height, and reading `lowest` from the site file, are only tested.
 
 **Writes,** on one blind or on `*`
-- A write is accepted just when all of these hold. Saving it can still fail, and which reason a refusal gives is only tested.
+- A write is accepted just when all of these hold. Saving it can still fail or find no room in memory, and which reason a refusal gives is only tested.
   - Its number is new, and not too far ahead.
   - The caller's role allows it, and they don't have to withdraw their own lock or `alarm *` first.
   - Any end is in the future, and within the year 9999.
@@ -124,6 +146,11 @@ These rules are proved for any given time. **Which time a request goes by is onl
 - It would take 10^15 writes to use up a caller's numbers, and leave them none to withdraw by.
 - A lock, or a standing `alarm *`, holds a blind until its own caller withdraws it from there. A former wind caller can turn their alarm into a lock.
 - No saved change moves a blind that stays locked, changes an order that hasn't ended without a new write from that order's own caller, or takes a caller's number back. These, and the rule above, are also checked on every change as the server runs.
+
+**Memory,** going by the server's own estimates. That those are enough, and adding them up over the blinds, are only tested.
+- The rule that admits a write never lets the orders grow past what the server would start with.
+- If no alarm stands, that rule admits an `alarm *`, whatever moves and locks there are.
+- Making room removes or changes no order that's still standing.
 
 **Replies**
 - The only write that a request can make is its own, with the name and the role that were found for its token. It's confirmed only after the store has taken it. Parsing, and reading the callers file, are only tested.
@@ -148,11 +175,12 @@ The proofs take the store's word for how it keeps rows, and that it saves nothin
 - Dropping oversized datagrams, and keeping tokens out of the log and the saved data.
 - test/restarts.py changes the built server's files between runs, and gives it the callers through a pipe. It also runs timed moves and limits on the real clock, and opens data from before there were any.
 - test/load.py loads the built server, and slow/largest.sh does so with 5,000 blinds. slow/refused_locks.py sends it locks with bad numbers while it's busy.
+- test/memory.py, slow/ended_moves.py and slow/any_memory.py fill the built server's memory, and then need an answer to every write, an alarm that's carried out and a restart.
 
 ## How it's built
 - **blind.stet** settles one blind's orders, by the ranks in **priority.stet**, and **acting.stet** says what each caller may do to it.
 - **position.stet** has a blind's limit. It's applied whenever a position is worked out, and a move is saved as it was asked for.
-- **timing.stet** has an order's end or daily hours, and **terms.stet** works them out for a write. Nothing runs or is saved when an order ends or wakes. Each request judges the orders by its own time, and a blind's next move clears away those that have ended.
+- **timing.stet** has an order's end or daily hours, and **terms.stet** works them out for a write. Nothing runs or is saved when an order ends or wakes. Each request judges the orders by its own time, and those that have ended are cleared away by their blind's next move, or when their room is needed.
 - **sun.stet**, **rays.stet**, **shadow.stet** and **daylight.stet** go from the time to an automatic position, for the facade in **site.stet**. The lemmas for that geometry are in src/proofs/.
-- **state.stet** saves the orders and carries out writes, which **numbering.stet** keeps in order. **pause.stet** stops time for a blind while its lock is being saved.
+- **state.stet** saves the orders and carries out writes, which **numbering.stet** keeps in order. **pause.stet** stops time for a blind while its lock is being saved. **room.stet** says which writes there's memory for.
 - **main.stet** receives datagrams, and **talk.stet** answers them, with **protocol.stet** and **callers.stet**.
