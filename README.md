@@ -20,6 +20,9 @@ Orders are kept in the folder `data`, or the one that `--data` names. After the 
     ask 2 demo-token-for-mast withdraw '*'      # 2 ok blinds=9 locked=0
     ask 0 demo-token-for-lobby poll 2-east      # 0 ok height=40 slats=30 control=staff by=ann
 
+- **Stop the server before moving or replacing its data,** or a confirmed order can be lost.
+- **A crowded facade restarts slowly after a crash,** and no alarm is heard meanwhile. With 200 orders on each of 5,000 blinds, that can take from 20 seconds to over a minute.
+
 ## The protocol
 A request is one datagram of up to 1,024 bytes of UTF-8, `NUMBER TOKEN COMMAND …`, with a number below 2^63. The reply is `NUMBER ok …` or `NUMBER err REASON`. A datagram that doesn't begin with a number and a token of at least 16 bytes gets no reply. Nor does one that's too long or isn't UTF-8, and no part of it is carried out.
 
@@ -61,10 +64,10 @@ The higher role controls a blind, and among equals the latest order. A caller ha
 
 **Staff can't have a blind below its limit,** if the site file gives its window a `lowest`. The limit is `lowest`, or the automatic height at that moment if that's lower, so that nobody is left with sun on their desk. A lower `move` is still accepted, and stands, ranks and ends as usual. While it's in control, the blind is at the height asked for or the limit, whichever is higher, with the slats as asked. So with a `lowest` of 60, `move 3-west 0 90` gives a height of 16 at noon in February, and 60 at dusk, without another write.
 - The limit covers every move that was placed as staff, whatever its caller's role is now. If `lowest` is added, changed or taken out, standing moves follow that from the restart on.
-- Schedules aren't limited, so the facade still shuts at night.
+- Schedules aren't limited. But **a standing staff move outranks the night schedule, so it keeps a limited blind open all night,** even if it asked for 0. Give such moves an end, as `staff_seconds` does for those that have none.
 - A lock holds a blind where its limit had raised it to, and its reply has no `asked`. A limit never moves a blind that's locked, and stands still while a lock is being saved.
 
-**Only a withdrawal ends a lock.** If a cleaner's role is changed, their `move` or `alarm` for a blind that they've locked gets `not_allowed`, and so does one on `*` while that window is in the site file. Likewise, while a former wind caller's `alarm *` stands, their `move` can't replace a wind order of theirs. Either can still withdraw, and then order as their new role allows.
+**Only a withdrawal ends a lock.** If a cleaner's role is changed, their `move` or `alarm` for a blind that they've locked gets `not_allowed`, and so does one on `*` while that window is in the site file. Likewise, while a former wind caller's `alarm *` stands, their `move` can't replace a wind order of theirs. Either can still withdraw, and then order as their new role allows. **Withdrawing a lock also ends that caller's former alarm on that blind,** since the lock took its place, so the blind may come down in the wind.
 
 **`alarm *` stands until its caller's `withdraw *`.** Meanwhile it also covers any window that's added to the site file, is renamed or returns, as an ordinary wind order. If the caller withdraws from one blind, it stays withdrawn there. An alarm that was saved by a version without this rule covers only the blinds that it did then, until it's placed again with a new number. A schedule's `move *` covers only the windows that are there when it's placed.
 
@@ -88,6 +91,7 @@ Both are read at startup. **The callers file** has a line for each caller, with 
 - It also refuses if the file lists no callers, has a CR that no LF follows, or has a token with anything but printable ASCII. The message gives what's wrong and any line's number, and never a token.
 - **A file that's cut short can't always be told from a whole one.** The callers after the cut aren't heard, and nor is one whose token is cut after its 16th byte. So after copying the file, try the last line's token.
 - A token may be given as `sha256:` and its hash in hex, even one that isn't printable ASCII. **A hash can't be measured,** so it's always accepted, and if its token is too short or too long, has a space in it or isn't UTF-8, that caller is never heard. Try such a token once.
+- **A renamed caller is a new one,** even with the same token, and can't withdraw the old name's orders. Their `withdraw` says `ok`, and leaves those standing. So withdraw before renaming, or list the old name again to do so.
 
 **The site file** is JSON, as in example/site.json. Lengths are whole millimeters. Every `left` is measured along the facade from one point of your choosing, to the right as you look out.
 - `facing` is the way that the windows look, in degrees clockwise from north.
@@ -96,7 +100,7 @@ Both are read at startup. **The callers file** has a line for each caller, with 
 - **Don't rename a window while it's locked.** A window is known by its name alone, so the renamed one is new and has no lock, and its blind can move with a cleaner at it.
 - `staff_seconds` is optional, and from 1 to 31536000, or the server exits with code 2. A staff `move` with no timing is taken as `for` that long. It doesn't cap a timing that's given, or change orders already placed.
 - `buildings` are boxes on the ground, square to the facade and `distance` in front of it.
-- `sun` gives the sun's azimuth and elevation in degrees, by date and time **in UTC**. Each date and each time holds until the next, and the last holds round to the first. So give each date a row for sunset, with an elevation of 0 or less.
+- `sun` gives the sun's azimuth and elevation in degrees, by date and time **in UTC**. Each date and each time holds until the next, and the last holds round to the first. So **each date needs a row for sunset,** with an elevation of 0 or less, or its last sun keeps blinds down all night. The server doesn't warn of that.
 
 ## Memory
 The server's memory limit is `STET_MEMORY`, as in `STET_MEMORY=512M`, or else the container's or the machine's. **It keeps room for one `alarm *` and its `withdraw *`, whatever moves it has confirmed.**

@@ -23,7 +23,7 @@ The spec doesn't settle these, so the review left them unchanged. The owner has 
 ## 2027-01-07: a second review, after timed moves and `lowest`
 **Tried on the built server:** 16,000 random writes against a separate model, with timings, limits, kills, and changing roles and windows, and all agreed; the edges of times, timings and numbers; odd callers files and site files; data that's cut short, linked, or replaced while in use; 1,000 desks with 20,000 buildings; 5,000 blinds with 200 orders each; and repeated locks among other callers' writes. A clock that's set back was tried only by the project's own test.
 
-### Bugs
+### Bugs, since fixed
 1. **Locks that are refused as `stale` keep an ended order in control, and stop the sun for their blind.** It takes a busy server, and lasted as long as the traffic did.
    - **Input:** the site has 5,000 copies of the example's `3-west`, named `w0` to `w4999`, with `"lowest": 60`. Twenty schedules each send `move * 70 0`. Cleo sends `1 lock w0` and `2 withdraw w0`, and Ann sends `move w0 80 90 for 2`. Then, for 30 s, six of the schedules repeat their move with a new number as soon as it's confirmed, while Cleo's old `1 lock w0` is sent again every 0.2 s. That datagram's answer is `err stale last=2`.
    - **Right answer:** from Ann's end on, `poll w0` gives `height=70 slats=0 control=schedule`, by rule 12. Its exception is for a lock that's being saved, and this one never can be. README.md said that a stale write "changes nothing, so it can't move an end".
@@ -32,6 +32,7 @@ The spec doesn't settle these, so the review left them unchanged. The owner has 
    - The order ended on time without the stale locks, and with only two schedules busy, or none.
 
 ### For the owner to decide
+The owner has since decided these, and NOTES.md and README.md have today's rules.
 - **A forgotten staff move leaves a limited blind open all night.** With a `lowest` of 60, Ann's standing move to height 0 outranks the schedule's `move * 0 90 daily 19:00 07:00`. A poll for 23:00 gave `height=60 … asked=0`, though both asked for 0. That follows the rules, but the facade doesn't "still shut at night" there. `staff_seconds` helps only for moves with no timing.
 - **A former wind caller's lock uses up their alarm.** Mast sent `alarm *`, became a cleaner, and locked and withdrew from `1-east`. It fell to Ann's height of 0 while the alarm still held the others. The alternative is to have that withdrawal end only the lock.
 - **Replacing the data folder under a running server can lose a confirmed lock.** Just after a write, the folder was swapped for a copy. A lock sent at once got `ok`, nothing was logged, and it was gone after a restart. With a wait of 0.3 s or more it got `try_again`. So stop the server before moving its data.
@@ -41,7 +42,7 @@ The spec doesn't settle these, so the review left them unchanged. The owner has 
 ## 2027-01-07: a third review, where the second didn't look
 **Tried on the built server:** memory limits from 32 to 512 MB; a limit on file size that's then lifted; 60 kills and stops while nine callers locked, moved and alarmed at once, which lost none of 34,000 confirmed writes and moved no locked blind; 2,000 writes on `*` in a row, watching memory and disk; each data file missing or empty, a copy made while running, and a data folder that holds other files; data from two earlier versions, and going back to them; a process that's suspended past an order's end; IPv6, a port in use and callers who vanish; leap seconds and times before 1970; hashes, repeated tokens and invisible characters in the callers file; the slats at each whole elevation up to 59; and an open-plan floor facing a city, through the year. The code hasn't changed since the second review, so its bug is still open.
 
-### Bugs
+### Bugs, since fixed
 1. **With little memory, staff orders shut out the wind alarm, even after they've ended.** It takes a very crowded facade in a small container.
    - **Input:** set `STET_MEMORY=64M`, on 5,000 copies of the example's `3-west`, named `w0` to `w4999`. Timer sends `1 move * 0 90`. Staff callers then take turns to send `move wN 10 0 until T` for every blind, with one T about five minutes ahead, until one gets `try_again`. That was the 64th. After T, `orders w0` gives `count=1`. Mast then sends `1 alarm *`.
    - **Right answer:** `ok blinds=5000 locked=0`, with every blind up. README.md says that an ended order is gone, as if withdrawn, so only Timer's is left. Even an alarm that can't be saved should get `try_again`, by NOTES.md.
@@ -53,6 +54,7 @@ The spec doesn't settle these, so the review left them unchanged. The owner has 
    - **What it did:** `slats=41`. With the sun straight in front, 29 of the whole elevations from 1 to 44 gave one degree too many.
 
 ### For the owner to decide
+The owner has since decided these, and NOTES.md and README.md have today's rules.
 - **A renamed caller's withdrawal says `ok`, and ends nothing.** Mast sent `alarm *`, and was then listed as `roof` with the same token. Its `withdraw *` gave `ok blinds=9 locked=0`, the usual reply, while polls still gave `control=wind by=mast`. Changing `cleo` to `Cleo` likewise left her lock, which kept that blind down under an alarm. That follows NOTES.md on removed callers, but README.md warns only against renaming a window.
 - **Three kinds of damage to the callers file still start a server that won't hear the wind sensor.** Mast got `bad_token` when the file was cut off 17 bytes into its token, when a no-break space followed the token, and when the example's lines ended in CR alone, which leaves no callers at all. Only the second was logged. The alternative is to refuse a file that has no callers, no final line break or such a space.
 - **A date with no sunset row keeps its blinds down all night,** as README.md warns, and nothing is logged. Without the example's `17:00` row for `02-01`, `3-west` polled as `height=1 slats=70 control=auto` for 23:00 and 06:30. The alternative is a warning at startup.
