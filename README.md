@@ -151,9 +151,9 @@ These rules are proved for any given time. **Which time a request goes by is onl
 - A lock, or a standing `alarm *`, holds a blind until its own caller withdraws it from there. A former wind caller can turn their alarm into a lock.
 - No saved change moves a blind that stays locked, changes an order that hasn't ended without a new write from that order's own caller, or takes a caller's number back. These, and the rule above, are also checked on every change as the server runs.
 
-**Memory,** going by the server's own estimates. That those are enough, and adding them up over the blinds, are only tested.
+**Memory,** going by the server's own estimates. That those are enough, adding them up over the blinds, and that every write goes by the rule below are only tested.
 - The rule that admits a write never lets the orders grow past what the server would start with.
-- If no alarm stands, that rule admits an `alarm *`, whatever moves and locks there are.
+- If no alarm stands, that rule admits alarms up to the room that's kept for one `alarm *`, whatever moves and locks there are.
 - Making room removes or changes no order that's still standing.
 
 **Replies**

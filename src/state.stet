@@ -16,7 +16,8 @@ import ./acting { Times }
 // No window can have this name.
 const new_windows = "*"
 
-// `cost` adds up the memory that the orders need, under "alarms" and "others".
+// `cost` adds up the memory that the orders need, under "alarms" and "others". `first_end` finds
+// the blinds that have an order to forget.
 data BlindIndexes { cost: store.Index<Text>, first_end: store.Index<Moment> }
 
 BlindIndexes is store.Indexes<Text, Blind> {
@@ -171,7 +172,9 @@ pub fn State.usage(self) -> Usage {
 pub fn State.forget_ended(edit self, cutoff: Moment, max_blinds: Size = Size.largest()) -> Bool {
   spec before = old self
   claim identical(@last_writes, before.last_writes)
-  claim every name: Text { (@blinds.row(name) is none) == (before.blinds.row(name) is none) }
+  claim every name: Text {
+    (@blinds.row(name) is none) == (before.blinds.row(name) is none)
+  }
 
   // Making room costs nobody an order that still stands.
   claim every name: Text, caller: Text { @blind(name).spares(before.blind(name), caller, cutoff) }
