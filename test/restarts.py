@@ -3,91 +3,73 @@
 
 The callers file always comes through a pipe, which can be read only once.
 """
-import datetime
 import hashlib
-import json
-import os
 import pathlib
 import shutil
-import socket
-import subprocess
 import time
 
-PORT = int(os.environ["PORT"])
-HERE = pathlib.Path(__file__).resolve().parent
-EXAMPLE = HERE.parent / "example"
-SITE = json.loads((EXAMPLE / "site.json").read_text())
+from server import EXAMPLE, EXAMPLE_SITE, RAISED, Server, end_of
+
 CALLERS = (EXAMPLE / "callers").read_text()
-RAISED = "ok height=100 slats=0 control=wind by=mast"
+WINDOWS = EXAMPLE_SITE["windows"]
+SUN = EXAMPLE_SITE["sun"]
 LOCKED = "ok height=0 slats=90 control=cleaner by=cleo"
 ANN = "height=40 slats=30 control=staff by=ann until=2099-02-10T12:00:00Z"
 NIGHT = "height=0 slats=90 control=schedule by=timer daily=19:00-07:00"
 NOON = "2098-02-10T12:00:00Z"
 DUSK = "2098-02-10T19:00:00Z"
 
-server = None
+server = Server(EXAMPLE_SITE, CALLERS, pipes_callers=True)
 
 
-def stop():
-    if server:
-        server.kill()
-        server.wait()
+def restart(callers=CALLERS, **site_changes):
+    server.callers, server.site = callers, {**EXAMPLE_SITE, **site_changes}
+    server.start()
 
 
-def launch(callers, new_floors, stderr=None, windows=SITE["windows"], **settings):
-    global server
-    stop()
-    added = {f"{floor}-west": SITE["windows"]["3-west"] for floor in new_floors}
-    pathlib.Path("site.json").write_text(json.dumps({**SITE, **settings, "windows": {**windows, **added}}))
-    pipe, writer = os.pipe()
-    with open(writer, "w", encoding="utf-8") as file:
-        file.write(callers)
-
-    arguments = ["--listen", f"127.0.0.1:{PORT}", "--site", "site.json", "--callers", f"/dev/fd/{pipe}"]
-    server = subprocess.Popen(
-        [os.environ["PROGRAM"], *arguments], pass_fds=[pipe], stdout=subprocess.PIPE, stderr=stderr, text=True
-    )
-    os.close(pipe)
+def expect_refused_restart(reason, callers=CALLERS, **site_changes):
+    server.callers, server.site = callers, {**EXAMPLE_SITE, **site_changes}
+    return server.expect_refused_start(reason)
 
 
-def restart(callers=CALLERS, new_floors=(4, 5, 6), **settings):
-    launch(callers, new_floors, **settings)
-    assert server.stdout.readline().startswith("listening"), "the server didn't start"
+def with_floors(*floors):
+    return {**WINDOWS, **{f"{floor}-west": WINDOWS["3-west"] for floor in floors}}
 
 
-def ask(token, number, request):
-    with socket.socket(type=socket.SOCK_DGRAM) as client:
-        client.settimeout(60)
-        client.sendto(f"{number} {token} {request}".encode(), ("127.0.0.1", PORT))
-        return client.recv(2048).decode().removeprefix(f"{number} ").rstrip("\n")
+def with_hall(**settings):
+    """Limits 3-west to 60, and adds a window that has no desks."""
+    west = WINDOWS["3-west"]
+    return {**WINDOWS, "3-west": {**west, "lowest": 60}, "hall": {**west, "desks": [], **settings}}
 
 
 def expect(caller, number, request, expected):
-    reply = ask(f"demo-token-for-{caller}", number, request)
-    assert reply == expected, f"{caller}'s {request} gave {reply}"
+    server.expect(caller, request, expected, number)
+
+
+def expect_poll(at, expected):
+    expect("lobby", 0, f"poll 3-west {at}", expected)
 
 
 def expect_automatic(blind):
-    reply = ask("demo-token-for-lobby", 0, f"poll {blind}")
+    reply = server.ask("lobby", f"poll {blind}", 0)
     assert reply.endswith(" control=auto"), f"poll {blind} gave {reply}"
 
 
 def an_alarm_covers_new_windows_until_withdrawn():
-    restart(new_floors=[])
     expect("mast", 1, "alarm *", "ok blinds=9 locked=0")
-    restart(new_floors=[4])
+    restart(windows=with_floors(4))
     expect("lobby", 0, "poll 4-west", RAISED)
     expect("ann", 1, "move 4-west 0 90", RAISED)
     expect("mast", 2, "withdraw *", "ok blinds=10 locked=0")
     expect("lobby", 0, "poll 4-west", "ok height=0 slats=90 control=staff by=ann")
-    restart(new_floors=[4, 5])
+    restart(windows=with_floors(4, 5))
     expect_automatic("5-west")
 
 
 def a_withdrawal_from_one_blind_lasts():
     expect("mast", 3, "alarm *", "ok blinds=11 locked=0")
-    ask("demo-token-for-mast", 4, "withdraw 1-east")
-    restart()
+    server.ask("mast", "withdraw 1-east", 4)
+    restart(windows=with_floors(4, 5, 6))
     expect_automatic("1-east")
     expect("lobby", 0, "poll 6-west", RAISED)
 
@@ -95,20 +77,20 @@ def a_withdrawal_from_one_blind_lasts():
 def a_returning_window_is_raised_unless_locked():
     expect("mast", 5, "withdraw *", "ok blinds=12 locked=0")
     expect("cleo", 1, "lock 4-west", LOCKED)
-    restart(new_floors=[6])
+    restart(windows=with_floors(6))
     expect("mast", 6, "alarm *", "ok blinds=10 locked=0")
-    restart()
+    restart(windows=with_floors(4, 5, 6))
     expect("lobby", 0, "poll 5-west", RAISED)
     expect("lobby", 0, "poll 4-west", LOCKED)
     expect("lobby", 0, "poll *", "ok blinds=12 locked=1")
 
 
 def only_a_withdrawal_ends_a_lock():
-    restart(CALLERS.replace("cleo  4", "cleo 2"))
+    restart(CALLERS.replace("cleo  4", "cleo 2"), windows=with_floors(4, 5, 6))
     expect("cleo", 2, "move 4-west 50 0", "err not_allowed")
     expect("lobby", 0, "poll 4-west", LOCKED)
     expect("cleo", 3, "move 1-west 50 0", RAISED)
-    restart(CALLERS.replace("cleo  4", "cleo 1"))
+    restart(CALLERS.replace("cleo  4", "cleo 1"), windows=with_floors(4, 5, 6))
     expect("cleo", 4, "move * 50 0", "err not_allowed")
     expect("lobby", 0, "poll *", "ok blinds=12 locked=1")
     expect("cleo", 5, "withdraw 4-west", RAISED)
@@ -117,21 +99,15 @@ def only_a_withdrawal_ends_a_lock():
 
 def every_listed_caller_can_be_heard():
     for line in ("roof 3 exactly15bytes_", "key:roof 3 a-long-enough-token", "cleo 40 a-long-enough-token"):
-        launch(f"{CALLERS}{line}\n", (4, 5, 6), stderr=subprocess.PIPE)
-        output, log = server.communicate(timeout=60)
-        assert server.returncode == 2 and output == "", f"the server didn't refuse {line}"
-        assert "line 8 " in log and line.split()[2] not in log and "demo-token" not in log, log
+        log = expect_refused_restart("line 8 ", f"{CALLERS}{line}\n")
+        assert line.split()[2] not in log, log
 
-    restart(f"{CALLERS}roof 3 exactly16bytes__\n")
-    assert ask("exactly16bytes__", 0, "poll *") == "ok blinds=12 locked=0"
-
-
-def expect_poll(at, expected):
-    expect("lobby", 0, f"poll 3-west {at}", expected)
+    restart(f"{CALLERS}roof 3 exactly16bytes__\n", windows=with_floors(4, 5, 6))
+    assert server.ask_with_token("exactly16bytes__", 0, "poll *") == "ok blinds=12 locked=0"
 
 
 def a_move_ends_at_its_time():
-    restart(new_floors=[])
+    restart()
     expect("mast", 7, "withdraw *", "ok blinds=9 locked=0")
     expect("cleo", 7, "withdraw *", "ok blinds=9 locked=0")
     expect("lobby", 0, "orders 3-west", "ok count=0")
@@ -158,10 +134,10 @@ def orders_shows_what_is_waiting():
 
 
 def a_move_ends_while_the_server_is_down():
-    assert " by=bob until=" in ask("demo-token-for-bob", 2, "move 3-west 10 10 for 2")
-    stop()
+    assert " by=bob until=" in server.ask("bob", "move 3-west 10 10 for 2", 2)
+    server.kill()
     time.sleep(4)
-    restart(new_floors=[])
+    restart()
     expect_poll("", f"ok {ANN}")
     expect("bob", 2, "move 3-west 10 10 for 2", f"ok {ANN}")
     expect("lobby", 0, "orders 3-west", f"ok count=2 {ANN}")
@@ -169,7 +145,7 @@ def a_move_ends_while_the_server_is_down():
 
 def a_lock_outlasts_the_move_under_it():
     locked = "ok height=20 slats=20 control=cleaner by=cleo"
-    ask("demo-token-for-bob", 3, "move 3-west 20 20 for 3")
+    server.ask("bob", "move 3-west 20 20 for 3", 3)
     expect("cleo", 8, "lock 3-west", locked)
     time.sleep(5)
     expect_poll("", locked)
@@ -204,23 +180,17 @@ def a_bad_timing_changes_nothing():
 def staff_seconds_times_only_new_moves():
     untimed = "ok height=50 slats=0 control=staff by=bob"
     expect("bob", 4, "move 1-east 50 0", untimed)
-    restart(new_floors=[], staff_seconds=2)
+    restart(staff_seconds=2)
     sent = time.time()
-    words, until = ask("demo-token-for-bob", 5, "move 3-west 50 0").split(" until=")
-    end = datetime.datetime.strptime(until, "%Y-%m-%dT%H:%M:%S%z").timestamp()
-    assert words == untimed and sent + 2 <= end < time.time() + 3, f"{words} until {until}"
+    reply = server.ask("bob", "move 3-west 50 0", 5)
+    assert reply.startswith(f"{untimed} until=") and sent + 2 <= end_of(reply) < time.time() + 3, reply
     time.sleep(4)
     expect_poll("", f"ok {ANN}")
     expect("lobby", 0, "poll 1-east", untimed)
 
 
-def limited_windows(**hall):
-    west = SITE["windows"]["3-west"]
-    return {**SITE["windows"], "3-west": {**west, "lowest": 60}, "hall": {**west, "desks": [], **hall}}
-
-
 def a_limit_covers_standing_moves():
-    restart(new_floors=[], windows=limited_windows(lowest=60))
+    restart(windows=with_hall(lowest=60))
     expect_poll(DUSK, "ok height=60 slats=30 control=staff by=ann until=2099-02-10T12:00:00Z asked=40")
     expect_poll(NOON, f"ok {ANN}")
     expect("lobby", 0, "orders 3-west", f"ok count=2 {ANN}")
@@ -228,7 +198,7 @@ def a_limit_covers_standing_moves():
 
 
 def a_limit_follows_the_sun():
-    ask("demo-token-for-bob", 6, "move 3-west 0 90")
+    server.ask("bob", "move 3-west 0 90", 6)
     expect_poll(NOON, "ok height=16 slats=90 control=staff by=bob asked=0")
     expect_poll(DUSK, "ok height=60 slats=90 control=staff by=bob asked=0")
     expect("lobby", 0, f"sun 3-west {NOON}", "ok reach=5990 height=16 slats=40")
@@ -256,20 +226,17 @@ def a_raised_move_comes_back_after_an_alarm():
 
 
 def a_standing_move_follows_a_new_lowest():
-    restart(CALLERS.replace("ann   2", "ann 1"), new_floors=[], windows=limited_windows(lowest=100))
+    restart(CALLERS.replace("ann   2", "ann 1"), windows=with_hall(lowest=100))
     expect("lobby", 0, "poll hall", "ok height=100 slats=45 control=staff by=ann asked=20")
-    restart(new_floors=[], windows=limited_windows())
+    restart(windows=with_hall())
     expect("lobby", 0, "poll hall", "ok height=20 slats=45 control=staff by=ann")
 
 
 def lowest_is_from_0_to_100():
     for lowest in (-1, 101, 50.5, "60", None):
-        launch(CALLERS, [], stderr=subprocess.PIPE, windows=limited_windows(lowest=lowest))
-        output, log = server.communicate(timeout=60)
-        assert server.returncode == 2 and output == "", f"the server didn't refuse {lowest}"
-        assert "lowest" in log, log
+        expect_refused_restart("lowest", windows=with_hall(lowest=lowest))
 
-    restart(new_floors=[], windows=limited_windows(lowest=0))
+    restart(windows=with_hall(lowest=0))
     expect("ann", 7, "move hall 0 90", "ok height=0 slats=90 control=staff by=ann")
 
 
@@ -281,8 +248,8 @@ def the_slats_tilt_the_least_whole_degree():
         (180, 44, "reach=2900 height=42 slats=2"),
         (184, 25, "reach=5990 height=16 slats=40"),
     ):
-        day = {**SITE["sun"]["02-01"], "12:00": {"azimuth": azimuth, "elevation": elevation}}
-        restart(new_floors=[], windows=limited_windows(lowest=0), sun={**SITE["sun"], "02-01": day})
+        day = {**SUN["02-01"], "12:00": {"azimuth": azimuth, "elevation": elevation}}
+        restart(windows=with_hall(lowest=0), sun={**SUN, "02-01": day})
         expect("lobby", 0, f"sun 3-west {NOON}", f"ok {words}")
 
 
@@ -295,10 +262,7 @@ def a_callers_file_that_only_looks_right_is_refused():
         (CALLERS.replace("\n", "\r"), "line 1 "),
         (CALLERS.splitlines(keepends=True)[0], "no callers"),
     ):
-        launch(callers, [], stderr=subprocess.PIPE, windows=limited_windows(lowest=0))
-        output, log = server.communicate(timeout=60)
-        assert server.returncode == 2 and output == "", f"the server didn't refuse {callers!r}"
-        assert reason in log and "demo-token" not in log, log
+        expect_refused_restart(reason, callers)
 
 
 def an_unusual_callers_file_is_heard():
@@ -309,14 +273,14 @@ def an_unusual_callers_file_is_heard():
         f"{CALLERS}# café\n",
         f"{CALLERS}zoë 2 sha256:{hashlib.sha256(token.encode()).hexdigest()}\n",
     ):
-        restart(callers, new_floors=[], windows=limited_windows(lowest=0))
+        restart(callers, windows=with_hall(lowest=0))
         expect("mast", 0, "poll *", "ok blinds=10 locked=0")
 
-    assert ask(token, 0, "poll *") == "ok blinds=10 locked=0"
+    assert server.ask_with_token(token, 0, "poll *") == "ok blinds=10 locked=0"
 
 
 def a_lock_with_a_bad_number_is_refused():
-    restart(new_floors=[], windows=limited_windows(lowest=0))
+    restart(windows=with_hall(lowest=0))
     by_ann = "ok height=0 slats=90 control=staff by=ann"
     expect("cleo", 1, "lock hall", "err stale last=9")
     expect("cleo", 99999999999999999, "lock hall", "err too_far_ahead last=9")
@@ -328,17 +292,17 @@ def a_lock_with_a_bad_number_is_refused():
 
 def data_from_before_timed_moves_opens_untimed():
     # The last version without them saved this: Ann's move, Cleo's lock and Mast's alarm on 2-east.
-    stop()
+    server.kill()
     shutil.rmtree("data")
-    shutil.unpack_archive(HERE / "untimed-data.zip", "data")
-    restart(staff_seconds=2)
+    shutil.unpack_archive(pathlib.Path(__file__).with_name("untimed-data.zip"), "data")
+    restart(windows=with_floors(4, 5, 6), staff_seconds=2)
     expect("ann", 1, "move 2-east 40 30", "ok height=40 slats=30 control=cleaner by=cleo")
     expect("cleo", 2, "withdraw 2-east", RAISED)
     expect("mast", 2, "withdraw 2-east", "ok height=40 slats=30 control=staff by=ann")
 
 
 # These run in order, and all but the last share one data folder.
-try:
+with server:
     an_alarm_covers_new_windows_until_withdrawn()
     a_withdrawal_from_one_blind_lasts()
     a_returning_window_is_raised_unless_locked()
@@ -364,5 +328,3 @@ try:
     an_unusual_callers_file_is_heard()
     a_lock_with_a_bad_number_is_refused()
     data_from_before_timed_moves_opens_untimed()
-finally:
-    stop()
