@@ -14,10 +14,12 @@ CALLERS = (EXAMPLE / "callers").read_text()
 WINDOWS = EXAMPLE_SITE["windows"]
 SUN = EXAMPLE_SITE["sun"]
 LOCKED = "ok height=0 slats=90 control=cleaner by=cleo"
+SHUT_BY_ANN = "ok height=0 slats=90 control=staff by=ann"
 ANN = "height=40 slats=30 control=staff by=ann until=2099-02-10T12:00:00Z"
 NIGHT = "height=0 slats=90 control=schedule by=timer daily=19:00-07:00"
 NOON = "2098-02-10T12:00:00Z"
 DUSK = "2098-02-10T19:00:00Z"
+LATE = "2098-02-10T23:00:00Z"
 
 server = Server(EXAMPLE_SITE, CALLERS, pipes_callers=True)
 
@@ -61,7 +63,7 @@ def an_alarm_covers_new_windows_until_withdrawn():
     expect("lobby", 0, "poll 4-west", RAISED)
     expect("ann", 1, "move 4-west 0 90", RAISED)
     expect("mast", 2, "withdraw *", "ok blinds=10 locked=0")
-    expect("lobby", 0, "poll 4-west", "ok height=0 slats=90 control=staff by=ann")
+    expect("lobby", 0, "poll 4-west", SHUT_BY_ANN)
     restart(windows=with_floors(4, 5))
     expect_automatic("5-west")
 
@@ -237,7 +239,7 @@ def lowest_is_from_0_to_100():
         expect_refused_restart("lowest", windows=with_hall(lowest=lowest))
 
     restart(windows=with_hall(lowest=0))
-    expect("ann", 7, "move hall 0 90", "ok height=0 slats=90 control=staff by=ann")
+    expect("ann", 7, "move hall 0 90", SHUT_BY_ANN)
 
 
 def the_slats_tilt_the_least_whole_degree():
@@ -281,13 +283,65 @@ def an_unusual_callers_file_is_heard():
 
 def a_lock_with_a_bad_number_is_refused():
     restart(windows=with_hall(lowest=0))
-    by_ann = "ok height=0 slats=90 control=staff by=ann"
     expect("cleo", 1, "lock hall", "err stale last=9")
     expect("cleo", 99999999999999999, "lock hall", "err too_far_ahead last=9")
-    expect("lobby", 0, "poll hall", by_ann)
+    expect("lobby", 0, "poll hall", SHUT_BY_ANN)
     for _ in range(2):
         expect("cleo", 10, "lock hall", LOCKED)
-    expect("cleo", 11, "withdraw hall", by_ann)
+    expect("cleo", 11, "withdraw hall", SHUT_BY_ANN)
+
+
+def a_staff_move_outranks_the_night_schedule():
+    expect_poll(LATE, "ok height=60 slats=90 control=staff by=bob asked=0")
+    expect("lobby", 0, f"poll 2-west {LATE}", f"ok {NIGHT}")
+
+
+def only_sun_takes_a_short_offset():
+    for at in ("2098-02-10T13:00:00+01", "2020-02-10T13:00:00+0100"):
+        expect("lobby", 0, f"sun 3-west {at}", "ok reach=5990 height=16 slats=40")
+    expect_poll("2098-02-10T13:00:00+01", "err bad_request")
+
+
+def a_write_is_refused_for_its_number_then_its_blind_then_its_role():
+    expect("cleo", 11, "lock nowhere", "err stale last=11")
+    expect("cleo", 12, "lock nowhere", "err no_such_blind")
+    expect("ann", 7, "lock hall", "err stale last=7")
+    expect("ann", 8, "lock nowhere", "err no_such_blind")
+    expect("ann", 8, "lock hall", "err not_allowed")
+
+
+def a_renamed_caller_is_a_new_one():
+    expect("cleo", 12, "lock hall", LOCKED)
+    restart(CALLERS.replace("cleo  4", "clea 4"), windows=with_hall(lowest=0))
+    expect("cleo", 1, "withdraw hall", LOCKED)
+    restart(windows=with_hall(lowest=0))
+    expect("cleo", 13, "withdraw hall", SHUT_BY_ANN)
+
+
+def a_lock_takes_the_place_of_its_callers_alarm():
+    expect("mast", 12, "alarm *", "ok blinds=10 locked=0")
+    restart(CALLERS.replace("mast  3", "mast 4"), windows=with_hall(lowest=0))
+    expect("mast", 13, "lock hall", "ok height=100 slats=0 control=cleaner by=mast")
+    expect("mast", 14, "withdraw hall", SHUT_BY_ANN)
+    expect("lobby", 0, "poll 1-east", RAISED)
+    restart(windows=with_hall(lowest=0))
+    expect("mast", 15, "withdraw *", "ok blinds=10 locked=0")
+
+
+def a_date_with_no_sunset_keeps_its_last_sun():
+    expect("lobby", 0, f"sun 3-west {LATE}", "ok reach=0 height=100 slats=0")
+    day = {at: direction for at, direction in SUN["02-01"].items() if at != "17:00"}
+    restart(windows=with_hall(lowest=0), sun={**SUN, "02-01": day})
+    expect("lobby", 0, f"sun 3-west {LATE}", "ok reach=6000 height=1 slats=70")
+    restart(windows=with_hall(lowest=0))
+
+
+def data_that_is_in_use_or_missing_is_refused():
+    port = server.port + 1
+    Server(server.site, CALLERS, port=port).expect_refused_start(exit_code=3)
+    Server(server.site, CALLERS, port=port, data="missing", environment={"DATA_THERE": "1"}).expect_refused_start()
+    assert not pathlib.Path("missing").exists(), "the server made the folder"
+    expect("lobby", 0, "poll hall", SHUT_BY_ANN)
 
 
 def data_from_before_timed_moves_opens_untimed():
@@ -327,4 +381,11 @@ with server:
     a_callers_file_that_only_looks_right_is_refused()
     an_unusual_callers_file_is_heard()
     a_lock_with_a_bad_number_is_refused()
+    a_staff_move_outranks_the_night_schedule()
+    only_sun_takes_a_short_offset()
+    a_write_is_refused_for_its_number_then_its_blind_then_its_role()
+    a_renamed_caller_is_a_new_one()
+    a_lock_takes_the_place_of_its_callers_alarm()
+    a_date_with_no_sunset_keeps_its_last_sun()
+    data_that_is_in_use_or_missing_is_refused()
     data_from_before_timed_moves_opens_untimed()
