@@ -10,7 +10,7 @@ import sys
 from concurrent.futures import ThreadPoolExecutor
 
 sys.path.append(str(pathlib.Path(__file__).resolve().parent.parent / "test"))
-from big_site import CLEANERS, SCHEDULES, STAFF, VANES, Server
+from big_site import CLEANERS, SCHEDULES, STAFF, VANES, BigServer, callers_with_names_of
 
 SIZES = ((100, 16), (500, 24), (1500, 32), (5000, 40), (5000, 64), (5000, 128), (5000, 256))
 TIMINGS = ("", "for 86400", "until 2099-01-01T00:00:00Z")
@@ -19,7 +19,7 @@ TIMINGS = ("", "for 86400", "until 2099-01-01T00:00:00Z")
 def fill(server, callers, request, blinds):
     """Has the callers order these blinds, many at once, until each is refused or has them all."""
     with ThreadPoolExecutor(len(callers)) as pool:
-        list(pool.map(lambda it: all(server.has_room_for(it, request.format(blind)) for blind in blinds), callers))
+        list(pool.map(lambda it: all(server.has_memory_for(it, request.format(blind)) for blind in blinds), callers))
 
 
 def expect_alarms_among_moves(server, timing):
@@ -37,9 +37,9 @@ def check(seed):
     name_size, timing = rng.choice((0, 0, 40, 255)), rng.choice(TIMINGS)
     blinds = [f"w{index}" for index in range(windows)]
     print(f"seed {seed}: {windows} blinds, {megabytes} MB, names of {name_size}", flush=True)
-    with Server(f"{megabytes}M", windows, name_size) as server:
+    with BigServer(f"{megabytes}M", windows, name_size) as server:
         for schedule in SCHEDULES[: rng.choice((4, 100, 100))]:
-            server.has_room_for(schedule, f"move * 10 0 {timing}")
+            server.has_memory_for(schedule, f"move * 10 0 {timing}")
         fill(server, STAFF, f"move {{}} 10 0 {timing}", blinds)
         expect_alarms_among_moves(server, timing)
 
@@ -56,7 +56,7 @@ def check(seed):
             server.expect(vane, "withdraw *", server.confirmed)
 
         # A sensor that's listed only now may have the longest name that there can be.
-        server.list_callers(name_size=255)
+        server.callers = callers_with_names_of(255)
         server.restart()
         server.expect_alarm_is_carried_out()
 

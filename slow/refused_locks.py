@@ -3,15 +3,14 @@
 
 Run it as largest.sh is run.
 """
-import datetime
 import pathlib
-import socket
 import sys
 import time
 from concurrent.futures import ThreadPoolExecutor
 
 sys.path.append(str(pathlib.Path(__file__).resolve().parent.parent / "test"))
-from big_site import SCHEDULES, Server, post
+from big_site import SCHEDULES, BigServer
+from server import TOKEN_PREFIX, end_of
 
 
 def keep_moving(server, schedule, deadline):
@@ -20,18 +19,17 @@ def keep_moving(server, schedule, deadline):
 
 
 def an_order_ends_on_time(lock_number):
-    with Server() as server, ThreadPoolExecutor(6) as pool, socket.socket(type=socket.SOCK_DGRAM) as cleo:
+    with BigServer() as server, ThreadPoolExecutor(6) as pool, server.connect() as cleo:
         for schedule in SCHEDULES[:20]:
             server.expect(schedule, "move * 70 0", server.confirmed)
         server.ask("cleo", "lock w0")
         server.ask("cleo", "withdraw w0")
-        until = server.ask("ann", "move w0 80 90 for 2").split(" until=")[1]
-        end = datetime.datetime.strptime(until, "%Y-%m-%dT%H:%M:%S%z").timestamp()
+        end = end_of(server.ask("ann", "move w0 80 90 for 2"))
 
         deadline = time.time() + 20
         traffic = [pool.submit(keep_moving, server, schedule, deadline) for schedule in SCHEDULES[:6]]
         while (sent := time.time()) < deadline:
-            post(cleo, "cleo", lock_number, "lock w0")
+            cleo.send(f"{lock_number} {TOKEN_PREFIX}cleo lock w0".encode())
             reply = server.ask("lobby", "poll w0")
             assert sent < end or reply.startswith("ok height=70 slats=0 control=schedule "), reply
             time.sleep(max(sent + 0.2 - time.time(), 0))

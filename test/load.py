@@ -3,14 +3,11 @@
 
 The argument is the number of windows, from 600 to 5,000.
 """
-import json
-import os
-import socket
-import subprocess
 import sys
 import time
 
-PORT = int(os.environ["PORT"])
+from server import TOKEN_PREFIX, Server, callers_file
+
 WINDOWS = int(sys.argv[1]) if len(sys.argv) > 1 else 600
 ORDERS_PER_PRIORITY = 100
 
@@ -28,9 +25,9 @@ def window(index):
     return dict(left=left, width=2000, floor=floor, sill=1000, height=2000, room_depth=6000, desks=desks, lowest=80)
 
 
-def write_files():
+def site():
     # The buildings shade the lowest five floors.
-    site = {
+    return {
         "facing": 180,
         "windows": {f"w{index}": window(index) for index in range(WINDOWS)},
         "buildings": [
@@ -39,42 +36,29 @@ def write_files():
         ],
         "sun": {"01-01": {"00:00": {"azimuth": 180, "elevation": 45}}},
     }
-    with open("site.json", "w") as file:
-        json.dump(site, file)
 
+
+def callers():
     roles = {f"timer{index}": 1 for index in range(ORDERS_PER_PRIORITY + 1)}
     roles.update({f"vane{index}": 3 for index in range(ORDERS_PER_PRIORITY - 1)})
     roles.update({f"worker{index}": 2 for index in range(ORDERS_PER_PRIORITY)})
     roles.update(mast=3, cleo=4)
-    with open("callers", "w") as file:
-        file.writelines(f"{name}{DOMAIN} {role} token-of-the-caller-{name}\n" for name, role in roles.items())
+    return callers_file(roles, lambda name: name + DOMAIN)
 
 
-def start():
-    arguments = ["--listen", f"127.0.0.1:{PORT}", "--site", "site.json", "--callers", "callers"]
-    server = subprocess.Popen([os.environ["PROGRAM"], *arguments], stdout=subprocess.PIPE)
-    assert server.stdout.readline().startswith(b"listening"), "the server didn't start"
-    return server
+server = Server(site(), callers())
 
 
 def expect(caller, number, request, expected, ending=""):
-    with socket.socket(type=socket.SOCK_DGRAM) as client:
-        client.settimeout(60)
-        client.sendto(f"{number} token-of-the-caller-{caller} {request}".encode(), ("127.0.0.1", PORT))
-        reply = client.recv(2048).decode()
-
-    if " by=" in expected:
-        expected += DOMAIN
-    assert reply == f"{number} {expected}{ending}\n", f"{request} gave {reply}"
+    domain = DOMAIN if " by=" in expected else ""
+    server.expect(caller, request, expected + domain + ending, number)
 
 
 def expect_oversized_datagrams_are_dropped():
     # A real socket could cut a datagram short, which here would leave a valid write.
-    with socket.socket(type=socket.SOCK_DGRAM) as client:
-        client.settimeout(60)
+    with server.connect() as client:
         for number, size in ((3, 1025), (2, 9000), (1, 1024)):
-            request = f"{number} token-of-the-caller-timer100 withdraw w0".ljust(size)
-            client.sendto(request.encode(), ("127.0.0.1", PORT))
+            client.send(f"{number} {TOKEN_PREFIX}timer100 withdraw w0".ljust(size).encode())
         reply = client.recv(2048).decode()
 
     assert reply == "1 ok height=100 slats=0 control=auto\n", f"the first reply was {reply}"
@@ -98,7 +82,7 @@ def expect_timed_moves_on_full_blinds(confirmed):
     expect("timer2", 2, "move * 2 90 for 1", confirmed)
     time.sleep(2)
 
-    # This takes the room that the ended order has left on every blind.
+    # This takes the slot that the ended order has left on every blind.
     began = time.monotonic()
     expect("timer100", 2, "move * 0 0 for 31536000", confirmed)
     print(f"the timed move took {time.monotonic() - began:.2f} s")
@@ -108,9 +92,7 @@ def expect_timed_moves_on_full_blinds(confirmed):
     expect("mast", 0, "poll w7 9999-12-31T23:59:59Z", "ok height=100 slats=0 control=wind by=vane98")
 
 
-write_files()
-server = start()
-try:
+with server:
     expect_oversized_datagrams_are_dropped()
     for index in range(WINDOWS):
         height = 100 if index < 500 else 62
@@ -137,16 +119,10 @@ try:
     expect("mast", 1, "alarm *", confirmed)
     print(f"the alarm took {time.monotonic() - began:.2f} s")
 
-    server.kill()
-    server.wait()
-    server = start()
+    server.restart()
     expect("mast", 0, "poll w599", locked)
     expect("mast", 0, "poll w7", "ok height=100 slats=0 control=wind by=mast")
     expect("mast", 2, "withdraw *", confirmed)
     expect("mast", 0, "poll w7", "ok height=100 slats=0 control=wind by=vane98")
     expect_timed_moves_on_full_blinds(confirmed)
-
-    server.terminate()
-    assert server.wait(30) == 0, "the server didn't stop cleanly"
-finally:
-    server.kill()
+    server.expect_clean_stop()

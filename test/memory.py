@@ -1,17 +1,15 @@
 #!/usr/bin/env python3
 """Runs the built server with little memory, mostly on 5,000 blinds."""
 import re
-import subprocess
 import time
 from concurrent.futures import ThreadPoolExecutor
 
-from big_site import SCHEDULES, Server
+from big_site import SCHEDULES, BigServer
+from server import RAISED
 
-RAISED = "ok height=100 slats=0 control=wind by=mast"
 
-
-def schedules_leave_room_for_the_alarm(memory, least_moves):
-    with Server(memory) as server:
+def schedules_leave_memory_for_the_alarm(memory, least_moves):
+    with BigServer(memory) as server:
         for index, schedule in enumerate(SCHEDULES):
             reply = server.ask(schedule, "move * 10 0")
             if reply != server.confirmed:
@@ -27,35 +25,32 @@ def schedules_leave_room_for_the_alarm(memory, least_moves):
 
 
 def too_little_memory_is_refused_with_how_much_is_needed(moves, memory):
-    with Server() as server:
+    with BigServer() as server:
         for schedule in SCHEDULES[:moves]:
             server.expect(schedule, "move * 10 0", server.confirmed)
-        server.kill()
-        server.memory = memory
-        server.launch(stderr=subprocess.PIPE)
-        output, log = server.process.communicate(timeout=60)
-        assert server.process.returncode == 2 and output == "" and "memory is too small" in log, log
+        server.limit_memory(memory)
+        log = server.expect_refused_start("memory is too small")
 
-        server.memory = re.search("need STET_MEMORY=([0-9]+M)", log)[1]
+        server.limit_memory(re.search("need STET_MEMORY=([0-9]+M)", log)[1])
         server.start()
         server.expect_alarm_is_carried_out()
 
 
-def ended_orders_give_their_room_back_at_startup():
-    with Server() as server:
+def ended_orders_give_their_memory_back_at_startup():
+    with BigServer() as server:
         server.expect("timer", "move * 0 90", server.confirmed)
         for schedule in SCHEDULES[:30]:
             server.expect(schedule, "move * 10 0 for 15", server.confirmed)
         server.kill()
         time.sleep(16)
-        server.memory = "64M"
+        server.limit_memory("64M")
         server.start()
         server.expect_alarm_is_carried_out()
         server.expect("lobby", "poll w4999", "ok height=0 slats=90 control=schedule by=timer")
 
 
-def writes_that_arrive_together_leave_room_for_the_alarm():
-    with Server("16M", windows=10, name_size=255) as server, ThreadPoolExecutor(len(SCHEDULES)) as pool:
+def writes_that_arrive_together_leave_memory_for_the_alarm():
+    with BigServer("16M", windows=10, name_size=255) as server, ThreadPoolExecutor(len(SCHEDULES)) as pool:
         for _ in range(10):
             moves = [pool.submit(server.expect, it, "move * 10 0", server.confirmed) for it in SCHEDULES]
             server.expect_alarm_is_carried_out()
@@ -63,9 +58,9 @@ def writes_that_arrive_together_leave_room_for_the_alarm():
                 move.result()
 
 
-schedules_leave_room_for_the_alarm("64M", least_moves=5)
-schedules_leave_room_for_the_alarm("32M", least_moves=0)
+schedules_leave_memory_for_the_alarm("64M", least_moves=5)
+schedules_leave_memory_for_the_alarm("32M", least_moves=0)
 too_little_memory_is_refused_with_how_much_is_needed(moves=0, memory="24M")
 too_little_memory_is_refused_with_how_much_is_needed(moves=20, memory="64M")
-ended_orders_give_their_room_back_at_startup()
-writes_that_arrive_together_leave_room_for_the_alarm()
+ended_orders_give_their_memory_back_at_startup()
+writes_that_arrive_together_leave_memory_for_the_alarm()

@@ -26,7 +26,7 @@ server = Server(EXAMPLE_SITE, CALLERS, pipes_callers=True)
 
 def restart(callers=CALLERS, **site_changes):
     server.callers, server.site = callers, {**EXAMPLE_SITE, **site_changes}
-    server.start()
+    server.restart()
 
 
 def expect_refused_restart(reason, callers=CALLERS, **site_changes):

@@ -50,7 +50,6 @@ class Server:
         self.kill()
 
     def _launch(self, stderr=None):
-        self.kill()
         pathlib.Path("site.json").write_text(json.dumps(self.site))
         pipe, writer = os.pipe() if self.pipes_callers else (None, "callers")
         with open(writer, "w", encoding="utf-8") as file:
@@ -69,12 +68,16 @@ class Server:
             os.close(pipe)
 
     def start(self):
-        """Kills the server first, if it's running."""
         self._launch()
         assert self.process.stdout.readline().startswith("listening"), "the server didn't start"
 
+    def restart(self):
+        self.kill()
+        self.start()
+
     def expect_refused_start(self, reason="", exit_code=2):
         """The server has to exit without listening, and log the reason but no token. Returns its log."""
+        self.kill()
         self._launch(stderr=subprocess.PIPE)
         try:
             output, log = self.process.communicate(timeout=60)
