@@ -2,7 +2,7 @@
 """Fills the memory of drawn servers with drawn orders, which takes some minutes.
 
 Whatever was confirmed, every write has to be answered, the alarm has to be carried out, and the
-server has to restart. Run it as largest.sh is run. The arguments are the seeds, if not the usual ones.
+server has to restart. Run it with slow/run.sh. The arguments are the seeds, if not the usual ones.
 """
 import pathlib
 import random

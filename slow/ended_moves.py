@@ -1,7 +1,7 @@
 #!/usr/bin/env python3
 """Fills 64 MB with timed staff moves on 5,000 blinds, and waits two minutes for their end.
 
-Run it as largest.sh is run.
+Run it with slow/run.sh.
 """
 import pathlib
 import sys

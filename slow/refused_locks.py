@@ -1,7 +1,7 @@
 #!/usr/bin/env python3
 """Sends locks with bad numbers to a busy server with 5,000 blinds, which takes most of a minute.
 
-Run it as largest.sh is run.
+Run it with slow/run.sh.
 """
 import pathlib
 import sys
