@@ -5,71 +5,49 @@ import sha256
 import tasks
 import time
 import server/scenarios {
-  checkpoint, move_clock, power_loss, set_disk_fault, start, send_sigterm, udp_connect_to,
+  checkpoint, move_clock, power_loss, send_sigterm, set_disk_fault, start, udp_connect_to,
   write_bytes, write_file,
+}
+import ./scenes/helpers {
+  as_asked, by_ann, by_bob, by_mast, by_timer, callers_file, expect_orders, expect_refused_start,
+  fill_east, fill_memory, hundred_callers, limited_site, little_memory, locked_open, many_schedules,
+  open_auto, position_in, post, raised_to, restart_after_power_loss, restart_with, send, send_raw,
+  set_clock, site_json, site_with_lowest, site_with_staff_seconds, site_with_windows,
+  site_without_east,
 }
 
 with scenarios
-
-// A test begins just after 09:00, before the sun comes round. The west window is behind a tower.
-const site_json = `
-  {
-    "facing": 180,
-    "windows": {
-      "east": {
-        "left": 0, "width": 2000, "floor": 0, "sill": 1000, "height": 2000, "room_depth": 6000,
-        "desks": [{"left": 200, "width": 1600, "distance": 1500, "depth": 800, "height": 750}]
-      },
-      "west": {
-        "left": 9000, "width": 2000, "floor": 0, "sill": 1000, "height": 2000, "room_depth": 6000,
-        "desks": [{"left": 9200, "width": 1600, "distance": 1500, "depth": 800, "height": 750}]
-      }
-    },
-    "buildings": [{"left": 5000, "width": 9000, "distance": 20000, "depth": 9000, "height": 40000}],
-    "sun": {
-      "01-01": {
-        "08:00": {"azimuth": 80, "elevation": 20},
-        "10:00": {"azimuth": 180, "elevation": 45},
-        "11:00": {"azimuth": 180, "elevation": 29.75},
-        "12:00": {"azimuth": 180, "elevation": -5}
-      }
-    }
-  }
-  `
-
-const callers_file = """
-  lobby 0 token-of-the-caller-lobby
-  timer 1 token-of-the-caller-timer
-  ann   2 token-of-the-caller-ann
-  bob   2 token-of-the-caller-bob
-  mast  3 token-of-the-caller-mast
-  vane  3 token-of-the-caller-vane
-  cleo  4 token-of-the-caller-cleo
-  carl  4 token-of-the-caller-carl
-  """
 
 const arguments: List<Str> = [
   "--listen", "127.0.0.1:8090", "--site", "site.json", "--callers", "callers",
 ]
 
-fn with_server(scenario: fn()) {
-  scenarios.run(
-    main,
-    settings: arguments,
-    files: [("site.json", site_json), ("callers", callers_file)],
-    scenario,
-  )
+// `memory_limit` is only what the server is told that it has, since nothing runs out here.
+pub fn with_server(
+  site_file: Str = site_json,
+  callers: [u8] = callers_file,
+  memory_limit: Int? = none,
+  autostart: Bool = true,
+  scene: fn(),
+) {
+  files: List<(Str, [u8])> = [("site.json", site_file), ("callers", callers)]
+  match memory_limit {
+    none => scenarios.run(main, autostart, arguments, files, scene)
+    some(limit) => scenarios.run(() => run(limit), autostart, arguments, files, scene)
+  }
 }
 
-// Sends a datagram from the named socket. Returns the reply, which is empty if there wasn't one.
-fn send_raw(socket: Str, datagram: [u8]) -> Text {
-  udp_connect_to(socket, 8090)
-  write_bytes(socket, datagram, 5s).bytes().utf8_lossy().trim_end()
-}
-
-// Sends a request as the named caller, and returns the reply without its number.
-fn send(caller: Str, number: Int, request: Str) -> Text {
-  send_raw(caller, "{number} token-of-the-caller-{caller} {request}\n").trim_prefix("{number} ")
+// For files that the server may refuse. The scene begins once it has had time to listen or exit.
+pub fn with_attempted_start(
+  site_file: Str = site_json,
+  callers: [u8] = callers_file,
+  scene: fn(scenarios.HostProcess),
+) {
+  with_server(site_file, callers, autostart: false, () => {
+    server = scenarios.start_command(arguments.join(" "))
+    scenarios.wait(1s)
+    scene(server)
+  })
 }
 
 test "a poll gives a blind's position and who controls it" {
@@ -114,7 +92,7 @@ test "a datagram of over 1,024 bytes is dropped whole, and the server carries on
   with_server(() => {
     request = "1 token-of-the-caller-ann move east 20 30"
     expect send_raw("ann", request.pad_end(each(1_025, 9_000))) == ""
-    expect send("lobby", 0, "poll east") == "ok height=100 slats=0 control=auto"
+    expect send("lobby", 0, "poll east") == open_auto
     expect send_raw("ann", request.pad_end(1_024)) == "1 ok height=20 slats=30 control=staff by=ann"
   })
 }
@@ -129,15 +107,15 @@ test "the server stops cleanly when it's told to" {
 
 test "a withdrawal hands control to the next order, and at last to automatic control" {
   with_server(() => {
-    expect send("ann", 1, "move east 20 30") == "ok height=20 slats=30 control=staff by=ann"
-    expect send("timer", 1, "move east 0 90") == "ok height=20 slats=30 control=staff by=ann"
-    expect send("bob", 1, "move east 70 0") == "ok height=70 slats=0 control=staff by=bob"
-    expect send("lobby", 1, "poll west") == "ok height=100 slats=0 control=auto"
+    expect send("ann", 1, "move east 20 30") == by_ann
+    expect send("timer", 1, "move east 0 90") == by_ann
+    expect send("bob", 1, "move east 70 0") == by_bob
+    expect send("lobby", 1, "poll west") == open_auto
 
-    expect send("bob", 2, "withdraw east") == "ok height=20 slats=30 control=staff by=ann"
-    expect send("bob", 3, "withdraw east") == "ok height=20 slats=30 control=staff by=ann"
-    expect send("ann", 2, "withdraw east") == "ok height=0 slats=90 control=schedule by=timer"
-    expect send("timer", 2, "withdraw east") == "ok height=100 slats=0 control=auto"
+    expect send("bob", 2, "withdraw east") == by_ann
+    expect send("bob", 3, "withdraw east") == by_ann
+    expect send("ann", 2, "withdraw east") == by_timer
+    expect send("timer", 2, "withdraw east") == open_auto
   })
 }
 
@@ -150,7 +128,7 @@ test "an order that's malformed or not allowed changes nothing" {
     expect send("ann", 1, "move north 0 0") == "err no_such_blind"
     expect send("lobby", 1, "move east 0 0") == "err not_allowed"
     expect send("eve", 1, "move east 0 0") == "err bad_token"
-    expect send("lobby", 1, "poll east") == "ok height=100 slats=0 control=auto"
+    expect send("lobby", 1, "poll east") == open_auto
   })
 }
 
@@ -158,10 +136,9 @@ test "orders keep their places through a power cut" {
   with_server(() => {
     _ = send("bob", 1, "move east 70 0")
     _ = send("ann", 1, "move east 20 30")
-    power_loss()
-    start([])
-    expect send("lobby", 1, "poll east") == "ok height=20 slats=30 control=staff by=ann"
-    expect send("ann", 2, "withdraw east") == "ok height=70 slats=0 control=staff by=bob"
+    restart_after_power_loss()
+    expect send("lobby", 1, "poll east") == by_ann
+    expect send("ann", 2, "withdraw east") == by_bob
   })
 }
 
@@ -169,9 +146,9 @@ test "an order that can't be saved isn't confirmed, and polls go on" {
   with_server(() => {
     set_disk_fault(:full)
     expect send("ann", 1, "move east 20 30") == "err try_again"
-    expect send("lobby", 1, "poll east") == "ok height=100 slats=0 control=auto"
+    expect send("lobby", 1, "poll east") == open_auto
     set_disk_fault(:ok)
-    expect send("ann", 1, "move east 20 30") == "ok height=20 slats=30 control=staff by=ann"
+    expect send("ann", 1, "move east 20 30") == by_ann
   })
 }
 
@@ -189,8 +166,8 @@ test "orders that arrive together all stand" {
 test "the wind alarm raises a blind over the staff's orders, which come back after it" {
   with_server(() => {
     _ = send("ann", 1, "move east 20 30")
-    expect send("mast", 1, "alarm east") == "ok height=100 slats=0 control=wind by=mast"
-    expect send("bob", 1, "move east 0 90") == "ok height=100 slats=0 control=wind by=mast"
+    expect send("mast", 1, "alarm east") == by_mast
+    expect send("bob", 1, "move east 0 90") == by_mast
     expect send("mast", 2, "withdraw east") == "ok height=0 slats=90 control=staff by=bob"
   })
 }
@@ -205,11 +182,10 @@ test "a locked blind doesn't move for anyone, until the last cleaner withdraws" 
     expect send("mast", 1, "alarm east") == locked
     expect send("carl", 1, "withdraw east") == locked
 
-    power_loss()
-    start([])
+    restart_after_power_loss()
     expect send("carl", 2, "lock east") == "ok height=20 slats=30 control=cleaner by=carl"
     expect send("carl", 3, "withdraw east") == locked
-    expect send("cleo", 2, "withdraw east") == "ok height=100 slats=0 control=wind by=mast"
+    expect send("cleo", 2, "withdraw east") == by_mast
   })
 }
 
@@ -245,10 +221,7 @@ test "a late copy of a withdrawal doesn't end a newer lock, even after a restart
     _ = send("cleo", 1, "lock east")
     _ = send("cleo", 2, "withdraw east")
     locked = send("cleo", 3, "lock east")
-    if each(false, true) {
-      power_loss()
-      start([])
-    }
+    if each(false, true) { restart_after_power_loss() }
 
     expect send("cleo", 2, "withdraw east") == "err stale last=3"
     expect send("cleo", 3, "withdraw east") == "err stale last=3"
@@ -258,7 +231,7 @@ test "a late copy of a withdrawal doesn't end a newer lock, even after a restart
 
 test "an order that's overtaken by its own withdrawal doesn't stand" {
   with_server(() => {
-    expect send("ann", 2, "withdraw east") == "ok height=100 slats=0 control=auto"
+    expect send("ann", 2, "withdraw east") == open_auto
     expect send("ann", 1, "move east 0 90") == "err stale last=2"
   })
 }
@@ -267,24 +240,23 @@ test "an order that's sent again is confirmed, but doesn't jump ahead of a later
   with_server(() => {
     _ = send("ann", 1, "move east 20 30")
     _ = send("bob", 1, "move east 70 0")
-    expect send("ann", 1, "move east 20 30") == "ok height=70 slats=0 control=staff by=bob"
+    expect send("ann", 1, "move east 20 30") == by_bob
   })
 }
 
 test "a copy of a write isn't confirmed while the first is still on its way to the disk" {
   with_server(() => {
     request = "1 token-of-the-caller-cleo lock east"
-    locked = "ok height=100 slats=0 control=cleaner by=cleo"
     set_disk_fault(:slow(2s))
     udp_connect_to("first", 8090)
     expect write_bytes("first", request, 100ms).bytes().is_empty()
-    expect send("lobby", 0, "poll east") == "ok height=100 slats=0 control=auto"
-    expect send_raw("second", request) == "1 {locked}"
+    expect send("lobby", 0, "poll east") == open_auto
+    expect send_raw("second", request) == "1 {locked_open}"
 
     power_loss()
     set_disk_fault(:ok)
     start([])
-    expect send("lobby", 0, "poll east") == locked
+    expect send("lobby", 0, "poll east") == locked_open
   })
 }
 
@@ -295,9 +267,8 @@ test "a lock stands if it races copies of itself and of an older withdrawal" {
       send_raw("socket-{i}", "{requests[i].0} token-of-the-caller-cleo {requests[i].1}")
     }))
 
-    locked = "ok height=100 slats=0 control=cleaner by=cleo"
-    expect replies[1] == "2 {locked}" and replies[3] == "2 {locked}"
-    expect send("lobby", 0, "poll east") == locked
+    expect replies[1] == "2 {locked_open}" and replies[3] == "2 {locked_open}"
+    expect send("lobby", 0, "poll east") == locked_open
   })
 }
 
@@ -329,10 +300,9 @@ test "a late copy of a withdrawal with a mistyped number doesn't end a newer loc
 
 // `reply` is what Cleo got for locking the east blind, over Ann's order.
 fn check_lock_after_faults(reply: Str) {
-  unlocked = "ok height=20 slats=30 control=staff by=ann"
   locked = "ok height=20 slats=30 control=cleaner by=cleo"
   seen = send("lobby", 1, "poll east")
-  expect seen == locked or (seen == unlocked and not reply.starts_with("ok"))
+  expect seen == locked or (seen == by_ann and not reply.starts_with("ok"))
 
   // A copy of the first reply may still be waiting on Cleo's own socket.
   expect send_raw("again", "1 token-of-the-caller-cleo lock east") == "1 {locked}"
@@ -363,14 +333,12 @@ test "one alarm raises the whole facade, apart from what's locked" {
     _ = send("cleo", 1, "lock east")
     expect send("mast", 1, "alarm *") == "ok blinds=2 locked=1"
     expect send("lobby", 0, "poll east") == "ok height=0 slats=90 control=cleaner by=cleo"
-    expect send("lobby", 0, "poll west") == "ok height=100 slats=0 control=wind by=mast"
+    expect send("lobby", 0, "poll west") == by_mast
 
     expect send("cleo", 2, "withdraw *") == "ok blinds=2 locked=0"
-    expect send("lobby", 0, "poll east") == "ok height=100 slats=0 control=wind by=mast"
+    expect send("lobby", 0, "poll east") == by_mast
     _ = send("mast", 2, "withdraw *")
-    for name in ["east", "west"] {
-      expect send("lobby", 0, "poll {name}") == "ok height=0 slats=90 control=schedule by=timer"
-    }
+    for name in ["east", "west"] { expect send("lobby", 0, "poll {name}") == by_timer }
   })
 }
 
@@ -398,7 +366,7 @@ test "automatic control follows the sun, and leaves the shaded window open" {
     for east in ["height=62 slats=0", "height=30 slats=31", "height=100 slats=0"] {
       move_clock(1h)
       expect send("lobby", 0, "poll east") == "ok {east} control=auto"
-      expect send("lobby", 0, "poll west") == "ok height=100 slats=0 control=auto"
+      expect send("lobby", 0, "poll west") == open_auto
     }
   })
 }
@@ -415,20 +383,13 @@ test "a lock holds a blind where the sun had it, and it catches up afterward" {
   })
 }
 
-// Sends a request from a socket of its own, and doesn't wait for the reply.
-fn post(caller: Str, number: Int, request: Str) {
-  socket = "{caller}-{number}"
-  udp_connect_to(socket, 8090)
-  _ = write_bytes(socket, "{number} token-of-the-caller-{caller} {request}", 10ms)
-}
-
 test "a lock doesn't move a blind just after the clock has been set back" {
   with_server(() => {
     move_clock(1h)
     _ = send("ann", 1, "move west 20 30")
     move_clock(-30s)
-    expect send("lobby", 0, "poll east") == "ok height=100 slats=0 control=auto"
-    expect send("cleo", 1, "lock east") == "ok height=100 slats=0 control=cleaner by=cleo"
+    expect send("lobby", 0, "poll east") == open_auto
+    expect send("cleo", 1, "lock east") == locked_open
   })
 }
 
@@ -437,9 +398,9 @@ test "a blind doesn't follow the sun and jump back while its lock is being saved
     set_disk_fault(:slow(2s))
     post("cleo", 1, "lock east")
     move_clock(1h)
-    expect send("lobby", 0, "poll east") == "ok height=100 slats=0 control=auto"
+    expect send("lobby", 0, "poll east") == open_auto
     scenarios.wait(10s)
-    expect send("lobby", 0, "poll east") == "ok height=100 slats=0 control=cleaner by=cleo"
+    expect send("lobby", 0, "poll east") == locked_open
   })
 }
 
@@ -463,8 +424,6 @@ test "a blind goes on following the sun after a lock that can't be saved" {
   })
 }
 
-fn position_in(reply: Str) -> Text { reply.cut_text(" control=").0 }
-
 // At 10:00 the sun's row changes, any timed order ends or wakes, and the limit on Bob's move falls.
 // The clock stays some seconds clear of that, so the blind moves only when the clock is set, and a
 // poll follows each time.
@@ -473,7 +432,7 @@ test "a lock finds a blind where polls last showed it, whatever the clock and th
   (seed, sync_time) = (each(0..30), each(0ms, 300ms))
   (mover, term) = each(("", ""), ("timer", "for 3600"), ("timer", "daily 10:00 11:00"), ("bob", ""))
   with_server(() => {
-    if mover == "bob" { restart_with("site.json", site_with_lowest("80")) }
+    if mover == "bob" { restart_with("site.json", limited_site) }
     if mover != "" {
       expect send(mover, 1, "move east 5 5 {term}").starts_with("ok")
     }
@@ -514,7 +473,7 @@ test "however busy the server is, no lock with a bad number changes what polls s
   last = each(5, 10_000_000_000_000)
   limit = 10_000_000_001_000
   number = each(0, last - 1, last, limit + 1, Int.max_value())
-  with_limited_server(() => {
+  with_server(limited_site, () => {
     _ = send("cleo", last, "lock west")
     if mover != "" {
       expect send(mover, 1, "move east 5 5 {term}").starts_with("ok")
@@ -550,14 +509,6 @@ test "a caller can ask how far the sun reaches, now or at any time" {
 
 // ## The operator changes the files between runs
 
-fn restart_with(file: Str, contents: Str) {
-  send_sigterm()
-  write_file(file, contents)
-  start([])
-}
-
-fn site_without_east() -> Text { site_json.replace(`"east"`, `"attic"`) }
-
 test "a window that leaves the site file has its orders when it returns" {
   with_server(() => {
     _ = send("ann", 1, "move east 20 30")
@@ -569,8 +520,8 @@ test "a window that leaves the site file has its orders when it returns" {
 
     restart_with("site.json", site_json)
     expect send("lobby", 0, "poll east") == locked
-    expect send("cleo", 2, "withdraw east") == "ok height=100 slats=0 control=wind by=mast"
-    expect send("mast", 2, "withdraw east") == "ok height=20 slats=30 control=staff by=ann"
+    expect send("cleo", 2, "withdraw east") == by_mast
+    expect send("mast", 2, "withdraw east") == by_ann
   })
 }
 
@@ -581,7 +532,7 @@ test "withdrawing from the whole facade clears a window that has left the site f
     restart_with("site.json", site_without_east())
     expect send("mast", 2, "withdraw *") == "ok blinds=2 locked=0"
     restart_with("site.json", site_json)
-    expect send("lobby", 0, "poll east") == "ok height=20 slats=30 control=staff by=ann"
+    expect send("lobby", 0, "poll east") == by_ann
   })
 }
 
@@ -590,22 +541,20 @@ test "a schedule's move on the whole facade covers a new window only when it's p
     _ = send("timer", 1, "move * 0 90")
     restart_with("site.json", site_without_east())
     expect send("timer", 1, "move * 0 90") == "ok blinds=2 locked=0"
-    expect send("lobby", 0, "poll attic") == "ok height=100 slats=0 control=auto"
+    expect send("lobby", 0, "poll attic") == open_auto
     _ = send("timer", 2, "move * 0 90")
-    expect send("lobby", 0, "poll attic") == "ok height=0 slats=90 control=schedule by=timer"
+    expect send("lobby", 0, "poll attic") == by_timer
   })
 }
 
 test "an alarm on the whole facade covers a new window, until it's withdrawn" {
   with_server(() => {
-    raised = "ok height=100 slats=0 control=wind by=mast"
     _ = send("mast", 1, "alarm *")
     restart_with("site.json", site_without_east())
-    expect send("lobby", 0, "poll attic") == raised
-    expect send("ann", 1, "move attic 0 90") == raised
+    expect send("lobby", 0, "poll attic") == by_mast
+    expect send("ann", 1, "move attic 0 90") == by_mast
     _ = send("mast", 2, "withdraw {each("*", "attic")}")
-    power_loss()
-    start([])
+    restart_after_power_loss()
     expect send("lobby", 0, "poll attic") == "ok height=0 slats=90 control=staff by=ann"
   })
 }
@@ -618,22 +567,21 @@ test "a returning window has the alarms that it missed, in the order that they w
     _ = send("vane", 1, "alarm *")
     _ = send("mast", 3, "alarm *")
     restart_with("site.json", site_json)
-    expect send("lobby", 0, "poll east") == "ok height=100 slats=0 control=wind by=mast"
+    expect send("lobby", 0, "poll east") == by_mast
     expect send("mast", 4, "withdraw east") == "ok height=100 slats=0 control=wind by=vane"
   })
 }
 
 test "a window that's full while it's away takes an alarm, and doesn't refuse it" {
   with_server(() => {
-    vanes = List.filled_by(100, i => "vane{i} 3 token-of-the-caller-vane{i}\n").join("")
-    restart_with("callers", "{callers_file}\n{vanes}")
+    restart_with("callers", callers_file + hundred_callers("vane", 3))
     for i in 0..100 { _ = send("vane{i}", 1, "alarm east") }
     expect send("mast", 1, "alarm *") == "err full"
     restart_with("site.json", site_without_east())
     expect send("mast", 1, "alarm *") == "ok blinds=2 locked=0"
 
     restart_with("site.json", site_json)
-    expect send("lobby", 0, "poll east") == "ok height=100 slats=0 control=wind by=mast"
+    expect send("lobby", 0, "poll east") == by_mast
     expect send("mast", 2, "alarm *") == "ok blinds=2 locked=0"
     expect send("vane", 1, "alarm east") == "err full"
   })
@@ -641,11 +589,11 @@ test "a window that's full while it's away takes an alarm, and doesn't refuse it
 
 test "only the wind's alarm waits for windows, when the site file has none" {
   with_server(() => {
-    restart_with("site.json", site_with([]))
+    restart_with("site.json", site_with_windows([]))
     expect send("mast", 1, "alarm *") == "ok blinds=0 locked=0"
     expect send("timer", 1, "alarm *") == "err not_allowed"
     restart_with("site.json", site_json)
-    expect send("lobby", 0, "poll east") == "ok height=100 slats=0 control=wind by=mast"
+    expect send("lobby", 0, "poll east") == by_mast
   })
 }
 
@@ -664,8 +612,8 @@ test "a caller's new role applies only to their new orders" {
     _ = send("ann", 1, "move east 20 30")
     _ = send("timer", 1, "move * 0 90")
     restart_with("callers", callers_file.replace("ann   2", "ann 1").replace("timer 1", "timer 2"))
-    expect send("lobby", 0, "poll east") == "ok height=20 slats=30 control=staff by=ann"
-    expect send("lobby", 0, "poll west") == "ok height=0 slats=90 control=schedule by=timer"
+    expect send("lobby", 0, "poll east") == by_ann
+    expect send("lobby", 0, "poll west") == by_timer
     expect send("timer", 2, "move * 5 5") == "err not_allowed"
     expect send("timer", 2, "move west 5 5") == "ok height=5 slats=5 control=staff by=timer"
     expect send("ann", 2, "move east 70 0") == "ok height=70 slats=0 control=schedule by=ann"
@@ -689,8 +637,8 @@ test "a cleaner who loses their role keeps their lock until they withdraw it" {
     expect send("cleo", 2, "lock west") == "err not_allowed"
     expect send("cleo", 2, request) == "err not_allowed"
     expect send("lobby", 0, "poll east") == locked
-    expect send("lobby", 0, "poll west") == "ok height=100 slats=0 control=auto"
-    expect send("cleo", 2, "withdraw east") == "ok height=0 slats=90 control=schedule by=timer"
+    expect send("lobby", 0, "poll west") == open_auto
+    expect send("cleo", 2, "withdraw east") == by_timer
     expect send("cleo", 3, request) == reply
   })
 }
@@ -698,8 +646,7 @@ test "a cleaner who loses their role keeps their lock until they withdraw it" {
 test "a former cleaner's order is refused for their lock, even if a blind is also full" {
   with_server(() => {
     _ = send("cleo", 1, "lock west")
-    timers = List.filled_by(100, i => "timer{i} 1 token-of-the-caller-timer{i}\n").join("")
-    restart_with("callers", callers_file.replace("cleo  4", "cleo 1") + "\n{timers}")
+    restart_with("callers", callers_file.replace("cleo  4", "cleo 1") + hundred_callers("timer", 1))
     for i in 0..100 { _ = send("timer{i}", 1, "move * 0 90") }
     expect send("cleo", 2, "move east 70 0") == "err full"
     for target in ["west", "*"] {
@@ -734,10 +681,10 @@ test "a wind caller who loses their role can't lower a blind that their alarm * 
     _ = send("mast", 1, "alarm *")
     restart_with("callers", callers_file.replace("mast  3", "mast {role}"))
     expect send("mast", 2, "move {target} 0 90") == "err not_allowed"
-    expect send("lobby", 0, "poll east") == "ok height=100 slats=0 control=wind by=mast"
+    expect send("lobby", 0, "poll east") == by_mast
     _ = send("mast", 2, "withdraw east")
     expect send("mast", 3, "move east 0 90") == "ok height=0 slats=90 control={control} by=mast"
-    expect send("lobby", 0, "poll west") == "ok height=100 slats=0 control=wind by=mast"
+    expect send("lobby", 0, "poll west") == by_mast
   })
 }
 
@@ -754,19 +701,11 @@ test "a removed caller's orders stand, until their name is listed with a new tok
     expect send("cleo", 8, "withdraw *") == "err bad_token"
     expect send("operator", 1, "withdraw *") == "err stale last=7"
     expect send("operator", 8, "withdraw *") == "ok blinds=2 locked=0"
-    expect send("lobby", 0, "poll east") == "ok height=20 slats=30 control=staff by=ann"
+    expect send("lobby", 0, "poll east") == by_ann
   })
 }
 
 // ## Timed moves
-
-const open_auto = "ok height=100 slats=0 control=auto"
-const by_ann = "ok height=20 slats=30 control=staff by=ann"
-const by_bob = "ok height=70 slats=0 control=staff by=bob"
-
-fn set_clock(to: Str) {
-  move_clock((time.parse(to) else panic("not a time")) - Moment.from_ms(checkpoint().at))
-}
 
 test "a timed move ends on a whole second, and hands control to the next order" {
   term = each("for 60", "until 2099-02-10T07:01:00.2Z", "until 2099-02-10T08:01:01+01:00")
@@ -815,8 +754,7 @@ test "a timed move that's sent again is confirmed, and is never extended or revi
     set_clock("2099-02-10T07:00:00.5Z")
     _ = send("bob", 1, request)
     for expected in ["{by_bob} until=2099-02-10T07:01:01Z", open_auto] {
-      power_loss()
-      start([])
+      restart_after_power_loss()
       move_clock(40s)
       expect send("bob", 1, request) == expected
       expect send("bob", 1, "move east 70 0 for 61") == "err stale last=1"
@@ -901,15 +839,6 @@ test "an end that has passed is refused, if nothing else refuses the write" {
     set_clock("2099-02-10T06:00:00Z")
     expect send("lobby", 0, "poll east") == by_ann and send("lobby", 0, "poll west") == open_auto
   })
-}
-
-// Lists 100 more callers, from timer0 on, and gives each an order on the east blind.
-fn fill_east(term: fn(Int) -> Text) {
-  timers = List.filled_by(100, i => "timer{i} 1 token-of-the-caller-timer{i}\n").join("")
-  restart_with("callers", "{callers_file}\n{timers}")
-  for i in 0..100 {
-    expect send("timer{i}", 1, "move east 0 90 {term(i)}").starts_with("ok")
-  }
 }
 
 test "an order that has ended takes up no room, and keeps none for its caller" {
@@ -1003,10 +932,6 @@ test "a move is timed by the clock as it's accepted, even just after that has be
   })
 }
 
-fn site_with_staff_seconds(value: Str) -> Text {
-  site_json.replace(`"facing"`, "\"staff_seconds\": {value}, \"facing\"")
-}
-
 test "staff_seconds times only a new staff move that has no timing" {
   with_server(() => {
     _ = send("ann", 1, "move east 20 30")
@@ -1014,8 +939,8 @@ test "staff_seconds times only a new staff move that has no timing" {
     set_clock("2099-02-10T07:00:00.2Z")
     expect send("ann", 1, "move east 20 30") == by_ann
     expect send("timer", 1, "move west 0 90") == by_timer
-    expect send("mast", 1, "alarm west") == "ok height=100 slats=0 control=wind by=mast"
-    expect send("cleo", 1, "lock west") == "ok height=100 slats=0 control=cleaner by=cleo"
+    expect send("mast", 1, "alarm west") == by_mast
+    expect send("cleo", 1, "lock west") == locked_open
     expect send("bob", 1, "move east 70 0 for 600") == "{by_bob} until=2099-02-10T07:10:01Z"
     expect send("bob", 2, "move east 70 0") == "{by_bob} until=2099-02-10T07:01:01Z"
     move_clock(61s)
@@ -1037,22 +962,9 @@ test "a move that's sent again keeps its end, after staff_seconds has changed or
   })
 }
 
-fn expect_site_is_refused(site_file: Str, bad_field: Str) {
-  scenarios.run(
-    main,
-    autostart: false,
-    files: [("site.json", site_file), ("callers", callers_file)],
-    () => {
-      server = scenarios.start_command(arguments.join(" "))
-      scenarios.wait(1s)
-      expect server.exit_code() == 2 and server.stderr().contains(bad_field)
-    },
-  )
-}
-
 test "the server doesn't start if staff_seconds is out of range" {
   site_file = site_with_staff_seconds(each("0", "-1", "31536001", "1.5", `"60"`, "null"))
-  expect_site_is_refused(site_file, "staff_seconds")
+  with_attempted_start(site_file, server => expect_refused_start(server, "staff_seconds"))
 }
 
 test "timed moves that race their own copies, and each other, each get one end" {
@@ -1080,8 +992,6 @@ test "time spent waiting behind another write isn't taken off a move" {
 
 // ## Daily moves
 
-const by_timer = "ok height=0 slats=90 control=schedule by=timer"
-
 test "a daily order is awake from its first minute up to its last, day after day" {
   (from, to) = each(("19:00", "07:00"), ("07:00", "19:00"), ("00:00", "23:59"), ("23:59", "00:00"))
   with_server(() => {
@@ -1095,8 +1005,7 @@ test "a daily order is awake from its first minute up to its last, day after day
         expect send("lobby", 0, "poll west") == earlier
       }
 
-      power_loss()
-      start([])
+      restart_after_power_loss()
     }
   })
 }
@@ -1211,16 +1120,6 @@ test "a poll for a time that has passed is refused, if nothing else refuses it" 
   })
 }
 
-// `expected` has a poll's reply for each order, from the highest down.
-fn expect_orders(name: Str, expected: [Text]) {
-  count = "ok count={expected.size}"
-  for index, reply in expected {
-    expect send("lobby", 0, "orders {name} {index + 1}") == count + reply.trim_prefix("ok")
-  }
-
-  expect send("lobby", 0, "orders {name} {expected.size + 1}") == count
-}
-
 test "orders lists what stands, asleep or awake, each with its own position" {
   with_server(() => {
     expect send("lobby", 0, "orders east") == "ok count=0"
@@ -1229,15 +1128,14 @@ test "orders lists what stands, asleep or awake, each with its own position" {
     locked = send("cleo", 1, "lock east")
     _ = send("mast", 1, "alarm *")
     _ = send("timer", 1, "move east 0 90 daily 19:00 07:00")
-    (raised, asleep) =
-      ("ok height=100 slats=0 control=wind by=mast", "{by_timer} daily=19:00-07:00")
-    expect_orders("east", [locked, raised, timed, by_ann, asleep])
+    asleep = "{by_timer} daily=19:00-07:00"
+    expect_orders("east", [locked, by_mast, timed, by_ann, asleep])
     expect send("ann", 1, "orders east") == "ok count=5 height=70 slats=0 control=cleaner by=cleo"
     move_clock(2m)
-    expect_orders("east", [locked, raised, by_ann, asleep])
+    expect_orders("east", [locked, by_mast, by_ann, asleep])
 
     restart_with("site.json", site_without_east())
-    expect_orders("attic", [raised])
+    expect_orders("attic", [by_mast])
     expect send("lobby", 0, "orders east") == "err no_such_blind"
   })
 }
@@ -1254,11 +1152,6 @@ test "orders takes one blind, and any place from 1 up" {
 
 // ## A window's lowest height
 
-// Gives both windows this value.
-fn site_with_lowest(value: Str, site_file: Str = site_json) -> Text {
-  site_file.replace(`"desks"`, "\"lowest\": {value}, \"desks\"")
-}
-
 test "lowest can be from 0 to 100, and leaves automatic control and sun as they were" {
   with_server(() => {
     restart_with("site.json", site_with_lowest(each("0", "80", "100")))
@@ -1271,24 +1164,11 @@ test "lowest can be from 0 to 100, and leaves automatic control and sun as they 
 
 test "the server doesn't start with any other lowest" {
   value = each("-1", "101", "50.5", `"60"`, "null", "true", "[60]", "99999999999999999999")
-  expect_site_is_refused(site_with_lowest(value), "lowest")
+  with_attempted_start(site_with_lowest(value), server => expect_refused_start(server, "lowest"))
 }
-
-// The east blind's limit is 80, but 62 from 10:00, and 30 from 11:00 until 12:00.
-fn with_limited_server(scenario: fn()) {
-  with_server(() => {
-    restart_with("site.json", site_with_lowest("80"))
-    scenario()
-  })
-}
-
-// The reply while a limit has raised Ann's `move east 40 90` to this height.
-fn raised_to(height: Int) -> Text { "ok height={height} slats=90 control=staff by=ann asked=40" }
-
-const as_asked = "ok height=40 slats=90 control=staff by=ann"
 
 test "a staff move is raised to a limit that follows the sun, and keeps its own height" {
-  with_limited_server(() => {
+  with_server(limited_site, () => {
     expect send("ann", 1, "move east 40 90") == raised_to(80)
     for (hour, expected) in [(10, raised_to(62)), (11, as_asked), (12, raised_to(80))] {
       expect send("lobby", 0, "poll east 2099-02-10T{hour}:00:00Z") == expected
@@ -1303,7 +1183,7 @@ test "a staff move is raised to a limit that follows the sun, and keeps its own 
 test "a reply ends with the height that was asked for, just when the limit has raised it" {
   (asked, height, ending) =
     each((0, 80, " asked=0"), (79, 80, " asked=79"), (80, 80, ""), (81, 81, ""))
-  with_limited_server(() => {
+  with_server(limited_site, () => {
     end = "2099-02-10T07:00:00Z"
     expect send("ann", 1, "move east {asked} 30 until {end}")
       == "ok height={height} slats=30 control=staff by=ann until={end}{ending}"
@@ -1312,10 +1192,10 @@ test "a reply ends with the height that was asked for, just when the limit has r
 }
 
 test "a limit raises only staff, and still does when control comes back to them" {
-  with_limited_server(() => {
+  with_server(limited_site, () => {
     _ = send("ann", 1, "move east 40 90")
     expect send("timer", 1, "move east 0 90") == raised_to(80)
-    expect send("mast", 1, "alarm east") == "ok height=100 slats=0 control=wind by=mast"
+    expect send("mast", 1, "alarm east") == by_mast
     expect send("mast", 2, "withdraw east") == raised_to(80)
     expect send("ann", 2, "withdraw east") == by_timer
   })
@@ -1338,7 +1218,7 @@ test "a standing move follows a new lowest, by the role that its caller had" {
 }
 
 test "a lock holds a blind where its limit had it, whatever the limit does next" {
-  with_limited_server(() => {
+  with_server(limited_site, () => {
     locked = "ok height=62 slats=90 control=cleaner by=cleo"
     _ = send("ann", 1, "move east 40 90")
     move_clock(1h)
@@ -1361,7 +1241,7 @@ test "a lock holds a blind where its limit had it, whatever the limit does next"
 
 test "a limit that falls or rises doesn't move a blind while its lock is being saved" {
   (delay, held) = each((0h, 80), (1h, 62))
-  with_limited_server(() => {
+  with_server(limited_site, () => {
     _ = send("ann", 1, "move east 40 90")
     move_clock(delay)
     set_disk_fault(:slow(2s))
@@ -1374,7 +1254,7 @@ test "a limit that falls or rises doesn't move a blind while its lock is being s
 }
 
 test "a lock that races staff moves never holds a blind below its limit" {
-  with_limited_server(() => {
+  with_server(limited_site, () => {
     (told, _, _) = simulate(
       only: [],
       () => tasks.all(
@@ -1391,30 +1271,8 @@ test "a lock that races staff moves never holds a blind below its limit" {
 
 // ## Little memory. Nothing runs out in a simulation, so test/memory.py and slow/ test the estimates.
 
-// There are 100 more schedules, from timer0 on, and memory for some dozens of orders.
-fn with_little_memory(scenario: fn()) {
-  timers = List.filled_by(100, i => "timer{i} 1 token-of-the-caller-timer{i}\n").join("")
-  scenarios.run(
-    () => run(memory_limit: 12 << 20),
-    settings: arguments,
-    files: [("site.json", site_json), ("callers", "{callers_file}\n{timers}")],
-    scenario,
-  )
-}
-
-// Has the schedules send this in turn. Returns how many did before one was refused.
-fn fill_memory(request: Str) -> Int {
-  for i in 0..100 {
-    reply = send("timer{i}", 1, request)
-    if reply == "err try_again" and i > 0 { return i }
-    expect reply.starts_with("ok")
-  }
-
-  panic("the memory never filled")
-}
-
 test "a move that there's no room for changes nothing, until a withdrawal gives room back" {
-  with_little_memory(() => {
+  with_server(callers: many_schedules, memory_limit: little_memory, () => {
     count = fill_memory("move * 0 90")
     latest = "height=0 slats=90 control=schedule by=timer{count - 1}"
     for name in ["east", "west"] {
@@ -1429,7 +1287,7 @@ test "a move that there's no room for changes nothing, until a withdrawal gives 
 }
 
 test "orders give their room back when they end, even to another blind" {
-  with_little_memory(() => {
+  with_server(callers: many_schedules, memory_limit: little_memory, () => {
     _ = send("ann", 1, "move east 20 30 for 600")
     _ = fill_memory("move east 0 90 for 60")
     expect send("bob", 1, "move west 70 0") == "err try_again"
@@ -1440,7 +1298,7 @@ test "orders give their room back when they end, even to another blind" {
 }
 
 test "a lock finds an ended order that polls still show, even if a move needs its room" {
-  with_little_memory(() => {
+  with_server(callers: many_schedules, memory_limit: little_memory, () => {
     _ = send("bob", 1, "move east 70 0 for 60")
     _ = fill_memory("move west 0 90")
     set_disk_fault(:slow(2s))
@@ -1455,7 +1313,7 @@ test "a lock finds an ended order that polls still show, even if a move needs it
 }
 
 test "moves that race for the last room leave enough for an alarm, and a lock on every blind" {
-  with_little_memory(() => {
+  with_server(callers: many_schedules, memory_limit: little_memory, () => {
     replies = simulate(only: [], () => tasks.map_index(40, i => send("timer{i}", 1, "move * 0 90")))
     count = replies.count(reply => reply == "ok blinds=2 locked=0")
     expect 0 < count < 40 and replies.count(reply => reply == "err try_again") == 40 - count
@@ -1463,14 +1321,13 @@ test "moves that race for the last room leave enough for an alarm, and a lock on
 
     expect send("mast", 1, "alarm *") == "ok blinds=2 locked=0"
     for number, name in ["east", "west"] {
-      expect send("cleo", number + 1, "lock {name}")
-        == "ok height=100 slats=0 control=cleaner by=cleo"
+      expect send("cleo", number + 1, "lock {name}") == locked_open
     }
   })
 }
 
 test "a move that there's no room for is still refused for any other reason first" {
-  with_little_memory(() => {
+  with_server(callers: many_schedules, memory_limit: little_memory, () => {
     _ = fill_memory("move east 0 90")
     expect send("ann", 1, "move * 0 90") == "err not_allowed"
     expect send("timer", 1, "move * 0 90 until 2020-01-01T00:00:00Z") == "err in_the_past"
@@ -1478,19 +1335,6 @@ test "a move that there's no room for is still refused for any other reason firs
 }
 
 // ## Mistakes in the callers file
-
-fn with_callers(contents: [u8], scenario: fn(scenarios.HostProcess)) {
-  scenarios.run(
-    main,
-    autostart: false,
-    files: [("site.json", site_json), ("callers", contents)],
-    () => {
-      server = scenarios.start_command(arguments.join(" "))
-      scenarios.wait(1s)
-      scenario(server)
-    },
-  )
-}
 
 test "the server doesn't start with a caller who could never be heard, and says why" {
   (name, role, token, reason) = each(
@@ -1504,10 +1348,10 @@ test "the server doesn't start with a caller who could never be heard, and says 
     ("cleo", 40, "a-long-enough-token", "role above 4"),
   )
 
-  with_callers("{callers_file}\n# a comment\n\n{name} {role} {token}{each("\n", "")}", server => {
-    expect server.exit_code() == 2 and server.stdout().is_empty()
-    expect server.stderr().contains("line 11 of the callers file has a {reason}")
-    expect not server.stderr().contains(token) and not server.stderr().contains("token-of-the")
+  contents = "{callers_file}\n# a comment\n\n{name} {role} {token}{each("\n", "")}"
+  with_attempted_start(callers: contents, server => {
+    expect_refused_start(server, "line 11 of the callers file has a {reason}")
+    expect not server.stderr().contains(token)
   })
 }
 
@@ -1526,15 +1370,12 @@ test "the server doesn't start with a callers file that only looks right, and sa
     (concat([""]), "the callers file lists no callers"),
   )
 
-  with_callers(contents, server => {
-    expect server.exit_code() == 2 and server.stdout().is_empty()
-    expect server.stderr().contains(reason) and not server.stderr().contains("token-of-the")
-  })
+  with_attempted_start(callers: contents, server => expect_refused_start(server, reason))
 }
 
 test "the server doesn't start if a caller has two roles" {
-  with_callers("{callers_file}\ncleo 2 another-token-of-cleo\n", server => {
-    expect server.exit_code() == 2 and server.stderr().contains("just one role")
+  with_attempted_start(callers: "{callers_file}\ncleo 2 another-token-of-cleo\n", server => {
+    expect_refused_start(server, "just one role")
   })
 }
 
@@ -1570,7 +1411,7 @@ test "a server starts just when README.md allows its callers file, and then hear
     if not written.is_ascii() { is_good = false }
   }
 
-  with_callers(contents, server => {
+  with_attempted_start(callers: contents, server => {
     if server.exit_code() is none {
       for (name, role, token) in listed { expect is_heard(name, role, token) }
     }
@@ -1588,7 +1429,8 @@ test "wherever something invisible is pasted, a server that starts hears every c
   invisible = "\u{0}\u{b}\u{c}\r\u{1b}\u{7f}\u{85}\u{a0}\u{ad}\u{200b}\u{2028}\u{3000}\u{feff}"
   var pieces: List<Text> = file.split('|').map(piece => "{piece}")
   pieces.insert(each(0..=pieces.size), "{each(invisible.char_list())}")
-  with_callers(pieces.join("").replace("\n", each("\n", "\r\n", "\r")), server => {
+  contents = pieces.join("").replace("\n", each("\n", "\r\n", "\r"))
+  with_attempted_start(callers: contents, server => {
     if server.exit_code() is some(code) {
       expect code == 2 and not server.stderr().contains("token-of-the")
     } else {
@@ -1626,8 +1468,7 @@ test "a long run of orders, withdrawals and power cuts agrees with the model" {
     ]
     for number in 1..=600 {
       if number is 200 | 400 {
-        power_loss()
-        start([])
+        restart_after_power_loss()
         move_clock(1h)
         automatic = if number == 200 { "height=62 slats=0" } else { "height=30 slats=31" }
       }
@@ -1654,15 +1495,6 @@ test "a long run of orders, withdrawals and power cuts agrees with the model" {
 // ## A plain model of a facade whose windows come and go, written from the ticket
 
 const window_names: List<Text> = ["a", "b", "c", "d"]
-
-// These windows have no desks, so automatic control leaves them open.
-fn site_with(names: [Text]) -> Text {
-  window = `{"left": 0, "width": 2000, "floor": 0, "sill": 1000, "height": 2000,`
-    + ` "room_depth": 6000, "desks": []}`
-  windows = names.map(name => "\"{name}\": {window}").join(", ")
-  table = `{"01-01": {"00:00": {"azimuth": 180, "elevation": 45}}}`
-  "\{\"facing\": 180, \"windows\": \{{windows}}, \"sun\": {table}}"
-}
 
 // `standing` has each window's orders, whether or not it's `present` in the site file. `alarms` has
 // the callers whose `alarm *` stands.
@@ -1722,7 +1554,7 @@ test "whatever windows come and go, and roles change, every blind agrees with th
         }
 
         power_loss()
-        write_file("site.json", site_with(model.present))
+        write_file("site.json", site_with_windows(model.present))
         lines = roles.map(((name, role)) => "{name} {role} token-of-the-caller-{name}\n")
         write_file("callers", "lobby 0 token-of-the-caller-lobby\n" + lines.join(""))
         start([])
