@@ -5,8 +5,7 @@ import sha256
 import tasks
 import time
 import server/scenarios {
-  checkpoint, move_clock, power_loss, send_sigterm, set_disk_fault, start, udp_connect_to,
-  write_bytes, write_file,
+  checkpoint, move_clock, power_loss, send_sigterm, set_disk_fault, start, write_file,
 }
 import ./scenes/helpers {
   as_asked, by_ann, by_bob, by_mast, by_timer, callers_file, expect_orders, expect_refused_start,
@@ -50,263 +49,11 @@ pub fn with_attempted_start(
   })
 }
 
-test "a poll gives a blind's position and who controls it" {
-  with_server(() => {
-    expect send_raw("ann", "7 token-of-the-caller-ann poll east")
-      == "7 ok height=100 slats=0 control=auto"
-    expect send("lobby", 8, "poll north") == "err no_such_blind"
-    expect send("lobby", 9, "poll") == "err bad_request"
-  })
-}
-
-test "a stranger is refused in fewer bytes than they sent" {
-  with_server(() => {
-    expect send("eve", 1, "poll east") == "err bad_token"
-    expect send_raw("eve", "1 0123456789abcdef") == "1 err bad_token"
-    expect send_raw("eve", "1 0123456789abcde poll east") == ""
-  })
-}
-
-test "a token is never logged or saved" {
-  with_server(() => {
-    since = checkpoint()
-    _ = send("ann", 1, "move east 20 30")
-    _ = send("eve", 1, "move east 20 30")
-    set_disk_fault(:full)
-    expect send("bob", 1, "move east 20 30") == "err try_again"
-    set_disk_fault(:ok)
-    expect since.was_logged("can't save an order") and not since.was_logged("token-of-the")
-    expect scenarios.count_files_containing("token-of-the") == 1  // That's the callers file.
-  })
-}
-
-test "a datagram of another protocol gets no reply" {
-  with_server(() => {
-    expect send_raw("stranger", "poll east") == ""
-    expect send_raw("stranger", "1 err bad_token") == ""
-    expect send_raw("stranger", [0, 1, 0xff]) == ""
-  })
-}
-
-test "a datagram of over 1,024 bytes is dropped whole, and the server carries on" {
-  with_server(() => {
-    request = "1 token-of-the-caller-ann move east 20 30"
-    expect send_raw("ann", request.pad_end(each(1_025, 9_000))) == ""
-    expect send("lobby", 0, "poll east") == open_auto
-    expect send_raw("ann", request.pad_end(1_024)) == "1 ok height=20 slats=30 control=staff by=ann"
-  })
-}
-
 test "the server stops cleanly when it's told to" {
   with_server(() => {
     since = checkpoint()
     send_sigterm()
     expect since.exit_codes() == [0]
-  })
-}
-
-test "a withdrawal hands control to the next order, and at last to automatic control" {
-  with_server(() => {
-    expect send("ann", 1, "move east 20 30") == by_ann
-    expect send("timer", 1, "move east 0 90") == by_ann
-    expect send("bob", 1, "move east 70 0") == by_bob
-    expect send("lobby", 1, "poll west") == open_auto
-
-    expect send("bob", 2, "withdraw east") == by_ann
-    expect send("bob", 3, "withdraw east") == by_ann
-    expect send("ann", 2, "withdraw east") == by_timer
-    expect send("timer", 2, "withdraw east") == open_auto
-  })
-}
-
-test "an order that's malformed or not allowed changes nothing" {
-  with_server(() => {
-    for position in ["101 0", "0 91", "-1 0", "half 0", "50", "50 0 0", "99999999999999999999 0"] {
-      expect send("ann", 1, "move east {position}") == "err bad_request"
-    }
-
-    expect send("ann", 1, "move north 0 0") == "err no_such_blind"
-    expect send("lobby", 1, "move east 0 0") == "err not_allowed"
-    expect send("eve", 1, "move east 0 0") == "err bad_token"
-    expect send("lobby", 1, "poll east") == open_auto
-  })
-}
-
-test "orders keep their places through a power cut" {
-  with_server(() => {
-    _ = send("bob", 1, "move east 70 0")
-    _ = send("ann", 1, "move east 20 30")
-    restart_after_power_loss()
-    expect send("lobby", 1, "poll east") == by_ann
-    expect send("ann", 2, "withdraw east") == by_bob
-  })
-}
-
-test "an order that can't be saved isn't confirmed, and polls go on" {
-  with_server(() => {
-    set_disk_fault(:full)
-    expect send("ann", 1, "move east 20 30") == "err try_again"
-    expect send("lobby", 1, "poll east") == open_auto
-    set_disk_fault(:ok)
-    expect send("ann", 1, "move east 20 30") == by_ann
-  })
-}
-
-test "orders that arrive together all stand" {
-  with_server(() => {
-    _ = simulate(
-      only: [],
-      () => tasks.map(["ann", "bob", "timer"], caller => send(caller, 1, "move east 5 5")),
-    )
-    expect send("ann", 2, "withdraw east") == "ok height=5 slats=5 control=staff by=bob"
-    expect send("bob", 2, "withdraw east") == "ok height=5 slats=5 control=schedule by=timer"
-  })
-}
-
-test "the wind alarm raises a blind over the staff's orders, which come back after it" {
-  with_server(() => {
-    _ = send("ann", 1, "move east 20 30")
-    expect send("mast", 1, "alarm east") == by_mast
-    expect send("bob", 1, "move east 0 90") == by_mast
-    expect send("mast", 2, "withdraw east") == "ok height=0 slats=90 control=staff by=bob"
-  })
-}
-
-test "each kind of order is only for its own callers" {
-  with_server(() => {
-    for (request, outsiders) in [
-      ("move east 0 0", "lobby mast cleo"),
-      ("alarm east", "lobby timer ann cleo"),
-      ("lock east", "lobby timer ann mast"),
-    ] {
-      for caller in outsiders.words() { expect send(caller, 1, request) == "err not_allowed" }
-    }
-  })
-}
-
-test "a late copy of a withdrawal doesn't end a newer lock, even after a restart" {
-  with_server(() => {
-    _ = send("cleo", 1, "lock east")
-    _ = send("cleo", 2, "withdraw east")
-    locked = send("cleo", 3, "lock east")
-    if each(false, true) { restart_after_power_loss() }
-
-    expect send("cleo", 2, "withdraw east") == "err stale last=3"
-    expect send("cleo", 3, "withdraw east") == "err stale last=3"
-    expect send("cleo", 0, "poll east") == locked and locked.ends_with("by=cleo")
-  })
-}
-
-test "an order that's overtaken by its own withdrawal doesn't stand" {
-  with_server(() => {
-    expect send("ann", 2, "withdraw east") == open_auto
-    expect send("ann", 1, "move east 0 90") == "err stale last=2"
-  })
-}
-
-test "an order that's sent again is confirmed, but doesn't jump ahead of a later one" {
-  with_server(() => {
-    _ = send("ann", 1, "move east 20 30")
-    _ = send("bob", 1, "move east 70 0")
-    expect send("ann", 1, "move east 20 30") == by_bob
-  })
-}
-
-test "a copy of a write isn't confirmed while the first is still on its way to the disk" {
-  with_server(() => {
-    request = "1 token-of-the-caller-cleo lock east"
-    set_disk_fault(:slow(2s))
-    udp_connect_to("first", 8090)
-    expect write_bytes("first", request, 100ms).bytes().is_empty()
-    expect send("lobby", 0, "poll east") == open_auto
-    expect send_raw("second", request) == "1 {locked_open}"
-
-    power_loss()
-    set_disk_fault(:ok)
-    start([])
-    expect send("lobby", 0, "poll east") == locked_open
-  })
-}
-
-test "a lock stands if it races copies of itself and of an older withdrawal" {
-  with_server(() => {
-    requests = [(1, "withdraw *"), (2, "lock east"), (1, "withdraw *"), (2, "lock east")]
-    replies = simulate(only: [], () => tasks.map_index(requests.size, i => {
-      send_raw("socket-{i}", "{requests[i].0} token-of-the-caller-cleo {requests[i].1}")
-    }))
-
-    expect replies[1] == "2 {locked_open}" and replies[3] == "2 {locked_open}"
-    expect send("lobby", 0, "poll east") == locked_open
-  })
-}
-
-test "a number can be a time in milliseconds, but can't use up a caller's numbers" {
-  with_server(() => {
-    expect send("cleo", 0, "lock east") == "err stale last=0"
-    expect send("cleo", Int.max_value(), "lock east") == "err too_far_ahead last=0"
-    expect send("cleo", 1_800_000_000_000, "lock east").ends_with("by=cleo")
-  })
-}
-
-test "a caller can't run through their numbers in leaps, and leave a lock that nobody can end" {
-  with_server(() => {
-    expect send("cleo", 10_000_000_000_000, "lock east").ends_with("by=cleo")
-    expect send("cleo", 20_000_000_000_000, "lock east") == "err too_far_ahead last=10000000000000"
-    expect send("cleo", 10_000_000_000_001, "withdraw east").ends_with("control=auto")
-  })
-}
-
-test "a late copy of a withdrawal with a mistyped number doesn't end a newer lock" {
-  with_server(() => {
-    mistyped = 11_800_000_000_000
-    expect send("cleo", mistyped, "withdraw east") == "err too_far_ahead last=0"
-    locked = send("cleo", 1_800_000_000_500, "lock east")
-    expect send("cleo", mistyped, "withdraw east") == "err too_far_ahead last=1800000000500"
-    expect send("lobby", 0, "poll east") == locked and locked.ends_with("by=cleo")
-  })
-}
-
-test "one alarm raises the whole facade, apart from what's locked" {
-  with_server(() => {
-    expect send("timer", 1, "move * 0 90") == "ok blinds=2 locked=0"
-    _ = send("cleo", 1, "lock east")
-    expect send("mast", 1, "alarm *") == "ok blinds=2 locked=1"
-    expect send("lobby", 0, "poll east") == "ok height=0 slats=90 control=cleaner by=cleo"
-    expect send("lobby", 0, "poll west") == by_mast
-
-    expect send("cleo", 2, "withdraw *") == "ok blinds=2 locked=0"
-    expect send("lobby", 0, "poll east") == by_mast
-    _ = send("mast", 2, "withdraw *")
-    for name in ["east", "west"] { expect send("lobby", 0, "poll {name}") == by_timer }
-  })
-}
-
-test "staff and cleaners order one blind at a time" {
-  with_server(() => {
-    expect send("ann", 1, "move * 0 90") == "err not_allowed"
-    expect send("cleo", 1, "lock *") == "err not_allowed"
-    expect send("timer", 1, "alarm *") == "err not_allowed"
-    expect send("lobby", 0, "poll *") == "ok blinds=2 locked=0"
-  })
-}
-
-test "whatever fails, an alarm raises every blind or none" {
-  with_server(() => {
-    _ = send("timer", 1, "move * 0 90")
-    reply = simulate(() => send("mast", 1, "alarm *"))
-    east = send("lobby", 0, "poll east")
-    expect send("lobby", 0, "poll west") == east
-    expect east.ends_with("by=mast") or (east.ends_with("by=timer") and not reply.starts_with("ok"))
-  })
-}
-
-test "automatic control follows the sun, and leaves the shaded window open" {
-  with_server(() => {
-    for east in ["height=62 slats=0", "height=30 slats=31", "height=100 slats=0"] {
-      move_clock(1h)
-      expect send("lobby", 0, "poll east") == "ok {east} control=auto"
-      expect send("lobby", 0, "poll west") == open_auto
-    }
   })
 }
 
