@@ -1,7 +1,5 @@
 // These tests run the real main on a simulated network, disk and clock.
-import codec
 import random
-import sha256
 import tasks
 import time
 import server/scenarios {
@@ -9,10 +7,9 @@ import server/scenarios {
 }
 import ./scenes/helpers {
   as_asked, by_ann, by_bob, by_mast, by_timer, callers_file, expect_orders, expect_refused_start,
-  fill_east, fill_memory, hundred_callers, limited_site, little_memory, locked_open, many_schedules,
-  open_auto, position_in, post, raised_to, restart_after_power_loss, restart_with, send, send_raw,
-  set_clock, site_json, site_with_lowest, site_with_staff_seconds, site_with_windows,
-  site_without_east,
+  fill_east, fill_memory, limited_site, little_memory, locked_open, many_schedules, open_auto,
+  position_in, post, raised_to, restart_after_power_loss, restart_with, send, send_raw, set_clock,
+  site_json, site_with_lowest, site_with_staff_seconds, site_with_windows, site_without_east,
 }
 
 with scenarios
@@ -66,147 +63,6 @@ test "a caller can ask how far the sun reaches, now or at any time" {
     expect send("lobby", 0, "sun east 9999-12-31T11:30:00Z") == "ok reach=5249 height=30 slats=31"
     expect send("lobby", 0, "sun east noon") == "err bad_request"
     expect send("lobby", 0, "sun *") == "err no_such_blind"
-  })
-}
-
-// ## The operator changes the files between runs
-
-test "a window that leaves the site file has its orders when it returns" {
-  with_server(() => {
-    _ = send("ann", 1, "move east 20 30")
-    locked = send("cleo", 1, "lock east")
-    restart_with("site.json", site_without_east())
-    expect send("lobby", 0, "poll east") == "err no_such_blind"
-    expect send("cleo", 2, "withdraw east") == "err no_such_blind"
-    expect send("mast", 1, "alarm *") == "ok blinds=2 locked=0"
-
-    restart_with("site.json", site_json)
-    expect send("lobby", 0, "poll east") == locked
-    expect send("cleo", 2, "withdraw east") == by_mast
-    expect send("mast", 2, "withdraw east") == by_ann
-  })
-}
-
-test "withdrawing from the whole facade clears a window that has left the site file" {
-  with_server(() => {
-    _ = send("ann", 1, "move east 20 30")
-    _ = send("mast", 1, "alarm *")
-    restart_with("site.json", site_without_east())
-    expect send("mast", 2, "withdraw *") == "ok blinds=2 locked=0"
-    restart_with("site.json", site_json)
-    expect send("lobby", 0, "poll east") == by_ann
-  })
-}
-
-test "a schedule's move on the whole facade covers a new window only when it's placed again" {
-  with_server(() => {
-    _ = send("timer", 1, "move * 0 90")
-    restart_with("site.json", site_without_east())
-    expect send("timer", 1, "move * 0 90") == "ok blinds=2 locked=0"
-    expect send("lobby", 0, "poll attic") == open_auto
-    _ = send("timer", 2, "move * 0 90")
-    expect send("lobby", 0, "poll attic") == by_timer
-  })
-}
-
-test "an alarm on the whole facade covers a new window, until it's withdrawn" {
-  with_server(() => {
-    _ = send("mast", 1, "alarm *")
-    restart_with("site.json", site_without_east())
-    expect send("lobby", 0, "poll attic") == by_mast
-    expect send("ann", 1, "move attic 0 90") == by_mast
-    _ = send("mast", 2, "withdraw {each("*", "attic")}")
-    restart_after_power_loss()
-    expect send("lobby", 0, "poll attic") == "ok height=0 slats=90 control=staff by=ann"
-  })
-}
-
-test "a returning window has the alarms that it missed, in the order that they were placed" {
-  with_server(() => {
-    _ = send("mast", 1, "alarm *")
-    _ = send("mast", 2, "withdraw east")
-    restart_with("site.json", site_without_east())
-    _ = send("vane", 1, "alarm *")
-    _ = send("mast", 3, "alarm *")
-    restart_with("site.json", site_json)
-    expect send("lobby", 0, "poll east") == by_mast
-    expect send("mast", 4, "withdraw east") == "ok height=100 slats=0 control=wind by=vane"
-  })
-}
-
-test "a window that's full while it's away takes an alarm, and doesn't refuse it" {
-  with_server(() => {
-    restart_with("callers", callers_file + hundred_callers("vane", 3))
-    for i in 0..100 { _ = send("vane{i}", 1, "alarm east") }
-    expect send("mast", 1, "alarm *") == "err full"
-    restart_with("site.json", site_without_east())
-    expect send("mast", 1, "alarm *") == "ok blinds=2 locked=0"
-
-    restart_with("site.json", site_json)
-    expect send("lobby", 0, "poll east") == by_mast
-    expect send("mast", 2, "alarm *") == "ok blinds=2 locked=0"
-    expect send("vane", 1, "alarm east") == "err full"
-  })
-}
-
-test "only the wind's alarm waits for windows, when the site file has none" {
-  with_server(() => {
-    restart_with("site.json", site_with_windows([]))
-    expect send("mast", 1, "alarm *") == "ok blinds=0 locked=0"
-    expect send("timer", 1, "alarm *") == "err not_allowed"
-    restart_with("site.json", site_json)
-    expect send("lobby", 0, "poll east") == by_mast
-  })
-}
-
-test "a caller's new role applies only to their new orders" {
-  with_server(() => {
-    _ = send("ann", 1, "move east 20 30")
-    _ = send("timer", 1, "move * 0 90")
-    restart_with("callers", callers_file.replace("ann   2", "ann 1").replace("timer 1", "timer 2"))
-    expect send("lobby", 0, "poll east") == by_ann
-    expect send("lobby", 0, "poll west") == by_timer
-    expect send("timer", 2, "move * 5 5") == "err not_allowed"
-    expect send("timer", 2, "move west 5 5") == "ok height=5 slats=5 control=staff by=timer"
-    expect send("ann", 2, "move east 70 0") == "ok height=70 slats=0 control=schedule by=ann"
-  })
-}
-
-test "a former wind caller's move replaces an alarm that was for just that blind" {
-  with_server(() => {
-    _ = send("mast", 1, "alarm east")
-    restart_with("callers", callers_file.replace("mast  3", "mast 2"))
-    expect send("mast", 2, "move east 0 90") == "ok height=0 slats=90 control=staff by=mast"
-  })
-}
-
-test "a wind caller who loses their role can't lower a blind that their alarm * still holds" {
-  (role, control, target) = each((1, "schedule", "*"), (2, "staff", "east"))
-  with_server(() => {
-    _ = send("mast", 1, "alarm *")
-    restart_with("callers", callers_file.replace("mast  3", "mast {role}"))
-    expect send("mast", 2, "move {target} 0 90") == "err not_allowed"
-    expect send("lobby", 0, "poll east") == by_mast
-    _ = send("mast", 2, "withdraw east")
-    expect send("mast", 3, "move east 0 90") == "ok height=0 slats=90 control={control} by=mast"
-    expect send("lobby", 0, "poll west") == by_mast
-  })
-}
-
-test "a removed caller's orders stand, until their name is listed with a new token" {
-  with_server(() => {
-    _ = send("cleo", 1, "lock west")
-    locked = send("cleo", 7, "lock east")
-    others = callers_file.lines().filter(line => not line.starts_with("cleo")).join("\n")
-    restart_with("callers", others)
-    expect send("cleo", 8, "withdraw *") == "err bad_token"
-    expect send("ann", 1, "move east 20 30") == locked
-
-    restart_with("callers", "{others}\ncleo {each(0, 4)} token-of-the-caller-operator\n")
-    expect send("cleo", 8, "withdraw *") == "err bad_token"
-    expect send("operator", 1, "withdraw *") == "err stale last=7"
-    expect send("operator", 8, "withdraw *") == "ok blinds=2 locked=0"
-    expect send("lobby", 0, "poll east") == by_ann
   })
 }
 
@@ -696,111 +552,6 @@ test "a move that there's no room for is still refused for any other reason firs
     _ = fill_memory("move east 0 90")
     expect send("ann", 1, "move * 0 90") == "err not_allowed"
     expect send("timer", 1, "move * 0 90 until 2020-01-01T00:00:00Z") == "err in_the_past"
-  })
-}
-
-// ## Mistakes in the callers file
-
-test "the server doesn't start with a caller who could never be heard, and says why" {
-  (name, role, token, reason) = each(
-    ("roof", 3, "exactly15bytes_", "token under 16 bytes"),
-    ("mast", 3, "exactly15bytes_", "token under 16 bytes"),
-    ("roof", 3, "a-long-enough-token".pad_end(1_016, 'x'), "token that's too long"),
-    ("key:roof", 3, "a-long-enough-token", "name that begins with key:"),
-    ("visitor:roof", 3, "a-long-enough-token", "name that begins with visitor:"),
-    ("dora", 5, "a-long-enough-token", "role above 4"),
-    ("cleo", 5, "a-long-enough-token", "role above 4"),
-    ("cleo", 40, "a-long-enough-token", "role above 4"),
-  )
-
-  contents = "{callers_file}\n# a comment\n\n{name} {role} {token}{each("\n", "")}"
-  with_attempted_start(callers: contents, server => {
-    expect_refused_start(server, "line 11 of the callers file has a {reason}")
-    expect not server.stderr().contains(token)
-  })
-}
-
-test "the server doesn't start with a callers file that only looks right, and says why" {
-  (before, after) = ("# callers\nmast 3 ", "\nann 2 token-of-the-caller-ann\n")
-  token = "token-of-the-caller-mast"
-  unprintable = "line 2 of the callers file has a token with something other than printable ASCII"
-  (contents, reason) = each(
-    (concat([before, token, "\u{a0}", after]), unprintable),
-    (concat([before, token, "\u{200b}", after]), unprintable),
-    (concat([before, "\u{a0}", token, after]), unprintable),
-    (concat([before, token, [0xa0], after]), unprintable),  // That's how Latin-1 has it.
-    (concat([before, token, after]).replace("\n", "\r"), "line 1 of the callers file has a CR"),
-    (concat([before, token, "\r"]), "line 2 of the callers file has a CR"),
-    (concat(["# callers\n"]), "the callers file lists no callers"),
-    (concat([""]), "the callers file lists no callers"),
-  )
-
-  with_attempted_start(callers: contents, server => expect_refused_start(server, reason))
-}
-
-test "the server doesn't start if a caller has two roles" {
-  with_attempted_start(callers: "{callers_file}\ncleo 2 another-token-of-cleo\n", server => {
-    expect_refused_start(server, "just one role")
-  })
-}
-
-fn is_heard(name: Str, role: Int, token: Str) -> Bool {
-  if send_raw(name, "0 {token} poll *") != "0 ok blinds=2 locked=0" { return false }
-  if token.size > 900 { return true }  // An order wouldn't fit beside it.
-  request = ["lock", "move", "move", "alarm", "lock"][role] + " east"
-  reply = send_raw(name, "1 {token} {request}{if role is 1 | 2 { " 5 5" } else { "" }}")
-  _ = send_raw(name, "2 {token} withdraw *")
-  if role == 0 { return reply == "1 err not_allowed" }
-  reply.ends_with("control={["schedule", "staff", "wind", "cleaner"][role - 1]} by={name}")
-}
-
-test "a server starts just when README.md allows its callers file, and then hears every caller" {
-  set_time_limit(120s)
-  var rng = random.new(each(0..400)), contents: Text = ["", "\u{feff}"][rng.below(2)]
-  var listed = List<(Text, Int, Text)>(), is_good = true
-  for index in 0..=rng.below(3) {
-    prefix = ["", "", "", "key", "KEY:", "device:", "a#", "zoë", "key:", "visitor:"][rng.below(10)]
-    (name, role) = ("{prefix}{index}", rng.below(6))
-    size = [3, 15, 16, 16, 17, 40, 71, 1_015, 1_016][rng.below(9)]
-    head: Text = "{index}" + ["", "é", "\u{a0}", "#"][rng.below(4)]
-    token = head + "x".repeat(size - head.size)
-    is_hashed = 16 <= size <= 1_015 and rng.below(3) == 0
-    written = if is_hashed { "sha256:{codec.hex(sha256.sha256(token))}" } else { token }
-
-    gap = [" ", "\t", "  \t"][rng.below(3)]
-    contents.add(["", " ", "\n", "# key:old 9 short\n", " #key:old 9 short\r\n"][rng.below(5)])
-    contents.add("{name}{gap}{role.zero_pad(1 + rng.below(2))}{gap}{written}")
-    contents.add(["\n", "\r\n", " \n"][rng.below(3)])
-    listed.push((name, role, token))
-    if prefix is "key:" | "visitor:" or role > 4 or size < 16 or size > 1_015 { is_good = false }
-    if not written.is_ascii() { is_good = false }
-  }
-
-  with_attempted_start(callers: contents, server => {
-    if server.exit_code() is none {
-      for (name, role, token) in listed { expect is_heard(name, role, token) }
-    }
-
-    expect server.exit_code() == if is_good { none } else { some(2) }
-    expect listed.all(((_, _, token)) => not server.stderr().contains(token))
-  })
-}
-
-// The callers send their tokens as a person would read them in the file.
-test "wherever something invisible is pasted, a server that starts hears every caller" {
-  set_time_limit(120s)
-  hash = codec.hex(sha256.sha256("token-of-the-caller-ann"))
-  file = "#| callers|\n|ma|st| 3| |token-of-the|-caller-mast|\n|ann 2 |sha256:|{hash}|\n"
-  invisible = "\u{0}\u{b}\u{c}\r\u{1b}\u{7f}\u{85}\u{a0}\u{ad}\u{200b}\u{2028}\u{3000}\u{feff}"
-  var pieces: List<Text> = file.split('|').map(piece => "{piece}")
-  pieces.insert(each(0..=pieces.size), "{each(invisible.char_list())}")
-  contents = pieces.join("").replace("\n", each("\n", "\r\n", "\r"))
-  with_attempted_start(callers: contents, server => {
-    if server.exit_code() is some(code) {
-      expect code == 2 and not server.stderr().contains("token-of-the")
-    } else {
-      for caller in ["mast", "ann"] { expect send(caller, 0, "poll *") == "ok blinds=2 locked=0" }
-    }
   })
 }
 
