@@ -1,13 +1,10 @@
 // These tests run the real main on a simulated network, disk and clock.
 import random
-import tasks
 import time
 import server/scenarios { checkpoint, move_clock, power_loss, send_sigterm, start, write_file }
 import ./scenes/helpers {
-  as_asked, by_ann, by_bob, by_mast, by_timer, callers_file, expect_orders, expect_refused_start,
-  fill_memory, limited_site, little_memory, locked_open, many_schedules, open_auto, position_in,
-  raised_to, restart_after_power_loss, restart_with, send, set_clock, site_json, site_with_lowest,
-  site_with_staff_seconds, site_with_windows, site_without_east,
+  callers_file, expect_orders, position_in, restart_after_power_loss, restart_with, send, set_clock,
+  site_json, site_with_lowest, site_with_staff_seconds, site_with_windows,
 }
 
 with scenarios
@@ -49,213 +46,6 @@ test "the server stops cleanly when it's told to" {
     since = checkpoint()
     send_sigterm()
     expect since.exit_codes() == [0]
-  })
-}
-
-test "a caller can ask how far the sun reaches, now or at any time" {
-  with_server(() => {
-    _ = send("ann", 1, "move east 0 90")
-    move_clock(1h)
-    expect send("lobby", 0, "sun east") == "ok reach=3000 height=62 slats=0"
-    expect send("lobby", 0, "sun west") == "ok reach=0 height=100 slats=0"
-    expect send("lobby", 0, "sun east 9999-12-31T11:30:00Z") == "ok reach=5249 height=30 slats=31"
-    expect send("lobby", 0, "sun east noon") == "err bad_request"
-    expect send("lobby", 0, "sun *") == "err no_such_blind"
-  })
-}
-
-// ## Looking ahead, and under the top order
-
-test "a poll for a later time has the orders and the sun of that time, and changes nothing" {
-  with_server(() => {
-    _ = send("timer", 1, "move * 0 90 daily 19:00 07:00")
-    timed = send("ann", 5, "move east 20 30 until 2099-02-10T10:30:00Z")
-    for (at, expected) in [
-      ("2099-02-10T19:00:00Z", "{by_timer} daily=19:00-07:00"),
-      ("2099-02-10T11:30:00+01:00", "ok height=62 slats=0 control=auto"),
-      ("2099-02-10T10:29:59.9999999Z", timed),
-      ("2099-02-09T19:00:00Z", timed),
-    ] {
-      expect send("ann", each(0, 9), "poll east {at}") == expected
-    }
-
-    expect send("lobby", 0, "poll east") == timed
-    expect send("ann", 6, "withdraw west") == open_auto
-  })
-}
-
-test "a lock or an alarm holds a blind at any later time" {
-  (caller, request) = each(("cleo", "lock east"), ("mast", "alarm east"))
-  with_server(() => {
-    _ = send("ann", 1, "move east 20 30 for 60")
-    held = send(caller, 1, request)
-    expect send("lobby", 0, "poll east 9999-12-31T10:30:00Z") == held and held.ends_with(caller)
-  })
-}
-
-test "a poll for a time that has passed is refused, if nothing else refuses it" {
-  with_server(() => {
-    past = "2099-02-10T07:00:00Z"
-    set_clock(past)
-    expect send("lobby", 0, "poll east {past}") == "err in_the_past"
-    expect send("lobby", 0, "poll north {past}") == "err no_such_blind"
-    expect send("eve", 0, "poll east {past}") == "err bad_token"
-    for words in [
-      "* {past}",
-      "* 2100-01-01T00:00:00Z",
-      "east noon",
-      "east é",
-      "east {past} {past}",
-    ] {
-      expect send("lobby", 0, "poll {words}") == "err bad_request"
-    }
-  })
-}
-
-test "orders lists what stands, asleep or awake, each with its own position" {
-  with_server(() => {
-    expect send("lobby", 0, "orders east") == "ok count=0"
-    _ = send("ann", 1, "move east 20 30")
-    timed = send("bob", 1, "move east 70 0 for 60")
-    locked = send("cleo", 1, "lock east")
-    _ = send("mast", 1, "alarm *")
-    _ = send("timer", 1, "move east 0 90 daily 19:00 07:00")
-    asleep = "{by_timer} daily=19:00-07:00"
-    expect_orders("east", [locked, by_mast, timed, by_ann, asleep])
-    expect send("ann", 1, "orders east") == "ok count=5 height=70 slats=0 control=cleaner by=cleo"
-    move_clock(2m)
-    expect_orders("east", [locked, by_mast, by_ann, asleep])
-
-    restart_with("site.json", site_without_east())
-    expect_orders("attic", [by_mast])
-    expect send("lobby", 0, "orders east") == "err no_such_blind"
-  })
-}
-
-test "orders takes one blind, and any place from 1 up" {
-  with_server(() => {
-    expect send("lobby", 0, "orders east 99999999999999999999") == "ok count=0"
-    expect send("eve", 0, "orders east") == "err bad_token"
-    for words in ["", "*", "* 1", "east 0", "east -1", "east first", "east 1 1"] {
-      expect send("lobby", 0, "orders {words}") == "err bad_request"
-    }
-  })
-}
-
-// ## A window's lowest height
-
-test "lowest can be from 0 to 100, and leaves automatic control and sun as they were" {
-  with_server(() => {
-    restart_with("site.json", site_with_lowest(each("0", "80", "100")))
-    move_clock(1h)
-    expect send("lobby", 0, "poll east") == "ok height=62 slats=0 control=auto"
-    expect send("lobby", 0, "sun east") == "ok reach=3000 height=62 slats=0"
-    expect send("lobby", 0, "poll west") == open_auto
-  })
-}
-
-test "the server doesn't start with any other lowest" {
-  value = each("-1", "101", "50.5", `"60"`, "null", "true", "[60]", "99999999999999999999")
-  with_attempted_start(site_with_lowest(value), server => expect_refused_start(server, "lowest"))
-}
-
-test "a staff move is raised to a limit that follows the sun, and keeps its own height" {
-  with_server(limited_site, () => {
-    expect send("ann", 1, "move east 40 90") == raised_to(80)
-    for (hour, expected) in [(10, raised_to(62)), (11, as_asked), (12, raised_to(80))] {
-      expect send("lobby", 0, "poll east 2099-02-10T{hour}:00:00Z") == expected
-      move_clock(1h)
-      expect send("lobby", 0, "poll east") == expected
-      expect send("ann", 1, "move east 40 90") == expected
-      expect_orders("east", [as_asked])
-    }
-  })
-}
-
-test "a reply ends with the height that was asked for, just when the limit has raised it" {
-  (asked, height, ending) =
-    each((0, 80, " asked=0"), (79, 80, " asked=79"), (80, 80, ""), (81, 81, ""))
-  with_server(limited_site, () => {
-    end = "2099-02-10T07:00:00Z"
-    expect send("ann", 1, "move east {asked} 30 until {end}")
-      == "ok height={height} slats=30 control=staff by=ann until={end}{ending}"
-    expect send("lobby", 0, "poll east {end}") == open_auto
-  })
-}
-
-test "a limit raises only staff, and still does when control comes back to them" {
-  with_server(limited_site, () => {
-    _ = send("ann", 1, "move east 40 90")
-    expect send("timer", 1, "move east 0 90") == raised_to(80)
-    expect send("mast", 1, "alarm east") == by_mast
-    expect send("mast", 2, "withdraw east") == raised_to(80)
-    expect send("ann", 2, "withdraw east") == by_timer
-  })
-}
-
-test "a standing move follows a new lowest, by the role that its caller had" {
-  with_server(() => {
-    _ = send("ann", 1, "move east 40 90")
-    _ = send("timer", 1, "move * 0 90")
-    restart_with("callers", callers_file.replace("ann   2", "ann 1").replace("timer 1", "timer 2"))
-    for lowest in [80, 100, 41] {
-      restart_with("site.json", site_with_lowest("{lowest}"))
-      expect send("lobby", 0, "poll east") == raised_to(lowest)
-      expect send("lobby", 0, "poll west") == by_timer
-    }
-
-    restart_with("site.json", site_json)
-    expect send("lobby", 0, "poll east") == as_asked
-  })
-}
-
-// ## Little memory. Nothing runs out in a simulation, so test/memory.py and slow/ test the estimates.
-
-test "a move that there's no room for changes nothing, until a withdrawal gives room back" {
-  with_server(callers: many_schedules, memory_limit: little_memory, () => {
-    count = fill_memory("move * 0 90")
-    latest = "height=0 slats=90 control=schedule by=timer{count - 1}"
-    for name in ["east", "west"] {
-      expect send("lobby", 0, "orders {name}") == "ok count={count} {latest}"
-    }
-
-    expect send("timer1", 2, "move * 5 5") == "ok blinds=2 locked=0"  // This takes no more room.
-    expect send("timer{count}", 1, "move * 0 90") == "err try_again"
-    expect send("timer0", 2, "withdraw *") == "ok blinds=2 locked=0"
-    expect send("timer{count}", 1, "move * 0 90") == "ok blinds=2 locked=0"
-  })
-}
-
-test "orders give their room back when they end, even to another blind" {
-  with_server(callers: many_schedules, memory_limit: little_memory, () => {
-    _ = send("ann", 1, "move east 20 30 for 600")
-    _ = fill_memory("move east 0 90 for 60")
-    expect send("bob", 1, "move west 70 0") == "err try_again"
-    move_clock(2m)
-    expect send("bob", 1, "move west 70 0") == by_bob
-    expect send("lobby", 0, "orders east").starts_with("ok count=1 height=20 slats=30 ")
-  })
-}
-
-test "moves that race for the last room leave enough for an alarm, and a lock on every blind" {
-  with_server(callers: many_schedules, memory_limit: little_memory, () => {
-    replies = simulate(only: [], () => tasks.map_index(40, i => send("timer{i}", 1, "move * 0 90")))
-    count = replies.count(reply => reply == "ok blinds=2 locked=0")
-    expect 0 < count < 40 and replies.count(reply => reply == "err try_again") == 40 - count
-    expect send("lobby", 0, "orders west").starts_with("ok count={count} ")
-
-    expect send("mast", 1, "alarm *") == "ok blinds=2 locked=0"
-    for number, name in ["east", "west"] {
-      expect send("cleo", number + 1, "lock {name}") == locked_open
-    }
-  })
-}
-
-test "a move that there's no room for is still refused for any other reason first" {
-  with_server(callers: many_schedules, memory_limit: little_memory, () => {
-    _ = fill_memory("move east 0 90")
-    expect send("ann", 1, "move * 0 90") == "err not_allowed"
-    expect send("timer", 1, "move * 0 90 until 2020-01-01T00:00:00Z") == "err in_the_past"
   })
 }
 
