@@ -1,7 +1,7 @@
 // Which datagrams are answered, and who may ask for what.
 import server/scenarios { checkpoint, set_disk_fault }
 import ../main { with_server }
-import ./helpers { open_auto, send, send_raw }
+import ./helpers { many_schedules, open_auto, send, send_raw }
 
 with scenarios
 
@@ -83,5 +83,19 @@ test "staff and cleaners order one blind at a time" {
     expect send("cleo", 1, "lock *") == "err not_allowed"
     expect send("timer", 1, "alarm *") == "err not_allowed"
     expect send("lobby", 0, "poll *") == "ok blinds=2 locked=0"
+  })
+}
+
+test "a full blind says so before it looks at the command, and `*` goes window by window" {
+  (full, on_facade) = each(("east", "err full"), ("west", "err not_allowed"))
+  with_server(callers: many_schedules, () => {
+    for i in 0..100 { _ = send("timer{i}", 1, "move {full} 0 90") }
+    for command in ["alarm", "lock"] {
+      expect send("timer", 1, "{command} {full}") == "err full"
+      expect send("timer", 1, "{command} *") == on_facade
+    }
+
+    expect send("timer", 1, "move * 0 90") == "err full"
+    expect send("lobby", 1, "move {full} 0 90") == "err not_allowed"
   })
 }
