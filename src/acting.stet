@@ -22,7 +22,7 @@ spec fn may_ask(caller: Caller, action: Action) -> Bool {
   }
 }
 
-// Whether the caller may ask for this, and the blind has room for their order.
+// Whether the caller may ask for this, and the blind has a slot for their order.
 pub spec fn can_take(blind: Blind, caller: Caller, action: Action, now: Moment) -> Bool {
   if action is :withdraw { return true }
   priority = caller.priority else return false
@@ -88,10 +88,10 @@ pub fn act(edit blind: Blind, caller: Caller, action: Action, conditions: Condit
   if action is :withdraw { return blind.withdraw(caller.name) }
 
   priority = caller.priority else fail :not_allowed
-  if not blind.has_room_for(caller.name, priority, times.now) { fail :full }
+  if not blind.has_slot_for(caller.name, priority, times.now) { fail :full }
   match (action, priority) {
     (:move(wanted), :schedule | :staff) => {
-      // Only a move takes the room that an ended order leaves, so this keeps the blind small.
+      // Only a move takes the slot that an ended order leaves, so this keeps the blind small.
       blind.forget_ended(times.cutoff)
       blind.place(caller.name, priority, wanted, times.timing)
     }

@@ -4,7 +4,7 @@ import ./position { Conditions, Position }
 import ./priority { Priority }
 import ./timing { Timing }
 
-// Each priority has its own room, so that staff can't crowd out a cleaner or the wind alarm.
+// Each priority has its own slots, so that staff can't crowd out a cleaner or the wind alarm.
 const max_orders_per_priority = 100
 
 // `turn` counts up with each order that's placed on the blind.
@@ -213,7 +213,7 @@ pub fn Blind.has_standing(self, caller: Str, priority: Priority, now: Moment) ->
   @orders.get(caller) is some(order) and order.priority == priority and order.stands(now)
 }
 
-pub fn Blind.has_room_for(self, caller: Str, priority: Priority, now: Moment) -> Bool {
+pub fn Blind.has_slot_for(self, caller: Str, priority: Priority, now: Moment) -> Bool {
   claim result
     == (@has_standing(caller, priority, now) or @rival_count(caller, priority, now) < 100)
 

@@ -42,16 +42,16 @@ test "an order that's withdrawn while it's outranked doesn't come back" {
   expect blind.controlling_caller() == "auto"
 }
 
-test "a full priority has room for a change of mind, and doesn't crowd out the others" {
+test "a full priority has a slot for a change of mind, and doesn't crowd out the others" {
   var blind = Blind()
   for i in 0..100 {
-    expect blind.has_room_for("worker-{i}", :staff, now)
+    expect blind.has_slot_for("worker-{i}", :staff, now)
     blind.place("worker-{i}", :staff, at(20))
   }
 
-  expect not blind.has_room_for("ann", :staff, now)
-  expect blind.has_room_for("worker-7", :staff, now)
-  expect blind.has_room_for("mast", each(Priority.schedule, Priority.wind, Priority.cleaner), now)
+  expect not blind.has_slot_for("ann", :staff, now)
+  expect blind.has_slot_for("worker-7", :staff, now)
+  expect blind.has_slot_for("mast", each(Priority.schedule, Priority.wind, Priority.cleaner), now)
 }
 
 test "a lock keeps the position that automatic control had, when the sun moves on" {

@@ -14,14 +14,14 @@ import server/saved_state
 import ./callers
 import ./pause { Paused, Pauses }
 import ./protocol
-import ./room { Room }
+import ./memory { Budget }
 import ./site
 import ./state { database }
 import ./talk { Saving, Setup }
 
 // Nothing changes the saved orders without going through the checks in `carry_out`, but for
 // forgetting those that have ended.
-claim never uses saved_state.Database.change except [talk.carry_out, make_room]
+claim never uses saved_state.Database.change except [talk.carry_out, free_memory_for_alarm]
 
 data Options is cli.Cli {
   listen: net.Address,  // where callers send their datagrams
@@ -58,17 +58,17 @@ fn serve(socket: net.Socket, setup: Setup) -> Bool {
   tasks.is_canceled()
 }
 
-// Fails unless there's room for an alarm. The data may have been saved with more memory than this
+// Fails unless there's memory for an alarm. The data may have been saved with more memory than this
 // run has, so ended orders are forgotten a few blinds at a time.
-fn make_room(room: Room) {
-  while not room.holds(database.state().usage()) {
+fn free_memory_for_alarm(budget: Budget) {
+  while not budget.holds(database.state().usage()) {
     was_any_ended = database.change(rules.no_caller(), (state, tx) => {
       tx.allow_when_full()
       state.forget_ended(min(Clock.now(), tx.now), max_blinds: 10)
     })
 
     if not was_any_ended {
-      megabytes = room.needed(database.state().usage()).ceil_div(1 << 20)
+      megabytes = budget.needed(database.state().usage()).ceil_div(1 << 20)
       fail config.exit_error(
         2,
         "memory is too small for the wind alarm: this site and data need STET_MEMORY={megabytes}M",
@@ -78,7 +78,7 @@ fn make_room(room: Room) {
 }
 
 fn serve_until_stopped(address: net.Address, setup: Setup) -> u8 {
-  make_room(setup.room)
+  free_memory_for_alarm(setup.budget)
   _serving = serving.begin()
   socket = net.listen_udp(address.host, address.port)
   Console.line("listening on {address}")
@@ -101,9 +101,9 @@ fn run(memory_limit: Int) -> u8 {
 
   data: Path = options.data?.path() else "data"
   with saved_state.Store = database.open_in(data, store_options), Pauses = Paused() {
-    room = Room(memory_limit, facade, listed, database.state().row_names(facade))
-    setup = Setup { facade, callers: listed, room }
-    with Saving = Semaphore(setup.room.writes_at_once()) {
+    budget = Budget(memory_limit, facade, listed, database.state().row_names(facade))
+    setup = Setup { facade, callers: listed, budget }
+    with Saving = Semaphore(setup.budget.writes_at_once()) {
       database.upkeep().run(() => serve_until_stopped(options.listen, setup))
     }
   }

@@ -11,7 +11,7 @@ pub const max_request_size = 1_024
 // a request.
 pub const min_token_size = 16
 
-// A longer token leaves no room for the shortest request.
+// Not even the shortest request fits beside a longer token.
 pub const max_token_size = max_request_size - "0  poll *".size
 
 pub type Number = Int where it >= 0

@@ -7,7 +7,7 @@ import ./numbering
 import ./position { Conditions }
 import ./priority { Priority }
 import ./protocol { Action, Refusal, Write }
-import ./room { Usage }
+import ./memory { Usage }
 import ./site { Site }
 import ./terms
 import ./acting { Times }
@@ -22,7 +22,7 @@ data BlindIndexes { cost: store.Index<Text>, first_end: store.Index<Moment> }
 
 BlindIndexes is store.Indexes<Text, Blind> {
   fn add_keys(edit self, _name: Text, blind: Blind) {
-    usage = room.usage_of(blind)
+    usage = memory.usage_of(blind)
     if usage.alarms > 0 { @cost.add_amount("alarms", usage.alarms) }
     if usage.others > 0 { @cost.add_amount("others", usage.others) }
     if blind.first_end() is some(end) { @first_end.add(end) }
@@ -176,7 +176,7 @@ pub fn State.forget_ended(edit self, cutoff: Moment, max_blinds: Size = Size.lar
     (@blinds.row(name) is none) == (before.blinds.row(name) is none)
   }
 
-  // Making room costs nobody an order that still stands.
+  // Freeing memory costs nobody an order that still stands.
   claim every name: Text, caller: Text { @blind(name).spares(before.blind(name), caller, cutoff) }
   claim every name: Text, caller: Text {
     if before.blind(name).is_held_by(caller) {

@@ -10,12 +10,12 @@ import ./callers { Caller, Callers }
 import ./pause { Pauses }
 import ./position { Conditions, Position }
 import ./protocol { Envelope, Place, Refusal, Target, Write }
-import ./room { Room }
+import ./memory { Budget }
 import ./site { Site }
 import ./state { State, database }
 
 // What the operator gave the server, which doesn't change while it runs.
-pub data Setup { facade: Site, callers: Callers, room: Room }
+pub data Setup { facade: Site, callers: Callers, budget: Budget }
 
 // A write holds one of these permits while it's being saved.
 pub shared port Saving = Semaphore
@@ -101,11 +101,11 @@ fn save(setup: Setup, caller: Caller, write: Write) {
       ended_by = min(cutoff, min(now, tx.now))
       before = state.usage()
       state.apply(setup.facade, caller, write, now, ended_by)
-      if setup.room.allows(write.action, before, state.usage()) { return }
+      if setup.budget.allows(write.action, before, state.usage()) { return }
 
-      // Orders that have ended give their room back, whichever blinds they're on.
+      // Orders that have ended give their memory back, whichever blinds they're on.
       _ = state.forget_ended(ended_by)
-      if not setup.room.allows(write.action, before, state.usage()) {
+      if not setup.budget.allows(write.action, before, state.usage()) {
         fail error.new(507, "the memory that's left is kept for the wind alarm")
       }
     })

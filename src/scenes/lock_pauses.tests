@@ -81,7 +81,7 @@ test "a lock finds an ended order that polls still show, even if a move gets in 
   })
 }
 
-test "a lock finds an ended order that polls still show, even if a move needs its room" {
+test "a lock finds an ended order that polls still show, even if a move needs its memory" {
   with_server(callers: many_schedules, memory_limit: little_memory, () => {
     _ = send("bob", 1, "move east 70 0 for 60")
     _ = fill_memory("move west 0 90")

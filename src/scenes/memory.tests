@@ -7,7 +7,7 @@ import ./helpers { by_bob, fill_memory, little_memory, locked_open, many_schedul
 
 with scenarios
 
-test "a move that there's no room for changes nothing, until a withdrawal gives room back" {
+test "a move that there's no memory for changes nothing, until a withdrawal gives memory back" {
   with_server(callers: many_schedules, memory_limit: little_memory, () => {
     count = fill_memory("move * 0 90")
     latest = "height=0 slats=90 control=schedule by=timer{count - 1}"
@@ -15,14 +15,14 @@ test "a move that there's no room for changes nothing, until a withdrawal gives 
       expect send("lobby", 0, "orders {name}") == "ok count={count} {latest}"
     }
 
-    expect send("timer1", 2, "move * 5 5") == "ok blinds=2 locked=0"  // This takes no more room.
+    expect send("timer1", 2, "move * 5 5") == "ok blinds=2 locked=0"  // This takes no more memory.
     expect send("timer{count}", 1, "move * 0 90") == "err try_again"
     expect send("timer0", 2, "withdraw *") == "ok blinds=2 locked=0"
     expect send("timer{count}", 1, "move * 0 90") == "ok blinds=2 locked=0"
   })
 }
 
-test "orders give their room back when they end, even to another blind" {
+test "orders give their memory back when they end, even to another blind" {
   with_server(callers: many_schedules, memory_limit: little_memory, () => {
     _ = send("ann", 1, "move east 20 30 for 600")
     _ = fill_memory("move east 0 90 for 60")
@@ -33,7 +33,7 @@ test "orders give their room back when they end, even to another blind" {
   })
 }
 
-test "moves that race for the last room leave enough for an alarm, and a lock on every blind" {
+test "moves that race for the last memory leave enough for an alarm, and a lock on every blind" {
   with_server(callers: many_schedules, memory_limit: little_memory, () => {
     replies = simulate(only: [], () => tasks.map_index(40, i => send("timer{i}", 1, "move * 0 90")))
     count = replies.count(reply => reply == "ok blinds=2 locked=0")
@@ -47,7 +47,7 @@ test "moves that race for the last room leave enough for an alarm, and a lock on
   })
 }
 
-test "a move that there's no room for is still refused for any other reason first" {
+test "a move that there's no memory for is still refused for any other reason first" {
   with_server(callers: many_schedules, memory_limit: little_memory, () => {
     _ = fill_memory("move east 0 90")
     expect send("ann", 1, "move * 0 90") == "err not_allowed"

@@ -71,7 +71,7 @@ test "an order ends while it's outranked, its window is away and the server is d
   })
 }
 
-test "an order that has ended takes up no room, and keeps none for its caller" {
+test "an order that has ended takes up no slot, and keeps none for its caller" {
   with_server(() => {
     fill_east(i => if i == 7 { "for 60" } else { "for 600" })
     expect send("timer", 1, "move east 5 5") == "err full"
@@ -275,7 +275,7 @@ test "a daily order ranks by when it was placed, and not by when it woke" {
   })
 }
 
-test "an order that's asleep still takes up room" {
+test "an order that's asleep still takes up a slot" {
   with_server(() => {
     fill_east(_ => "daily 19:00 07:00")
     expect send("lobby", 0, "poll east") == open_auto

@@ -1,4 +1,4 @@
-// How much memory the orders need, and whether there's room for more. A write on `*` rewrites every
+// How much memory the orders need, and whether any more fit. A write on `*` rewrites every
 // row, so the server holds several versions of each order at once, along with their log lines.
 //
 // Each cost is an estimate of that peak in bytes. They were measured on the built server, with
@@ -44,7 +44,7 @@ fn Usage.is_within(self, other: Usage) -> Bool {
   @alarms <= other.alarms and @others <= other.others
 }
 
-pub type Room {
+pub type Budget {
   limit: Int,   // the process's memory limit
   fixed: Size,  // what the server costs with no orders
   alarm: Size,  // one `alarm *`, by a caller with the longest name that any callers file can have
@@ -52,9 +52,9 @@ pub type Room {
 }
 
 // `rows` has the name of each blind's row that the store has, or could come to have.
-pub fn Room.new(limit: Int, facade: Site, listed: Callers, rows: [Text]) -> Room {
+pub fn Budget.new(limit: Int, facade: Site, listed: Callers, rows: [Text]) -> Budget {
   shapes = facade.buildings.size + facade.windows.map((_, window) => window.desks.size).sum()
-  Room {
+  Budget {
     limit,
     fixed: base_cost
       + caller_cost * max(listed.count(), min_callers)
@@ -67,28 +67,32 @@ pub fn Room.new(limit: Int, facade: Site, listed: Callers, rows: [Text]) -> Room
 }
 
 // Each write that's being saved holds its own version of its rows, so the rest wait for their turn.
-pub fn Room.writes_at_once(self) -> Size { max(@limit / write_share, 1) }
+pub fn Budget.writes_at_once(self) -> Size { max(@limit / write_share, 1) }
 
-// The least memory limit for these orders. Alarms can use the room that's kept for one.
-pub fn Room.needed(self, usage: Usage) -> Int { @fixed + usage.others + max(usage.alarms, @alarm) }
+// The least memory limit for these orders. Alarms can use the memory that's kept for one.
+pub fn Budget.needed(self, usage: Usage) -> Int {
+  @fixed + usage.others + max(usage.alarms, @alarm)
+}
 
-pub fn Room.holds(self, usage: Usage) -> Bool { @needed(usage) <= @limit }
+pub fn Budget.holds(self, usage: Usage) -> Bool { @needed(usage) <= @limit }
 
 // Whether a write may take the saved orders from `before` to `after`.
-pub fn Room.allows(self, action: Action, before: Usage, after: Usage) -> Bool {
+pub fn Budget.allows(self, action: Action, before: Usage, after: Usage) -> Bool {
   if after.is_within(before) { return true }
   if action is not :move(_) { return @holds(after) }
   @fixed + after.others + after.alarms + @alarm + @locks <= @limit
 }
 
 // No write leaves more data than the server would start with.
-claim every room: Room, action: Action, before: Usage, after: Usage {
-  if room.holds(before) and room.allows(action, before, after) { room.holds(after) }
+claim every budget: Budget, action: Action, before: Usage, after: Usage {
+  if budget.holds(before) and budget.allows(action, before, after) { budget.holds(after) }
 }
 
 // If no alarm stands, an `alarm *` fits, whatever the other orders are.
-claim every room: Room, before: Usage, after: Usage {
-  if room.holds(before) and before.alarms == 0 {
-    after.others > before.others or after.alarms > room.alarm or room.allows(:alarm, before, after)
+claim every budget: Budget, before: Usage, after: Usage {
+  if budget.holds(before) and before.alarms == 0 {
+    after.others > before.others
+      or after.alarms > budget.alarm
+      or budget.allows(:alarm, before, after)
   }
 }
