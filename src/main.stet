@@ -12,7 +12,7 @@ import server/config
 import server/rules
 import server/saved_state
 import ./callers
-import ./pause { Paused, Pauses }
+import ./pause { PauseTable, BlindClock }
 import ./protocol
 import ./memory { Budget }
 import ./site
@@ -100,7 +100,7 @@ fn run(memory_limit: Int) -> u8 {
   listed = callers.load(options.callers.path())
 
   data: Path = options.data?.path() else "data"
-  with saved_state.Store = database.open_in(data, store_options), Pauses = Paused() {
+  with saved_state.Store = database.open_in(data, store_options), BlindClock = PauseTable() {
     budget = Budget(memory_limit, facade, listed, database.state().row_names(facade))
     setup = Setup { facade, callers: listed, budget }
     with Saving = Semaphore(setup.budget.writes_at_once()) {

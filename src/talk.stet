@@ -7,7 +7,7 @@ import server/rules
 import server/saved_state
 import ./blind { Blind, Order }
 import ./callers { Caller, Callers }
-import ./pause { Pauses }
+import ./pause { BlindClock }
 import ./position { Conditions, Position }
 import ./protocol { Envelope, Place, Refusal, Target, Write }
 import ./memory { Budget }
@@ -86,10 +86,10 @@ fn carry_out(setup: Setup, envelope: Envelope) -> Text {
 }
 
 fn save(setup: Setup, caller: Caller, write: Write) {
-  paused = pause.for_write(setup.facade, caller, write, database.state().last_write(caller))
+  paused = pause.begin_or_refuse(setup.facade, caller, write, database.state().last_write(caller))
 
   // An order that has ended is kept for as long as a lock may need its position.
-  cutoff = Pauses.earliest_time(Clock.now())
+  cutoff = BlindClock.earliest_time(Clock.now())
 
   // A change that runs out of memory is stopped, and its caller still needs an answer.
   semaphore.with_permit(Saving, () => tasks.isolated(() => {
@@ -114,7 +114,7 @@ fn save(setup: Setup, caller: Caller, write: Write) {
 
 fn status(facade: Site, target: Target) -> Text {
   match target {
-    :blind(name) => status_at(facade, name, Pauses.time_for(name, Clock.now()))
+    :blind(name) => status_at(facade, name, BlindClock.time_for(name, Clock.now()))
     :facade => "blinds={facade.windows.size} locked={database.state().locked_count(facade)}"
   }
 }
