@@ -184,7 +184,7 @@ The proofs take the store's word for how it keeps rows, and that it saves nothin
 ## How it's built
 - **blind.stet** settles one blind's orders, by the ranks in **priority.stet**, and **acting.stet** says what each caller may do to it.
 - **position.stet** has a blind's limit. It's applied whenever a position is worked out, and a move is saved as it was asked for.
-- **timing.stet** has an order's end or daily hours, and **terms.stet** works them out for a write. Nothing runs or is saved when an order ends or wakes. Each request judges the orders by its own time, and those that have ended are cleared away by their blind's next move, or when their room is needed.
+- **timing.stet** has an order's end or daily hours, and **timing_rules.stet** works them out for a write. Nothing runs or is saved when an order ends or wakes. Each request judges the orders by its own time, and those that have ended are cleared away by their blind's next move, or when their room is needed.
 - **sun.stet**, **rays.stet**, **shadow.stet** and **daylight.stet** go from the time to an automatic position, for the facade in **site.stet**. The lemmas for that geometry are in src/proofs/.
 - **state.stet** saves the orders and carries out writes, which **numbering.stet** keeps in order. **pause.stet** stops time for a blind while its lock is being saved. **memory.stet** says which writes there's memory for.
 - **main.stet** receives datagrams, and **talk.stet** answers them, with **protocol.stet** and **callers.stet**.

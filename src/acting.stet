@@ -5,11 +5,11 @@ import ./position { Conditions }
 import ./protocol { Action, Refusal }
 import ./timing { Timing }
 
-// The times that one write goes by, on all of its blinds.
-pub data Times {
-  now: Moment,      // when it's accepted
-  timing: Timing?,  // what its order is given, if it's a move
-  cutoff: Moment,   // A move forgets the orders that had ended by then.
+// What's settled as a write is accepted, and is the same on all of its blinds.
+pub data Acceptance {
+  now: Moment,       // when it's accepted
+  timing: Timing?,   // what its order is given, if it's a move
+  ended_by: Moment,  // A move forgets the orders that had ended by then.
 }
 
 // Whether the caller's role has this command.
@@ -38,31 +38,37 @@ pub spec fn is_obeyed(
   earlier: Blind,
   later: Blind,
   conditions: Conditions?,
-  times: Times,
+  accepted: Acceptance,
 ) -> Bool {
   order = later.orders.get(caller.name) else return action is :withdraw
   is_in_position = match action {
     :move(wanted) => order.position == wanted
     :alarm => order.position.height == 100 and order.position.slats == 0
-    :lock => conditions is some(current) and order.position == earlier.position(current, times.now)
+    :lock =>
+      conditions is some(current) and order.position == earlier.position(current, accepted.now)
     :withdraw => false
   }
 
   is_in_position
-    and order.timing == (if action is :move(_) { times.timing } else { none })
+    and order.timing == (if action is :move(_) { accepted.timing } else { none })
     and caller.priority == order.priority
     and every _, other in earlier.orders { order.turn > other.turn }
 }
 
 // Only a lock needs the blind's `conditions`, and a lock is for one blind, so they aren't worked
 // out for the whole facade.
-pub fn act(edit blind: Blind, caller: Caller, action: Action, conditions: Conditions?, times: Times)
-    fails Refusal {
+pub fn act(
+  edit blind: Blind,
+  caller: Caller,
+  action: Action,
+  conditions: Conditions?,
+  accepted: Acceptance,
+) fails Refusal {
   claim succeeds
-    == (can_take(old blind, caller, action, times.now)
+    == (can_take(old blind, caller, action, accepted.now)
       and (action is not :lock or conditions is not none))
   claim if succeeds {
-    is_obeyed(caller, action, old blind, blind, conditions, times)
+    is_obeyed(caller, action, old blind, blind, conditions, accepted)
   }
 
   // The wind never finds a blind down after an alarm, unless a cleaner is holding it.
@@ -70,7 +76,7 @@ pub fn act(edit blind: Blind, caller: Caller, action: Action, conditions: Condit
 
   // A caller changes only their own order, and it has their own priority.
   claim every other: Text {
-    other == caller.name or blind.spares(old blind, other, times.cutoff)
+    other == caller.name or blind.spares(old blind, other, accepted.ended_by)
   }
 
   claim if succeeds and blind.orders.get(caller.name) is some(order) {
@@ -88,15 +94,15 @@ pub fn act(edit blind: Blind, caller: Caller, action: Action, conditions: Condit
   if action is :withdraw { return blind.withdraw(caller.name) }
 
   priority = caller.priority else fail :not_allowed
-  if not blind.has_slot_for(caller.name, priority, times.now) { fail :full }
+  if not blind.has_slot_for(caller.name, priority, accepted.now) { fail :full }
   match (action, priority) {
     (:move(wanted), :schedule | :staff) => {
       // Only a move takes the slot that an ended order leaves, so this keeps the blind small.
-      blind.forget_ended(times.cutoff)
-      blind.place(caller.name, priority, wanted, times.timing)
+      blind.forget_ended(accepted.ended_by)
+      blind.place(caller.name, priority, wanted, accepted.timing)
     }
     (:alarm, :wind) => blind.place(caller.name, priority, position.open)
-    (:lock, :cleaner) => blind.lock(caller.name, conditions else fail :not_allowed, times.now)
+    (:lock, :cleaner) => blind.lock(caller.name, conditions else fail :not_allowed, accepted.now)
     else => fail :not_allowed
   }
 }

@@ -100,7 +100,7 @@ pub fn Blind.controller(self, now: Moment) -> (Text, Order)? {
     @orders.get(caller) == order and @is_led_by(caller, now)
   }
 
-  // A forgotten order never keeps a blind past its end, and a daily one never has it out of hours.
+  // A timed order never keeps a blind past its end, and a daily one never has it out of hours.
   claim if result is some((_, order)) and order.timing is some(:until(end)) { now < end }
   claim if result is some((_, order)) and order.timing is some(:daily(hours)) { hours.has(now) }
 
@@ -190,12 +190,12 @@ pub fn Blind.is_locked(self) -> Bool {
   @orders.any((_, order) => order.priority is :cleaner)
 }
 
-// Whether this caller's order is as it was, or else was a move that had ended by the cutoff.
-pub spec fn Blind.spares(self, earlier: Blind, caller: Text, cutoff: Moment) -> Bool {
+// Whether this caller's order is as it was, or else was a move that had ended by that time.
+pub spec fn Blind.spares(self, earlier: Blind, caller: Text, ended_by: Moment) -> Bool {
   @orders.get(caller) == earlier.orders.get(caller)
     or (not @orders.has(caller)
       and not earlier.is_held_by(caller)
-      and earlier.orders.get(caller)?.stands(cutoff) == false)
+      and earlier.orders.get(caller)?.stands(ended_by) == false)
 }
 
 pub fn Blind.is_locked_by(self, caller: Str) -> Bool {
@@ -267,13 +267,13 @@ pub fn Blind.first_end(self) -> Moment? {
 }
 
 // Removes the orders that had ended by this time.
-pub fn Blind.forget_ended(edit self, cutoff: Moment) {
+pub fn Blind.forget_ended(edit self, ended_by: Moment) {
   claim every caller: Text {
     spec earlier = (old @orders).get(caller)
-    @orders.get(caller) == if earlier?.stands(cutoff) == true { earlier } else { none }
+    @orders.get(caller) == if earlier?.stands(ended_by) == true { earlier } else { none }
   }
 
-  @orders.retain((_, order) => order.stands(cutoff))
+  @orders.retain((_, order) => order.stands(ended_by))
 }
 
 // Removes the caller's order, if they have one.

@@ -1,8 +1,9 @@
 // Reads requests. A datagram holds one line of words, which begins with a number for its reply to
 // repeat, and the caller's token.
 import time
+import server/store
 import ./position { Height, Position, SlatAngle }
-import ./timing { Hours, Minute, Seconds, Term }
+import ./timing { AskedTiming, Hours, Minute, Seconds }
 
 pub const max_request_size = 1_024
 
@@ -22,8 +23,11 @@ pub type Target = blind(name: Text) | facade
 
 pub type Action = move(Position) | alarm | lock | withdraw
 
-// Only a move has a term.
-pub data Write { number: Number, target: Target, action: Action, term: Term? = none }
+// Only a move has a timing.
+pub data Write { number: Number, target: Target, action: Action, timing: AskedTiming? = none }
+
+// Each caller's last write is saved, with this name for its timing.
+pub Write is store.Row { timing as "term" }
 
 // An order's place among those on its blind, where the highest is 1.
 pub type Place = Int where it >= 1
@@ -79,7 +83,7 @@ pub fn Envelope.request(self) -> Request? {
     ["sun", blind, at] => :sun(blind, try time.parse(at))
     ["move", target, height, slats] => @write(target, :move(try parse_position(height, slats)))
     ["move", target, height, slats, ..] => {
-      @write(target, :move(try parse_position(height, slats)), try parse_term(@words[4..]))
+      @write(target, :move(try parse_position(height, slats)), try parse_timing(@words[4..]))
     }
     ["alarm", target] => @write(target, :alarm)
     ["lock", target] => @write(target, :lock)
@@ -88,8 +92,8 @@ pub fn Envelope.request(self) -> Request? {
   }
 }
 
-fn Envelope.write(self, target: Str, action: Action, term: Term? = none) -> Request {
-  :write(Write { number: @number, target: parse_target(target), action, term })
+fn Envelope.write(self, target: Str, action: Action, asked: AskedTiming? = none) -> Request {
+  :write(Write { number: @number, target: parse_target(target), action, timing: asked })
 }
 
 fn parse_target(word: Str) -> Target {
@@ -103,7 +107,7 @@ fn parse_position(height: Str, slats: Str) -> Position? {
   }
 }
 
-fn parse_term(words: [Str]) -> Term? {
+fn parse_timing(words: [Str]) -> AskedTiming? {
   match words {
     ["for", seconds] => :lasting(try Seconds.of(try seconds.parse_digits(10)))
     ["until", end] => :until(try parse_end(end))

@@ -9,8 +9,8 @@ import ./priority { Priority }
 import ./protocol { Action, Refusal, Write }
 import ./memory { Usage }
 import ./site { Site }
-import ./terms
-import ./acting { Times }
+import ./timing_rules
+import ./acting { Acceptance }
 
 // Each `alarm *` is also kept in this row, which a window starts from until it has one of its own.
 // No window can have this name.
@@ -167,9 +167,9 @@ pub fn State.usage(self) -> Usage {
   }
 }
 
-// Forgets the orders that had ended by the cutoff, on up to this many blinds. Returns whether there
+// Forgets the orders that had ended by that time, on up to this many blinds. Returns whether there
 // were any.
-pub fn State.forget_ended(edit self, cutoff: Moment, max_blinds: Size = Size.largest()) -> Bool {
+pub fn State.forget_ended(edit self, ended_by: Moment, max_blinds: Size = Size.largest()) -> Bool {
   spec before = old self
   claim identical(@last_writes, before.last_writes)
   claim every name: Text {
@@ -177,16 +177,16 @@ pub fn State.forget_ended(edit self, cutoff: Moment, max_blinds: Size = Size.lar
   }
 
   // Freeing memory costs nobody an order that still stands.
-  claim every name: Text, caller: Text { @blind(name).spares(before.blind(name), caller, cutoff) }
+  claim every name: Text, caller: Text { @blind(name).spares(before.blind(name), caller, ended_by) }
   claim every name: Text, caller: Text {
     if before.blind(name).is_held_by(caller) {
       @blind(name).orders.get(caller) == before.blind(name).orders.get(caller)
     }
   }
 
-  names = @blinds.all_by(it => it.first_end).through(cutoff).limit(max_blinds).keys()
+  names = @blinds.all_by(it => it.first_end).through(ended_by).limit(max_blinds).keys()
   for name in names {
-    _ = @blinds.update(name, blind => blind.forget_ended(cutoff))
+    _ = @blinds.update(name, blind => blind.forget_ended(ended_by))
   }
 
   not names.is_empty()
@@ -259,20 +259,26 @@ spec fn State.spares_others(
   before: State,
   name: Text,
   caller: Caller,
-  cutoff: Moment,
+  ended_by: Moment,
 ) -> Bool {
   (before.blinds.row(name) is none or @blinds.row(name) is not none) and every other: Text {
-    other == caller.name or @blind(name).spares(before.blind(name), other, cutoff)
+    other == caller.name or @blind(name).spares(before.blind(name), other, ended_by)
   }
 }
 
 // Whether a window that's out of the site file has taken the caller's alarm, or kept their lock.
-spec fn State.keeps_alarm(self, before: State, name: Text, caller: Caller, times: Times) -> Bool {
+spec fn State.keeps_alarm(
+  self,
+  before: State,
+  name: Text,
+  caller: Caller,
+  accepted: Acceptance,
+) -> Bool {
   (earlier, later) = (before.blind(name), @blind(name))
   if earlier.is_locked_by(caller.name) {
     later.orders.get(caller.name) == earlier.orders.get(caller.name)
   } else {
-    acting.is_obeyed(caller, :alarm, earlier, later, none, times)
+    acting.is_obeyed(caller, :alarm, earlier, later, none, accepted)
   }
 }
 
@@ -283,13 +289,13 @@ pub fn State.apply(
   caller: Caller,
   write: Write,
   now: Moment,
-  cutoff: Moment,
+  ended_by: Moment,
 ) fails Refusal {
-  proved require cutoff <= now
+  proved require ended_by <= now
 
   spec before = old self
   spec last = before.last_writes.row(caller.name)
-  spec term = terms.term_for(facade, caller, write)
+  spec asked = timing_rules.asked_by(facade, caller, write)
   spec jump = write.number - (last?.number else 0)
 
   // A late or repeated write changes nothing, and is confirmed only if it's a copy of the last one.
@@ -303,7 +309,7 @@ pub fn State.apply(
     succeeds
       == (is_in_reach
         and before.is_valid_write(facade, caller, write, now)
-        and terms.is_valid(caller, term, now))
+        and timing_rules.is_valid(caller, asked, now))
   }
 
   claim every name: Text {
@@ -314,11 +320,18 @@ pub fn State.apply(
         none
       }
 
-      spec times = Times { now, timing: terms.timing_for(term, now), cutoff }
+      spec accepted = Acceptance { now, timing: timing_rules.grant(asked, now), ended_by: ended_by }
       if write.action is :alarm and not facade.windows.has(name) {
-        @keeps_alarm(before, name, caller, times)
+        @keeps_alarm(before, name, caller, accepted)
       } else {
-        acting.is_obeyed(caller, write.action, before.blind(name), @blind(name), conditions, times)
+        acting.is_obeyed(
+          caller,
+          write.action,
+          before.blind(name),
+          @blind(name),
+          conditions,
+          accepted,
+        )
       }
     }
   }
@@ -327,7 +340,7 @@ pub fn State.apply(
   claim every name: Text { is_for(write, name, facade) or @leaves_alone(before, name) }
 
   claim if succeeds {
-    every name: Text { @spares_others(before, name, caller, cutoff) }
+    every name: Text { @spares_others(before, name, caller, ended_by) }
   }
 
   // No write moves a blind that someone else has locked, now or as time and the sun move on.
@@ -355,44 +368,47 @@ pub fn State.apply(
 
   if not numbering.is_new(write, @last_write(caller)) { return }
   if write.target is :blind(name) and not facade.windows.has(name) { fail :no_such_blind }
-  if write.term is some(:daily(_)) and caller.priority is not some(:schedule) { fail :not_allowed }
-  timing = terms.timing_for(terms.term_for(facade, caller, write), now)
-  times = Times { now, timing, cutoff }
+  if write.timing is some(:daily(_)) and caller.priority is not some(:schedule) {
+    fail :not_allowed
+  }
+
+  timing = timing_rules.grant(timing_rules.asked_by(facade, caller, write), now)
+  accepted = Acceptance { now, timing, ended_by: ended_by }
   match (write.target, write.action) {
     (:blind(name), action) => {
       conditions = facade.conditions(name, now)
       if @must_withdraw_first(name, caller, action) { fail :not_allowed }
-      @act_on(name, caller, action, conditions, times)
+      @act_on(name, caller, action, conditions, accepted)
     }
-    (:facade, :withdraw) => @withdraw_everywhere(caller, times)
+    (:facade, :withdraw) => @withdraw_everywhere(caller, accepted)
     (:facade, action) => {
-      @order_facade(facade, caller, action, times)
-      if action is :alarm { @alarm_absent_windows(facade, caller, times) }
+      @order_facade(facade, caller, action, accepted)
+      if action is :alarm { @alarm_absent_windows(facade, caller, accepted) }
     }
   }
 
   // Any other reason comes before this one.
-  if write.term is some(:until(end)) and end <= now { fail :in_the_past }
+  if write.timing is some(:until(end)) and end <= now { fail :in_the_past }
   @last_writes.put(caller.name, write)
 }
 
 // This covers windows that have left the site file, so that one can't return with an old order.
-fn State.withdraw_everywhere(edit self, caller: Caller, times: Times) fails Refusal {
+fn State.withdraw_everywhere(edit self, caller: Caller, accepted: Acceptance) fails Refusal {
   claim succeeds and identical(@last_writes, (old self).last_writes)
   claim every name: Text { not @blind(name).orders.has(caller.name) }
-  claim every name: Text { @spares_others(old self, name, caller, times.cutoff) }
+  claim every name: Text { @spares_others(old self, name, caller, accepted.ended_by) }
 
   for name in @blinds.all().keys() {
-    if @blind(name).orders.has(caller.name) { @act_on(name, caller, :withdraw, none, times) }
+    if @blind(name).orders.has(caller.name) { @act_on(name, caller, :withdraw, none, accepted) }
   }
 }
 
-fn State.order_facade(edit self, facade: Site, caller: Caller, action: Action, times: Times)
+fn State.order_facade(edit self, facade: Site, caller: Caller, action: Action, accepted: Acceptance)
     fails Refusal {
   proved require action is not :withdraw
 
   spec before = old self
-  claim succeeds == before.can_all_take(facade, caller, action, times.now)
+  claim succeeds == before.can_all_take(facade, caller, action, accepted.now)
   claim identical(@last_writes, before.last_writes)
   claim every name: Text {
     facade.windows.has(name) or identical(@blinds.row(name), before.blinds.row(name))
@@ -400,8 +416,8 @@ fn State.order_facade(edit self, facade: Site, caller: Caller, action: Action, t
 
   claim every name, _ in facade.windows {
     if succeeds {
-      acting.is_obeyed(caller, action, before.blind(name), @blind(name), none, times)
-        and @spares_others(before, name, caller, times.cutoff)
+      acting.is_obeyed(caller, action, before.blind(name), @blind(name), none, accepted)
+        and @spares_others(before, name, caller, accepted.ended_by)
     }
   }
 
@@ -413,29 +429,30 @@ fn State.order_facade(edit self, facade: Site, caller: Caller, action: Action, t
   for name, _ in facade.windows {
     invariant every other: Text {
       if facade.windows.has(other) and not _rest.has(other) {
-        acting.can_take(before.blind(other), caller, action, times.now)
-          and acting.is_obeyed(caller, action, before.blind(other), @blind(other), none, times)
-          and @spares_others(before, other, caller, times.cutoff)
+        acting.can_take(before.blind(other), caller, action, accepted.now)
+          and acting.is_obeyed(caller, action, before.blind(other), @blind(other), none, accepted)
+          and @spares_others(before, other, caller, accepted.ended_by)
       } else {
         identical(@blinds.row(other), before.blinds.row(other))
       }
     }
 
-    @act_on(name, caller, action, none, times)
+    @act_on(name, caller, action, none, accepted)
   }
 }
 
 // This covers the windows that have left the site file, and those that it has never had. They take
 // the alarm even if they're full, so that a window that isn't there can't keep the others down.
-fn State.alarm_absent_windows(edit self, facade: Site, caller: Caller, times: Times) fails Refusal {
+fn State.alarm_absent_windows(edit self, facade: Site, caller: Caller, accepted: Acceptance)
+    fails Refusal {
   spec before = old self
   claim succeeds == (caller.priority is some(:wind))
   claim identical(@last_writes, before.last_writes)
   claim every name, _ in facade.windows { identical(@blinds.row(name), before.blinds.row(name)) }
   claim every name: Text {
     if succeeds and not facade.windows.has(name) {
-      @keeps_alarm(before, name, caller, times)
-        and @spares_others(before, name, caller, times.cutoff)
+      @keeps_alarm(before, name, caller, accepted)
+        and @spares_others(before, name, caller, accepted.ended_by)
     }
   }
 
@@ -446,8 +463,8 @@ fn State.alarm_absent_windows(edit self, facade: Site, caller: Caller, times: Ti
     invariant every other: Text {
       if not facade.windows.has(other) and names[..done].has(other) {
         @blinds.row(other) is not none
-          and @keeps_alarm(before, other, caller, times)
-          and @spares_others(before, other, caller, times.cutoff)
+          and @keeps_alarm(before, other, caller, accepted)
+          and @spares_others(before, other, caller, accepted.ended_by)
       } else if other == new_windows {
         identical(@blinds.row(other), some(before.blind(other)))
       } else {
@@ -469,9 +486,9 @@ fn State.act_on(
   caller: Caller,
   action: Action,
   conditions: Conditions?,
-  times: Times,
+  accepted: Acceptance,
 ) fails Refusal {
   var blind = @blind(name)
-  acting.act(edit blind, caller, action, conditions, times)
+  acting.act(edit blind, caller, action, conditions, accepted)
   @blinds.put(name, blind)
 }

@@ -89,7 +89,7 @@ fn save(setup: Setup, caller: Caller, write: Write) {
   paused = pause.begin_or_refuse(setup.facade, caller, write, database.state().last_write(caller))
 
   // An order that has ended is kept for as long as a lock may need its position.
-  cutoff = BlindClock.earliest_time(Clock.now())
+  earliest_lock = BlindClock.earliest_time(Clock.now())
 
   // A change that runs out of memory is stopped, and its caller still needs an answer.
   semaphore.with_permit(Saving, () => tasks.isolated(() => {
@@ -98,7 +98,7 @@ fn save(setup: Setup, caller: Caller, write: Write) {
 
       // The clock is read here, since the write may have waited behind others.
       now = paused?.at else Clock.now()
-      ended_by = min(cutoff, min(now, tx.now))
+      ended_by = min(earliest_lock, min(now, tx.now))
       before = state.usage()
       state.apply(setup.facade, caller, write, now, ended_by)
       if setup.budget.allows(write.action, before, state.usage()) { return }

@@ -8,7 +8,7 @@ pub type Minute = Int where 0 <= it < 1_440
 pub data Hours { from: Minute, to: Minute } where from != to
 
 // What a caller asks for. It's kept as it was sent, so that a copy is recognized at any later time.
-pub type Term = lasting(Seconds) | until(Moment) | daily(Hours)
+pub type AskedTiming = lasting(Seconds) | until(Moment) | daily(Hours)
 
 // What an order is given as it's accepted, which never changes afterward.
 pub type Timing = until(end: Moment) | daily(Hours)

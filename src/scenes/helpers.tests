@@ -130,10 +130,10 @@ pub fn restart_after_power_loss() {
 }
 
 // Lists 100 more callers, from timer0 on, and gives each an order on the east blind.
-pub fn fill_east(term: fn(Int) -> Text) {
+pub fn fill_east(timing: fn(Int) -> Text) {
   restart_with("callers", many_schedules)
   for i in 0..100 {
-    expect send("timer{i}", 1, "move east 0 90 {term(i)}").starts_with("ok")
+    expect send("timer{i}", 1, "move east 0 90 {timing(i)}").starts_with("ok")
   }
 }
 

@@ -102,11 +102,12 @@ test "a lock finds an ended order that polls still show, even if a move needs it
 test "a lock finds a blind where polls last showed it, whatever the clock and the disk do" {
   set_time_limit(120s)
   (seed, sync_time) = (each(0..30), each(0ms, 300ms))
-  (mover, term) = each(("", ""), ("timer", "for 3600"), ("timer", "daily 10:00 11:00"), ("bob", ""))
+  (mover, timing) =
+    each(("", ""), ("timer", "for 3600"), ("timer", "daily 10:00 11:00"), ("bob", ""))
   with_server(() => {
     if mover == "bob" { restart_with("site.json", limited_site) }
     if mover != "" {
-      expect send(mover, 1, "move east 5 5 {term}").starts_with("ok")
+      expect send(mover, 1, "move east 5 5 {timing}").starts_with("ok")
     }
 
     move_clock(1h - 15s)
@@ -179,14 +180,14 @@ test "a lock with a bad number doesn't keep an ended order in control" {
 // At 10:00 the sun's row changes, any timed order ends or wakes, and the limit on Bob's move falls.
 test "however busy the server is, no lock with a bad number changes what polls show" {
   set_time_limit(120s)
-  (mover, term) = each(("", ""), ("timer", "for 60"), ("timer", "daily 10:00 11:00"), ("bob", ""))
+  (mover, timing) = each(("", ""), ("timer", "for 60"), ("timer", "daily 10:00 11:00"), ("bob", ""))
   last = each(5, 10_000_000_000_000)
   limit = 10_000_000_001_000
   number = each(0, last - 1, last, limit + 1, Int.max_value())
   with_server(limited_site, () => {
     _ = send("cleo", last, "lock west")
     if mover != "" {
-      expect send(mover, 1, "move east 5 5 {term}").starts_with("ok")
+      expect send(mover, 1, "move east 5 5 {timing}").starts_with("ok")
     }
 
     foretold = send("lobby", 0, "poll east {time.format(Moment.from_ms(checkpoint().at) + 1h)}")

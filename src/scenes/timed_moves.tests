@@ -13,12 +13,12 @@ with scenarios
 // ## Ends
 
 test "a timed move ends on a whole second, and hands control to the next order" {
-  term = each("for 60", "until 2099-02-10T07:01:00.2Z", "until 2099-02-10T08:01:01+01:00")
+  timing = each("for 60", "until 2099-02-10T07:01:00.2Z", "until 2099-02-10T08:01:01+01:00")
   with_server(() => {
     _ = send("ann", 1, "move east 20 30")
     set_clock("2099-02-10T07:00:00.5Z")
     timed = "{by_bob} until=2099-02-10T07:01:01Z"
-    expect send("bob", 1, "move east 70 0 {term}") == timed
+    expect send("bob", 1, "move east 70 0 {timing}") == timed
     set_clock("2099-02-10T07:01:00.9Z")
     expect send("lobby", 0, "poll east") == timed
     set_clock("2099-02-10T07:01:01Z")
@@ -84,7 +84,7 @@ test "an order that has ended takes up no slot, and keeps none for its caller" {
 
 test "a timing that's malformed, or isn't on a move, is a bad request" {
   with_server(() => {
-    for term in [
+    for timing in [
       "for",
       "for 0",
       "for 31536001",
@@ -103,12 +103,12 @@ test "a timing that's malformed, or isn't on a move, is a bad request" {
       "until 9999-12-31T23:59:59.1Z",
       "until 9999-12-31T23:30:00-01:00",
     ] {
-      expect send("ann", 1, "move east 20 30 {term}") == "err bad_request"
+      expect send("ann", 1, "move east 20 30 {timing}") == "err bad_request"
     }
 
     for (caller, command) in [("cleo", "lock"), ("mast", "alarm"), ("ann", "withdraw")] {
-      for term in ["for 60", "until 2099-01-01T00:00:00Z"] {
-        expect send(caller, 1, "{command} east {term}") == "err bad_request"
+      for timing in ["for 60", "until 2099-01-01T00:00:00Z"] {
+        expect send(caller, 1, "{command} east {timing}") == "err bad_request"
       }
     }
 

@@ -2,26 +2,26 @@
 import ./callers { Caller }
 import ./protocol { Refusal, Write }
 import ./site { Site }
-import ./timing { Term, Timing }
+import ./timing { AskedTiming, Timing }
 
-// The term that the write gives, or else the site's for a staff move.
-pub fn term_for(facade: Site, caller: Caller, write: Write) -> Term? {
+// The timing that the write asks for, or else the site's for a staff move.
+pub fn asked_by(facade: Site, caller: Caller, write: Write) -> AskedTiming? {
   spec is_staff_move = write.action is :move(_) and caller.priority is some(:staff)
-  claim if write.term is none and is_staff_move and facade.staff_seconds is some(seconds) {
+  claim if write.timing is none and is_staff_move and facade.staff_seconds is some(seconds) {
     result == :lasting(seconds)
   } else {
-    result == write.term
+    result == write.timing
   }
 
-  match (write.term, write.action, caller.priority) {
+  match (write.timing, write.action, caller.priority) {
     (none, :move(_), some(:staff)) => :lasting(try facade.staff_seconds)
-    else => write.term
+    else => write.timing
   }
 }
 
 // Whether any end is in the future and within the year 9999, and any daily hours are a schedule's.
-pub spec fn is_valid(caller: Caller, term: Term?, now: Moment) -> Bool {
-  match term {
+pub spec fn is_valid(caller: Caller, asked: AskedTiming?, now: Moment) -> Bool {
+  match asked {
     none => true
     some(:lasting(seconds)) => timing.is_by_9999(now.micros() + seconds * 1_000_000)
     some(:until(end)) => now < end and timing.is_by_9999(end.micros())
@@ -29,9 +29,10 @@ pub spec fn is_valid(caller: Caller, term: Term?, now: Moment) -> Bool {
   }
 }
 
-pub fn timing_for(term: Term?, now: Moment) -> Timing? fails Refusal {
+// Turns what was asked for into the timing of an order that's accepted now.
+pub fn grant(asked: AskedTiming?, now: Moment) -> Timing? fails Refusal {
   claim if succeeds {
-    match term {
+    match asked {
       none => result is none
       some(:lasting(seconds)) => ends_at(result, now.micros() + seconds * 1_000_000)
       some(:until(end)) => ends_at(result, end.micros())
@@ -39,9 +40,9 @@ pub fn timing_for(term: Term?, now: Moment) -> Timing? fails Refusal {
     }
   }
 
-  end = match try term {
+  end = match try asked {
     :lasting(seconds) => now + 1s * seconds
-    :until(asked) => asked
+    :until(time) => time
     :daily(hours) => return :daily(hours)
   }
 
