@@ -8,20 +8,19 @@ import semaphore { Semaphore }
 import serving
 import system
 import tasks
-import server/config
-import server/rules
 import server/saved_state
 import ./callers
+import ./memory { Budget }
 import ./pause { PauseTable, BlindClock }
 import ./protocol
-import ./memory { Budget }
+import ./saving { SavePermits }
 import ./site
 import ./state { database }
-import ./talk { Saving, Setup }
+import ./talk { Setup }
 
 // Nothing changes the saved orders without going through the checks in `carry_out`, but for
 // forgetting those that have ended.
-claim never uses saved_state.Database.change except [talk.carry_out, free_memory_for_alarm]
+claim never uses saved_state.Database.change except [talk.carry_out, Budget.fit_saved_orders]
 
 data Options is cli.Cli {
   listen: net.Address,  // where callers send their datagrams
@@ -58,27 +57,8 @@ fn serve(socket: net.Socket, setup: Setup) -> Bool {
   tasks.is_canceled()
 }
 
-// Fails unless there's memory for an alarm. The data may have been saved with more memory than this
-// run has, so ended orders are forgotten a few blinds at a time.
-fn free_memory_for_alarm(budget: Budget) {
-  while not budget.holds(database.state().usage()) {
-    was_any_ended = database.change(rules.no_caller(), (state, tx) => {
-      tx.allow_when_full()
-      state.forget_ended(min(Clock.now(), tx.now), max_blinds: 10)
-    })
-
-    if not was_any_ended {
-      megabytes = budget.needed(database.state().usage()).ceil_div(1 << 20)
-      fail config.exit_error(
-        2,
-        "memory is too small for the wind alarm: this site and data need STET_MEMORY={megabytes}M",
-      )
-    }
-  }
-}
-
 fn serve_until_stopped(address: net.Address, setup: Setup) -> u8 {
-  free_memory_for_alarm(setup.budget)
+  setup.budget.fit_saved_orders()
   _serving = serving.begin()
   socket = net.listen_udp(address.host, address.port)
   Console.line("listening on {address}")
@@ -103,7 +83,7 @@ fn run(memory_limit: Int) -> u8 {
   with saved_state.Store = database.open_in(data, store_options), BlindClock = PauseTable() {
     budget = Budget(memory_limit, facade, listed, database.state().row_names(facade))
     setup = Setup { facade, callers: listed, budget }
-    with Saving = Semaphore(setup.budget.writes_at_once()) {
+    with SavePermits = Semaphore(budget.writes_at_once()) {
       database.upkeep().run(() => serve_until_stopped(options.listen, setup))
     }
   }

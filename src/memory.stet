@@ -1,13 +1,21 @@
-// How much memory the orders need, and whether any more fit. A write on `*` rewrites every
-// row, so the server holds several versions of each order at once, along with their log lines.
+// How much memory the orders need, and keeping enough of it for the wind alarm. A write on `*`
+// rewrites every row, so the server holds several versions of each order at once, along with their
+// log lines.
 //
 // Each cost is an estimate of that peak in bytes. They were measured on the built server, with
 // some to spare, and slow/any_memory.py tests them. They don't go by the memory that's in use, so
 // data that fitted once fits at every later start.
+import error
+import server/config
+import server/rules
+import server/saved_state { Tx }
 import ./blind { Blind }
-import ./callers { Callers }
+import ./callers { Caller, Callers }
 import ./protocol { Action }
 import ./site { Site }
+import ./state { State, database }
+
+// ## What things cost
 
 // The program itself, and the requests that are waiting.
 const base_cost = 11 << 20
@@ -44,6 +52,8 @@ fn Usage.is_within(self, other: Usage) -> Bool {
   @alarms <= other.alarms and @others <= other.others
 }
 
+// ## What fits
+
 pub type Budget {
   limit: Int,   // the process's memory limit
   fixed: Size,  // what the server costs with no orders
@@ -70,14 +80,12 @@ pub fn Budget.new(limit: Int, facade: Site, listed: Callers, rows: [Text]) -> Bu
 pub fn Budget.writes_at_once(self) -> Size { max(@limit / write_share, 1) }
 
 // The least memory limit for these orders. Alarms can use the memory that's kept for one.
-pub fn Budget.needed(self, usage: Usage) -> Int {
-  @fixed + usage.others + max(usage.alarms, @alarm)
-}
+fn Budget.needed(self, usage: Usage) -> Int { @fixed + usage.others + max(usage.alarms, @alarm) }
 
-pub fn Budget.holds(self, usage: Usage) -> Bool { @needed(usage) <= @limit }
+fn Budget.holds(self, usage: Usage) -> Bool { @needed(usage) <= @limit }
 
 // Whether a write may take the saved orders from `before` to `after`.
-pub fn Budget.allows(self, action: Action, before: Usage, after: Usage) -> Bool {
+fn Budget.allows(self, action: Action, before: Usage, after: Usage) -> Bool {
   if after.is_within(before) { return true }
   if action is not :move(_) { return @holds(after) }
   @fixed + after.others + after.alarms + @alarm + @locks <= @limit
@@ -94,5 +102,46 @@ claim every budget: Budget, before: Usage, after: Usage {
     after.others > before.others
       or after.alarms > budget.alarm
       or budget.allows(:alarm, before, after)
+  }
+}
+
+// ## Keeping to the budget
+
+// The store has a limit of its own, and refuses to add data once memory is mostly in use. A wind
+// caller's or a cleaner's write goes by the budget alone.
+pub fn exempt_if_urgent(edit tx: Tx, caller: Caller) {
+  if caller.priority is some(:wind | :cleaner) { tx.allow_when_full() }
+}
+
+// The store's errors carry HTTP statuses, and it gives this one when memory is short. Failing in
+// the same way gets the same treatment, which is a line in the log and `try_again`.
+const insufficient_storage = 507
+
+// Fails unless the write that has just been made to `draft` fits. Orders that have ended give their
+// memory back if it's needed, whichever blinds they're on.
+pub fn Budget.fit_write(self, edit draft: State, action: Action, before: Usage, ended_by: Moment) {
+  if @allows(action, before, draft.usage()) { return }
+  _ = draft.forget_ended(ended_by)
+  if not @allows(action, before, draft.usage()) {
+    fail error.new(insufficient_storage, "the memory that's left is kept for the wind alarm")
+  }
+}
+
+// Stops the server from starting unless an alarm fits beside the saved orders. They may have been
+// saved with more memory than this run has, so ended ones are forgotten a few blinds at a time.
+pub fn Budget.fit_saved_orders(self) {
+  while not @holds(database.state().usage()) {
+    was_any_ended = database.change(rules.no_caller(), (draft, tx) => {
+      tx.allow_when_full()
+      draft.forget_ended(state.forgettable_by(Clock.now(), tx), max_blinds: 10)
+    })
+
+    if not was_any_ended {
+      megabytes = @needed(database.state().usage()).ceil_div(1 << 20)
+      fail config.exit_error(
+        2,
+        "memory is too small for the wind alarm: this site and data need STET_MEMORY={megabytes}M",
+      )
+    }
   }
 }

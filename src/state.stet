@@ -167,6 +167,11 @@ pub fn State.usage(self) -> Usage {
   }
 }
 
+// A change may forget the orders that had ended by this time. They have to have ended by `now`,
+// which polls go by, and also by `tx.now`, which `State.rules` goes by. Either can be the earlier,
+// since `tx.now` is cut to a millisecond, and stands still when the clock is set back a little.
+pub fn forgettable_by(now: Moment, tx: saved_state.Tx) -> Moment { min(now, tx.now) }
+
 // Forgets the orders that had ended by that time, on up to this many blinds. Returns whether there
 // were any.
 pub fn State.forget_ended(edit self, ended_by: Moment, max_blinds: Size = Size.largest()) -> Bool {

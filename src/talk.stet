@@ -1,24 +1,20 @@
 // Answers one datagram. An order is confirmed only once it's on disk, and a poll sees only what's
 // on disk.
 import error
-import semaphore { Semaphore }
 import tasks
-import server/rules
 import server/saved_state
 import ./blind { Blind, Order }
-import ./callers { Caller, Callers }
+import ./callers { Callers }
 import ./pause { BlindClock }
 import ./position { Conditions, Position }
-import ./protocol { Envelope, Place, Refusal, Target, Write }
+import ./protocol { Envelope, Place, Refusal, Target }
 import ./memory { Budget }
+import ./saving
 import ./site { Site }
 import ./state { State, database }
 
 // What the operator gave the server, which doesn't change while it runs.
 pub data Setup { facade: Site, callers: Callers, budget: Budget }
-
-// A write holds one of these permits while it's being saved.
-pub shared port Saving = Semaphore
 
 // Returns the reply, or none if the datagram is to be ignored.
 pub fn answer(setup: Setup, datagram: [u8]) -> Text? {
@@ -79,37 +75,10 @@ fn carry_out(setup: Setup, envelope: Envelope) -> Text {
     }
     :sun(name, at) => forecast(setup.facade, name, at else Clock.now())
     :write(write) => {
-      save(setup, caller, write)
+      saving.save(setup.facade, setup.budget, caller, write)
       status(setup.facade, write.target)
     }
   }
-}
-
-fn save(setup: Setup, caller: Caller, write: Write) {
-  paused = pause.begin_or_refuse(setup.facade, caller, write, database.state().last_write(caller))
-
-  // An order that has ended is kept for as long as a lock may need its position.
-  earliest_lock = BlindClock.earliest_time(Clock.now())
-
-  // A change that runs out of memory is stopped, and its caller still needs an answer.
-  semaphore.with_permit(Saving, () => tasks.isolated(() => {
-    database.change(rules.no_caller(), (state, tx) => {
-      if caller.priority is some(:wind | :cleaner) { tx.allow_when_full() }
-
-      // The clock is read here, since the write may have waited behind others.
-      now = paused?.at else Clock.now()
-      ended_by = min(earliest_lock, min(now, tx.now))
-      before = state.usage()
-      state.apply(setup.facade, caller, write, now, ended_by)
-      if setup.budget.allows(write.action, before, state.usage()) { return }
-
-      // Orders that have ended give their memory back, whichever blinds they're on.
-      _ = state.forget_ended(ended_by)
-      if not setup.budget.allows(write.action, before, state.usage()) {
-        fail error.new(507, "the memory that's left is kept for the wind alarm")
-      }
-    })
-  }))
 }
 
 fn status(facade: Site, target: Target) -> Text {
