@@ -9,7 +9,7 @@ import error
 import server/config
 import server/rules
 import server/saved_state { Tx }
-import ./blind { Blind }
+import ./blind { Blind, Order }
 import ./callers { Caller, Callers }
 import ./protocol { Action }
 import ./site { Site }
@@ -35,17 +35,28 @@ fn row_cost(name_size: Size) -> Size { 500 + name_byte_cost * name_size }
 
 fn order_cost(name_size: Size) -> Size { 900 + name_byte_cost * name_size }
 
-// What some saved orders cost, including any that have ended.
-pub data Usage { alarms: Size, others: Size }
+// Alarms are counted apart from other orders, since some memory is kept for them.
+pub type Share = alarms | others
 
-pub fn usage_of(blind: Blind) -> Usage {
-  var usage = Usage { alarms: 0, others: 0 }
+fn share_of(order: Order) -> Share {
+  if order.priority is :wind { :alarms } else { :others }
+}
+
+// What a blind's orders of this share cost, including any that have ended.
+pub fn Share.cost_of(self, blind: Blind) -> Size {
+  var total: Size = 0
   for caller, order in blind.orders {
-    edit total = if order.priority is :wind { usage.alarms } else { usage.others }
-    total += order_cost(caller.size)
+    if share_of(order) == self { total += order_cost(caller.size) }
   }
 
-  usage
+  total
+}
+
+// Each share's total over all the blinds.
+pub type Usage { alarms: Size, others: Size }
+
+pub fn Usage.of(total: fn(Share) -> Size) -> Usage {
+  Usage { alarms: total(:alarms), others: total(:others) }
 }
 
 fn Usage.is_within(self, other: Usage) -> Bool {

@@ -6,7 +6,7 @@ import server/store
 import ./acting { Acceptance }
 import ./blind { Blind }
 import ./callers { Caller }
-import ./memory { Usage }
+import ./memory { Share, Usage }
 import ./numbering
 import ./position { Conditions }
 import ./priority { Priority }

@@ -1,25 +1,22 @@
 // The totals that memory.stet goes by, and forgetting ended orders to bring them down.
 part of state
 
-// `cost` adds up the memory that the orders need, under "alarms" and "others". `first_end` finds
-// the blinds that have an order to forget.
+// `cost` adds up the memory that the orders need, by the name of their share. `first_end` finds the
+// blinds that have an order to forget.
 data BlindIndexes { cost: store.Index<Text>, first_end: store.Index<Moment> }
 
 BlindIndexes is store.Indexes<Text, Blind> {
   fn add_keys(edit self, _name: Text, blind: Blind) {
-    usage = memory.usage_of(blind)
-    if usage.alarms > 0 { @cost.add_amount("alarms", usage.alarms) }
-    if usage.others > 0 { @cost.add_amount("others", usage.others) }
+    for share in Share.all {
+      cost = share.cost_of(blind)
+      if cost > 0 { @cost.add_amount(share.name, cost) }
+    }
+
     if blind.first_end() is some(end) { @first_end.add(end) }
   }
 }
 
-pub fn State.usage(self) -> Usage {
-  Usage {
-    alarms: @blinds.sum_by(it => it.cost, "alarms"),
-    others: @blinds.sum_by(it => it.cost, "others"),
-  }
-}
+pub fn State.usage(self) -> Usage { Usage.of(share => @blinds.sum_by(it => it.cost, share.name)) }
 
 // A change may forget the orders that had ended by this time. They have to have ended by `now`,
 // which polls go by, and also by `tx.now`, which `State.rules` goes by. Either can be the earlier,
