@@ -2,7 +2,8 @@
 import ./blind { Blind }
 import ./callers { Caller }
 import ./position { Conditions }
-import ./protocol { Action, Refusal }
+import ./priority { Priority }
+import ./protocol { Action }
 import ./timing { Timing }
 
 // What's settled as a write is accepted, and is the same on all of its blinds.
@@ -12,7 +13,16 @@ pub data Acceptance {
   ended_by: Moment,  // A move forgets the orders that had ended by then.
 }
 
-// Whether the caller's role has this command.
+// Which commands each role has.
+pub table has_command(priority: Priority, action: Action) -> Bool {
+  :schedule or :staff | :move(_)  => true
+  :wind               | :alarm    => true
+  :cleaner            | :lock     => true
+  _                   | :withdraw => true
+  _                   | _         => false
+}
+
+// Whether the caller's role has this command. It's kept apart from the table, so as to check it.
 spec fn may_ask(caller: Caller, action: Action) -> Bool {
   match action {
     :move(_) => caller.priority is some(:schedule | :staff)
@@ -63,25 +73,20 @@ pub fn act(
   action: Action,
   conditions: Conditions?,
   accepted: Acceptance,
-) fails Refusal {
-  claim succeeds
-    == (can_take(old blind, caller, action, accepted.now)
-      and (action is not :lock or conditions is not none))
-  claim if succeeds {
-    is_obeyed(caller, action, old blind, blind, conditions, accepted)
-  }
+) {
+  proved require can_take(blind, caller, action, accepted.now)
+  proved require action is not :lock or conditions is not none
+  claim is_obeyed(caller, action, old blind, blind, conditions, accepted)
 
   // The wind never finds a blind down after an alarm, unless a cleaner is holding it.
-  claim if succeeds and action is :alarm and not (old blind).is_locked() { blind.stays_up() }
+  claim if action is :alarm and not (old blind).is_locked() { blind.stays_up() }
 
   // A caller changes only their own order, and it has their own priority.
   claim every other: Text {
     other == caller.name or blind.spares(old blind, other, accepted.ended_by)
   }
 
-  claim if succeeds and blind.orders.get(caller.name) is some(order) {
-    caller.priority == order.priority
-  }
+  claim if blind.orders.get(caller.name) is some(order) { caller.priority == order.priority }
 
   // While anyone else has it locked, nothing that a caller asks moves the blind, now or later.
   claim every cleaner, order in (old blind).orders {
@@ -90,19 +95,15 @@ pub fn act(
     }
   }
 
-  // This needs no priority, so a caller who has lost theirs can still take their orders back.
-  if action is :withdraw { return blind.withdraw(caller.name) }
-
-  priority = caller.priority else fail :not_allowed
-  if not blind.has_slot_for(caller.name, priority, accepted.now) { fail :full }
-  match (action, priority) {
-    (:move(wanted), :schedule | :staff) => {
+  match action {
+    :move(wanted) => {
       // Only a move takes the slot that an ended order leaves, so this keeps the blind small.
       blind.forget_ended(accepted.ended_by)
+      priority = caller.priority else panic("a caller who may move a blind has a priority")
       blind.place(caller.name, priority, wanted, accepted.timing)
     }
-    (:alarm, :wind) => blind.place(caller.name, priority, position.open)
-    (:lock, :cleaner) => blind.lock(caller.name, conditions else fail :not_allowed, accepted.now)
-    else => fail :not_allowed
+    :alarm => blind.place(caller.name, :wind, position.open)
+    :lock => blind.lock(caller.name, conditions else panic("a lock has conditions"), accepted.now)
+    :withdraw => blind.withdraw(caller.name)
   }
 }

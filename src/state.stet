@@ -1,5 +1,5 @@
 // The saved tables, and how to read them. The parts in state/ change them.
-part state/rules, state/spec, state/usage, state/writes
+part state/refusals, state/rules, state/spec, state/usage, state/writes
 
 import server/saved_state
 import server/store

@@ -1,7 +1,7 @@
-// Carries out a write.
+// Carries out a write. Nothing is changed until refusals.stet has accepted it.
 part of state
 
-// If this fails, its edits have to be discarded, since some blinds may have taken the order.
+// The write may forget orders that had ended by `ended_by`.
 pub fn State.apply(
   edit self,
   facade: Site,
@@ -39,7 +39,7 @@ pub fn State.apply(
         none
       }
 
-      spec accepted = Acceptance { now, timing: timing_rules.grant(asked, now), ended_by: ended_by }
+      spec accepted = Acceptance { now, timing: timing_rules.grant(asked, now), ended_by }
       if write.action is :alarm and not facade.windows.has(name) {
         @keeps_alarm(before, name, caller, accepted)
       } else {
@@ -85,20 +85,9 @@ pub fn State.apply(
     }
   }
 
-  if not numbering.is_new(write, @last_write(caller)) { return }
-  if write.target is :blind(name) and not facade.windows.has(name) { fail :no_such_blind }
-  if write.timing is some(:daily(_)) and caller.priority is not some(:schedule) {
-    fail :not_allowed
-  }
-
-  timing = timing_rules.grant(timing_rules.asked_by(facade, caller, write), now)
-  accepted = Acceptance { now, timing, ended_by: ended_by }
+  accepted = @accept(facade, caller, write, now, ended_by) else return
   match (write.target, write.action) {
-    (:blind(name), action) => {
-      conditions = facade.conditions(name, now)
-      if @must_withdraw_first(name, caller, action) { fail :not_allowed }
-      @act_on(name, caller, action, conditions, accepted)
-    }
+    (:blind(name), action) => @act_on(name, caller, action, facade.conditions(name, now), accepted)
     (:facade, :withdraw) => @withdraw_everywhere(caller, accepted)
     (:facade, action) => {
       @order_facade(facade, caller, action, accepted)
@@ -106,50 +95,56 @@ pub fn State.apply(
     }
   }
 
-  // Any other reason comes before this one.
-  if write.timing is some(:until(end)) and end <= now { fail :in_the_past }
   @last_writes.put(caller.name, write)
 }
 
 // This covers windows that have left the site file, so that one can't return with an old order.
-fn State.withdraw_everywhere(edit self, caller: Caller, accepted: Acceptance) fails Refusal {
-  claim succeeds and identical(@last_writes, (old self).last_writes)
+fn State.withdraw_everywhere(edit self, caller: Caller, accepted: Acceptance) {
+  spec before = old self
+  claim identical(@last_writes, before.last_writes)
   claim every name: Text { not @blind(name).orders.has(caller.name) }
-  claim every name: Text { @spares_others(old self, name, caller, accepted.ended_by) }
+  claim every name: Text { @spares_others(before, name, caller, accepted.ended_by) }
 
-  for name in @blinds.all().keys() {
+  names = @blinds.all().keys()
+  for done, name in names {
+    invariant every other: Text {
+      if names[..done].has(other) {
+        @blinds.row(other) is not none
+          and not @blind(other).orders.has(caller.name)
+          and @spares_others(before, other, caller, accepted.ended_by)
+      } else {
+        identical(@blinds.row(other), before.blinds.row(other))
+      }
+    }
+
     if @blind(name).orders.has(caller.name) { @act_on(name, caller, :withdraw, none, accepted) }
   }
 }
 
-fn State.order_facade(edit self, facade: Site, caller: Caller, action: Action, accepted: Acceptance)
-    fails Refusal {
-  proved require action is not :withdraw
+fn State.order_facade(
+  edit self,
+  facade: Site,
+  caller: Caller,
+  action: Action,
+  accepted: Acceptance,
+) {
+  proved require action is not :withdraw and @can_all_take(facade, caller, action, accepted.now)
 
   spec before = old self
-  claim succeeds == before.can_all_take(facade, caller, action, accepted.now)
   claim identical(@last_writes, before.last_writes)
   claim every name: Text {
     facade.windows.has(name) or identical(@blinds.row(name), before.blinds.row(name))
   }
 
   claim every name, _ in facade.windows {
-    if succeeds {
-      acting.is_obeyed(caller, action, before.blind(name), @blind(name), none, accepted)
-        and @spares_others(before, name, caller, accepted.ended_by)
-    }
-  }
-
-  if caller.priority?.may_order_facade != true { fail :not_allowed }
-  if facade.windows.any((name, _) => @must_withdraw_first(name, caller, action)) {
-    fail :not_allowed
+    acting.is_obeyed(caller, action, before.blind(name), @blind(name), none, accepted)
+      and @spares_others(before, name, caller, accepted.ended_by)
   }
 
   for name, _ in facade.windows {
     invariant every other: Text {
       if facade.windows.has(other) and not _rest.has(other) {
-        acting.can_take(before.blind(other), caller, action, accepted.now)
-          and acting.is_obeyed(caller, action, before.blind(other), @blind(other), none, accepted)
+        acting.is_obeyed(caller, action, before.blind(other), @blind(other), none, accepted)
           and @spares_others(before, other, caller, accepted.ended_by)
       } else {
         identical(@blinds.row(other), before.blinds.row(other))
@@ -162,21 +157,21 @@ fn State.order_facade(edit self, facade: Site, caller: Caller, action: Action, a
 
 // This covers the windows that have left the site file, and those that it has never had. They take
 // the alarm even if they're full, so that a window that isn't there can't keep the others down.
-fn State.alarm_absent_windows(edit self, facade: Site, caller: Caller, accepted: Acceptance)
-    fails Refusal {
+fn State.alarm_absent_windows(edit self, facade: Site, caller: Caller, accepted: Acceptance) {
+  proved require caller.priority is some(:wind)
+
   spec before = old self
-  claim succeeds == (caller.priority is some(:wind))
   claim identical(@last_writes, before.last_writes)
   claim every name, _ in facade.windows { identical(@blinds.row(name), before.blinds.row(name)) }
   claim every name: Text {
-    if succeeds and not facade.windows.has(name) {
+    if not facade.windows.has(name) {
       @keeps_alarm(before, name, caller, accepted)
         and @spares_others(before, name, caller, accepted.ended_by)
     }
   }
 
-  if caller.priority is not some(:wind) { fail :not_allowed }
-  @blinds.put(new_windows, @blind(new_windows))
+  // The first alarm makes the row that stands for windows to come, so that the loop finds it.
+  if not @blinds.has(new_windows) { @blinds.put(new_windows, Blind()) }
   names = @blinds.all().keys()
   for done, name in names {
     invariant every other: Text {
@@ -206,25 +201,11 @@ fn State.act_on(
   action: Action,
   conditions: Conditions?,
   accepted: Acceptance,
-) fails Refusal {
+) {
+  proved require acting.can_take(@blind(name), caller, action, accepted.now)
+  proved require action is not :lock or conditions is not none
+
   var blind = @blind(name)
   acting.act(edit blind, caller, action, conditions, accepted)
   @blinds.put(name, blind)
-}
-
-// The priority of the caller's order on a blind. Unlike `blind`, this doesn't copy the row.
-fn State.priority_on(self, name: Str, caller: Str) -> Priority? {
-  claim result == @blind(name).orders.get(caller)?.priority
-
-  row = if @blinds.has(name) { name } else { new_windows }
-  try @blinds.read(row, blind => blind.orders.get(caller)?.priority)
-}
-
-// A caller whose role has changed can't replace their own lock, or their standing `alarm *`.
-fn State.must_withdraw_first(self, name: Str, caller: Caller, action: Action) -> Bool {
-  match (@priority_on(name, caller.name), action) {
-    (some(:cleaner), :move(_) | :alarm) => true
-    (some(:wind), :move(_)) => @has_facade_alarm(caller.name)
-    else => false
-  }
 }
