@@ -8,6 +8,7 @@ import ./priority { Priority }
 import ./protocol
 
 const onlooker_role = 0
+const highest_role = Priority.cleaner.rank
 
 // The library refuses a file with a longer one.
 pub const max_name_size = 255
@@ -50,9 +51,7 @@ fn fault_in(line: Str) -> LogLine? {
     return "a name that begins with {prefix}"
   }
 
-  if role.parse_digits(10) is some(rank) and rank > Priority.cleaner.rank {
-    return "a role above 4"
-  }
+  if role.parse_digits(10) is some(rank) and rank > highest_role { return "a role above 4" }
 
   // A `sha256:` hash always passes these, whatever its token is.
   if not token.bytes.all(byte => byte is '!'..='~') {
@@ -64,7 +63,18 @@ fn fault_in(line: Str) -> LogLine? {
   none
 }
 
+// Fails with exit code 2 for a file that has no callers, or has one who could never be heard.
 pub fn load(file: Path) -> Callers {
+  tokens = parse_tokens(file, read_checked(file))
+  if tokens.names().is_empty() {
+    fail config.exit_error(2, "the callers file lists no callers")
+  }
+
+  require_one_role_each(tokens)
+  Callers { tokens }
+}
+
+fn read_checked(file: Path) -> Text {
   bytes = io.read(file) catch e { fail config.exit_error(2, "can't read the callers file {e}") }
 
   // No word of the line is shown, since a token may be in the wrong column.
@@ -73,32 +83,27 @@ pub fn load(file: Path) -> Callers {
     fail config.exit_error(2, "line {index + 1} of the callers file has {fault}")
   }
 
-  contents = bytes.utf8() else fail config.exit_error(2, "the callers file isn't UTF-8 text")
+  bytes.utf8() else fail config.exit_error(2, "the callers file isn't UTF-8 text")
+}
 
+fn parse_tokens(file: Path, contents: Str) -> config.Tokens {
   // The library would answer an empty file with advice to add a comment, which isn't enough here.
-  tokens = if contents.is_empty() {
-    config.empty_tokens()
-  } else {
-    with Fs = AlreadyRead { contents } { config.tokens_from_file(file) }
-  }
+  if contents.is_empty() { return config.empty_tokens() }
+  with Fs = AlreadyRead { contents } { config.tokens_from_file(file) }
+}
 
-  if tokens.names().is_empty() {
-    fail config.exit_error(2, "the callers file lists no callers")
-  }
-
-  // Orders are kept by name, so with two roles a cleaner's other orders would replace their locks.
+// Orders are kept by name, so with two roles a cleaner's other orders would replace their locks.
+fn require_one_role_each(tokens: config.Tokens) {
   var role_counts = Map<Text, Int>()
-  for role in onlooker_role..=Priority.cleaner.rank {
+  for role in onlooker_role..=highest_role {
     for name in Set.of(tokens.names_with(role)) { role_counts.increment(name) }
   }
 
   for name in tokens.names() {
     if role_counts.get(name) != 1 {
-      fail config.exit_error(2, "the caller {name} has to have just one role, from 0 to 4")
+      fail config.exit_error(2, "the caller {name} has to have just one role")
     }
   }
-
-  Callers { tokens }
 }
 
 pub fn Callers.count(self) -> Size { @tokens.names().size }
