@@ -75,12 +75,12 @@ pub fn open_envelope(datagram: [u8]) -> Envelope? {
 pub fn Envelope.request(self) -> Request? {
   match @words {
     ["poll", target] => :poll(parse_target(target))
-    ["poll", blind, at] if blind != "*" => :poll_ahead(blind, try parse_time(at))
+    ["poll", blind, at] if blind != "*" => :poll_ahead(blind, try parse_strict_time(at))
     ["orders", blind] if blind != "*" => :orders(blind, 1)
     ["orders", blind, place] if blind != "*" =>
       :orders(blind, try Place.of(try place.parse_size_clamped()))
     ["sun", blind] => :sun(blind, none)
-    ["sun", blind, at] => :sun(blind, try time.parse(at))
+    ["sun", blind, at] => :sun(blind, try parse_lenient_time(at))
     ["move", target, height, slats] => @write(target, :move(try parse_position(height, slats)))
     ["move", target, height, slats, ..] => {
       @write(target, :move(try parse_position(height, slats)), try parse_timing(@words[4..]))
@@ -127,15 +127,19 @@ fn parse_minute(word: Str) -> Minute? {
   clock.hour * 60 + clock.minute
 }
 
-// The library also takes an offset such as +01 or +0100, which isn't RFC 3339.
-fn parse_time(word: Str) -> Moment? {
+// This also takes an offset such as +01 or +0100, which isn't RFC 3339. Only `sun` uses it, since
+// it has always taken those, and its callers may rely on that.
+fn parse_lenient_time(word: Str) -> Moment? { time.parse(word) }
+
+// Every other command takes only RFC 3339, whose offset is Z or has a colon.
+fn parse_strict_time(word: Str) -> Moment? {
   if word.last_bytes(1) is not "Z" | "z" and not word.last_bytes(3).starts_with(":") { return none }
   time.parse(word)
 }
 
 // The library drops what's finer than a microsecond, but an end has to be rounded up.
 fn parse_end(word: Str) -> Moment? {
-  var end = try parse_time(word)
+  var end = try parse_strict_time(word)
   if word.cut('.').1 is some(rest) {
     fraction = rest[..rest.skip(0, ascii_set("0123456789"))]
     if fraction.size > 6 and fraction.bytes[6..].any(digit => digit != '0') { end += 1us }

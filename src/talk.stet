@@ -142,6 +142,5 @@ fn order_words(caller: Str, order: Order, at: Position) -> Text {
 fn position_words(at: Position) -> Text { "height={at.height} slats={at.slats}" }
 
 fn forecast(facade: Site, name: Str, at: Moment) -> Text {
-  automatic = facade.automatic_position(name, at)
-  "reach={facade.reach(name, at)} height={automatic.height} slats={automatic.slats}"
+  "reach={facade.reach(name, at)} {position_words(facade.automatic_position(name, at))}"
 }
