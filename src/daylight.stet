@@ -4,6 +4,7 @@ part proofs/daylight
 import ./position { Height, Position }
 import ./rays { Between, Block, Distance, Extent, Offset, Rays, Span }
 import ./shadow { Building }
+import ./sunlight { Sunlight }
 
 // The top of a desk. `left` is measured along the facade, as a window's is, `distance` is from the
 // glass to its nearer edge, and `height` is above the floor.
@@ -67,7 +68,7 @@ pub spec fn Window.glares_under(self, percent: Int, buildings: [Building], sun: 
 }
 
 // Returns the rays that fall on some of the window, or none if it's shaded.
-fn Window.sunlight(self, buildings: [Building], sun: Rays?) -> Rays? {
+fn Window.rays_on_glass(self, buildings: [Building], sun: Rays?) -> Rays? {
   claim result == if @is_shaded(buildings, sun) { none } else { sun }
 
   light = try sun
@@ -86,23 +87,24 @@ pub fn Window.reach(self, buildings: [Building], sun: Rays?) -> Distance {
       and (result == @room_depth or (@sill + @height) * light.out <= result * light.up)
   }
 
-  light = @sunlight(buildings, sun) else return 0
+  light = @rays_on_glass(buildings, sun) else return 0
   min((@top() * light.out).ceil_div(light.up), @room_depth)
 }
 
 // Lowers the blind just far enough to keep the sun off the desks, and tilts its slats just far
 // enough to stop the rest.
-pub fn Window.automatic_position(self, buildings: [Building], sun: Rays?) -> Position {
-  claim if @is_shaded(buildings, sun) or @desks.is_empty() { result == position.open }
-  claim not @glares_under(result.height, buildings, sun)
+pub fn Window.automatic_position(self, buildings: [Building], sun: Sunlight?) -> Position {
+  claim if @is_shaded(buildings, sun?.rays) or @desks.is_empty() { result == position.open }
+  claim not @glares_under(result.height, buildings, sun?.rays)
   claim result == position.open
-    or (result.height < 100 and @glares_under(result.height + 1, buildings, sun))
+    or (result.height < 100 and @glares_under(result.height + 1, buildings, sun?.rays))
 
-  proof shade_has_no_glare(self, buildings, sun)
-  light = @sunlight(buildings, sun) else return position.open
+  proof shade_has_no_glare(self, buildings, sun?.rays)
+  tilt = sun?.tilt else return position.open
+  light = @rays_on_glass(buildings, sun?.rays) else return position.open
   for percent in 0..100 {
     if @lights_a_desk(@band(percent), buildings, light) {
-      return Position { height: percent, slats: light.cutoff }
+      return Position { height: percent, slats: tilt }
     }
   }
 

@@ -14,8 +14,8 @@ const office = Window {
 }
 
 // The facade faces south.
-fn sun_at(azimuth: sun.Bearing, elevation: sun.Elevation) -> Rays? {
-  rays.toward(Direction { azimuth, elevation }, 180.0)
+fn sun_at(azimuth: sun.Bearing, elevation: sun.Elevation) -> Sunlight? {
+  sunlight.on_facade(Direction { azimuth, elevation }, 180.0)
 }
 
 fn across_the_street(left: Offset, width: Extent, height: Extent) -> Building {
@@ -23,10 +23,10 @@ fn across_the_street(left: Offset, width: Extent, height: Extent) -> Building {
 }
 
 test "a lower sun reaches further in, as far as the back wall" {
-  expect office.reach([], sun_at(180.0, 45.0)) == 3_000
-  expect office.reach([], sun_at(180.0, 30.0)) == 5_197
-  expect office.reach([], sun_at(240.0, 45.0)) == 1_500
-  expect office.reach([], sun_at(180.0, 10.0)) == 6_000
+  expect office.reach([], sun_at(180.0, 45.0)?.rays) == 3_000
+  expect office.reach([], sun_at(180.0, 30.0)?.rays) == 5_197
+  expect office.reach([], sun_at(240.0, 45.0)?.rays) == 1_500
+  expect office.reach([], sun_at(180.0, 10.0)?.rays) == 6_000
 }
 
 test "the blind comes down to the ray that meets the desk's nearer edge" {
@@ -53,7 +53,7 @@ test "with the sun straight in front, the tilt is 90 less twice its elevation, r
   (azimuth, facing) = each((180.0, 180.0), (360.0, 0.0), (0.0, 360.0), (97.3, 97.3))
   for halves in 1..=140 {
     for millionths in [-1, 0, 1].map(offset => halves * 500_000 + offset) {
-      light = rays.toward(Direction { azimuth, elevation: F64(millionths) / 1e6 }, facing)
+      light = sunlight.on_facade(Direction { azimuth, elevation: F64(millionths) / 1e6 }, facing)
       expect atrium.automatic_position([], light).slats
         == max((90_000_000 - 2 * millionths).ceil_div(1_000_000), 0)
     }
@@ -62,7 +62,7 @@ test "with the sun straight in front, the tilt is 90 less twice its elevation, r
 
 test "sun that falls short of the desk, beside it or over it is let in" {
   light = each(sun_at(180.0, 60.0), sun_at(240.0, 20.0), sun_at(180.0, 5.0))
-  expect office.reach([], light) > 0
+  expect office.reach([], light?.rays) > 0
   expect office.automatic_position([], light) == position.open
 }
 
@@ -70,8 +70,10 @@ test "a shaded window is left open" {
   light = sun_at(180.0, 45.0)
   one = [across_the_street(0, 2_000, 33_000)]
   two = [across_the_street(-9_000, 10_000, 40_000), across_the_street(1_000, 10_000, 50_000)]
-  expect office.automatic_position(one, light) == position.open and office.reach(one, light) == 0
-  expect office.automatic_position(two, light) == position.open and office.reach(two, light) == 0
+  expect office.automatic_position(one, light) == position.open
+    and office.reach(one, light?.rays) == 0
+  expect office.automatic_position(two, light) == position.open
+    and office.reach(two, light?.rays) == 0
   expect office.automatic_position([], none) == position.open and office.reach([], none) == 0
 }
 

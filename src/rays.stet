@@ -1,8 +1,7 @@
-// Sunlight as the facade sees it. Lengths are whole millimeters. Looking out of a window, `along`
+// The sun's rays on the facade. Lengths are whole millimeters. Looking out of a window, `along`
 // is to the right, `out` is straight ahead and `up` is up.
 part proofs/rays
 
-import ./position { SlatAngle }
 import ./sun { Bearing, Direction }
 
 // Nothing on a site is over 100 km away, which keeps the arithmetic within an Int.
@@ -19,8 +18,7 @@ type Component = Int where -unit <= it <= unit
 type Positive = Int where 1 <= it <= unit
 
 // The direction toward the sun, in millionths, while it's above the horizon and in front.
-// `cutoff` is the least tilt of the slats that stops it, which millionths are too coarse to give.
-pub data Rays { along: Component, out: Positive, up: Positive, cutoff: SlatAngle }
+pub data Rays { along: Component, out: Positive, up: Positive }
 
 // Returns none if the sun is down, or is behind the facade or level with it.
 pub fn toward(direction: Direction, facing: Bearing) -> Rays? {
@@ -30,22 +28,7 @@ pub fn toward(direction: Direction, facing: Bearing) -> Rays? {
     along: millionths(elevation.cos() * turn.sin()),
     out: try Positive.of(millionths(elevation.cos() * turn.cos())),
     up: try Positive.of(millionths(elevation.sin())),
-    cutoff: cutoff_angle(profile_angle(direction.elevation, turn)),
   }
-}
-
-// How high the sun looks from the side of the window, in degrees. `turn` is in radians.
-fn profile_angle(elevation: sun.Elevation, turn: F64) -> F64 {
-  // Going through a tangent and back could take a whole degree to just under it.
-  if turn.cos() == 1.0 { return elevation }
-  elevation.to_radians().tan().atan2(turn.cos()).to_degrees()
-}
-
-// The least tilt at which each slat's shadow reaches the next, if they're as wide as they are far
-// apart.
-fn cutoff_angle(profile: F64) -> SlatAngle {
-  if profile >= 45.0 { return 0 }
-  (90.0 - (2.0 * profile).floor()).to_int(0, 90) else panic("the sun is above the horizon")
 }
 
 fn millionths(ratio: F64) -> Component {

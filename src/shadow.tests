@@ -1,8 +1,8 @@
 const tower = Building { left: 0, width: 10_000, distance: 20_000, depth: 5_000, height: 30_000 }
 
 // Both rise by a meter for each meter out.
-const head_on = Rays { along: 0, out: 1, up: 1, cutoff: 0 }
-const from_the_right = Rays { along: 1, out: 1, up: 1, cutoff: 0 }
+const head_on = Rays { along: 0, out: 1, up: 1 }
+const from_the_right = Rays { along: 1, out: 1, up: 1 }
 
 test "a shadow reaches as high as the ray that clears the roof" {
   expect shadows_at(9_999, [tower], head_on) == [Span { from: 0, to: 10_000 }]

@@ -8,6 +8,7 @@ import ./protocol { Refusal }
 import ./rays { Distance, Rays }
 import ./shadow { Building }
 import ./sun
+import ./sunlight { Sunlight }
 import ./timing { Seconds }
 
 const max_windows = 5_000
@@ -36,7 +37,11 @@ fn Site.window(self, name: Str) -> read Window fails Refusal {
   @windows.get(name) else fail :no_such_blind
 }
 
-fn Site.rays_at(self, now: Moment) -> Rays? { rays.toward(sun.direction_at(@sun, now), @facing) }
+fn Site.sunlight_at(self, now: Moment) -> Sunlight? {
+  sunlight.on_facade(sun.direction_at(@sun, now), @facing)
+}
+
+fn Site.rays_at(self, now: Moment) -> Rays? { @sunlight_at(now)?.rays }
 
 pub fn Site.reach(self, name: Str, now: Moment) -> Distance fails Refusal {
   claim succeeds == @windows.has(name)
@@ -67,7 +72,7 @@ pub fn Site.automatic_position(self, name: Str, now: Moment) -> Position fails R
     result == Position { height: 100, slats: 0 }
   }
 
-  @window(name).automatic_position(@buildings, @rays_at(now))
+  @window(name).automatic_position(@buildings, @sunlight_at(now))
 }
 
 pub fn Site.conditions(self, name: Str, now: Moment) -> Conditions fails Refusal {

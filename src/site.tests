@@ -34,7 +34,7 @@ test "the geometry copes with any sizes that a site file can give" (
   direction: sun.Direction,
   facing: sun.Bearing,
 ) {
-  light = rays.toward(direction, facing)
-  expect window.reach(buildings, light) > 0
+  light = sunlight.on_facade(direction, facing)
+  expect window.reach(buildings, light?.rays) > 0
     or window.automatic_position(buildings, light) == position.open
 }

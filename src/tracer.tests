@@ -3,9 +3,9 @@
 import random
 import ./daylight { Desk, Window }
 import ./position { Position }
-import ./rays
 import ./shadow { Building }
 import ./sun { Direction }
+import ./sunlight
 
 // The program works in whole millimeters, so a ray this close to an edge may go either way.
 const margin = 3.0
@@ -165,9 +165,9 @@ test "automatic control agrees with a ray tracer" {
   var rng = random.new(2027), lowered = 0, in_shadow = 0, harmless = 0
   for _ in 0..3_000 {
     scene = random_scene(edit rng)
-    light = rays.toward(scene.sun, scene.facing)
+    light = sunlight.on_facade(scene.sun, scene.facing)
     chosen = scene.window.automatic_position(scene.buildings, light)
-    reach = scene.window.reach(scene.buildings, light)
+    reach = scene.window.reach(scene.buildings, light?.rays)
     scene.check_reach(reach)
     scene.check_desks_are_shaded(chosen)
     if chosen != position.open {
@@ -195,7 +195,7 @@ test "from every whole azimuth and elevation, the slats tilt the least that stop
     for elevation in 1..=89 {
       direction = Direction { azimuth: F64(azimuth), elevation: F64(elevation) }
       scene = Scene { facing: 180.0, sun: direction, window, buildings: [] }
-      chosen = window.automatic_position([], rays.toward(direction, scene.facing))
+      chosen = window.automatic_position([], sunlight.on_facade(direction, scene.facing))
       expect chosen.height < 100 and scene.is_stopped_by_slats(chosen.slats)
       expect chosen.slats == 0 or not scene.is_stopped_by_slats(chosen.slats - 1)
     }
