@@ -67,6 +67,13 @@ spec fn State.spares_others(
   }
 }
 
+// Whether any lock, or standing `alarm *`, that this caller had on the blind still holds it.
+spec fn State.is_still_held(self, before: State, name: Text, holder: Text) -> Bool {
+  (earlier, later) = (before.blind(name), @blind(name))
+  if earlier.is_locked_by(holder) { return later.is_locked_by(holder) }
+  later.is_held_by(holder) or not (earlier.is_held_by(holder) and before.has_facade_alarm(holder))
+}
+
 // Whether a window that's out of the site file has taken the caller's alarm, or kept their lock.
 spec fn State.keeps_alarm(
   self,

@@ -62,6 +62,14 @@ pub fn State.apply(
     every name: Text { @spares_others(before, name, caller, ended_by) }
   }
 
+  // Only its own caller's new withdrawal ends a lock, or takes a blind from under an `alarm *`.
+  claim every name: Text, holder: Text {
+    spec withdraws = jump > 0 and holder == caller.name and write.action is :withdraw
+    if succeeds and not (withdraws and is_for(write, name, facade)) {
+      @is_still_held(before, name, holder)
+    }
+  }
+
   // No write moves a blind that someone else has locked, now or as time and the sun move on.
   claim every name: Text {
     every cleaner, order in before.blind(name).orders {
