@@ -11,7 +11,7 @@ import tasks
 import server/saved_state
 import ./callers
 import ./memory { Budget }
-import ./pause { PauseTable, BlindClock }
+import ./pause { BlindClock, PauseTable }
 import ./protocol
 import ./saving { SavePermits }
 import ./site

@@ -25,7 +25,7 @@ const min_callers = 1_000
 const caller_cost = 1_000
 
 // One write can be saved at a time for each this much of the limit.
-const write_share = 4 << 20
+const memory_per_write = 4 << 20
 
 const name_byte_cost = 10
 const shape_cost = 100  // a desk or a building
@@ -88,7 +88,7 @@ pub fn Budget.new(limit: Int, facade: Site, listed: Callers, rows: [Text]) -> Bu
 }
 
 // Each write that's being saved holds its own version of its rows, so the rest wait for their turn.
-pub fn Budget.writes_at_once(self) -> Size { max(@limit / write_share, 1) }
+pub fn Budget.writes_at_once(self) -> Size { max(@limit / memory_per_write, 1) }
 
 // The least memory limit for these orders. Alarms can use the memory that's kept for one.
 fn Budget.needed(self, usage: Usage) -> Int { @fixed + usage.others + max(usage.alarms, @alarm) }
