@@ -25,9 +25,6 @@
 - `in_the_past` goes by TIME as it was sent, before it's rounded up.
 - Memory goes by an estimate with some to spare, so a move can be refused while some is still free. Any other reason to refuse it comes first.
 - With little memory, fewer writes are saved at once, and the rest wait in the order that they came.
-- A caller's pace isn't limited, so any listed caller can delay the wind alarm.
-- Removing a caller from the callers file doesn't end their orders. To clear them, list that name again with a new token, and send `withdraw *`. The name keeps its numbering, and a `stale` reply says which number to go above.
-- A name has one role, or the server won't start. If the operator changes it, the caller's standing orders keep their old priority.
 - A window that leaves the site file keeps its orders, in case it returns, and meanwhile only `withdraw *` can clear them. It never makes `alarm *` fail, and takes the alarm even if it has 100 wind orders already. If the alarm's own caller has locked it, it keeps that lock in place of the alarm.
 - Sun that misses the desks is let in, so a window with no desks stays open. Desks don't shade each other, and nor do walls, frames or clouds.
 - A lowered blind's tilt is the least whole degree that stops direct sun, taking the slats to be as wide as they are far apart. With the sun straight in front, that's 90 less twice the elevation, rounded up, and never below 0.
